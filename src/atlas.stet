@@ -1,0 +1,46 @@
+// The map of a campaign: its towns and the roads between them. Every player knows all of it.
+import ./side { Side }
+
+// A town's position in `Atlas.towns`.
+pub type TownId = Size
+
+// Every length is even, so that two columns that march toward each other meet at a milestone.
+pub type RoadLength = Int where 2 <= it <= 12 and it % 2 == 0
+
+pub data Town {
+  name: Text,
+  grain: u8,                 // The rations that it yields each day. Grain doesn't keep.
+  capital_of: Side? = none,  // The side that starts here.
+  x: Int = 0,                // Where to draw it, on a square from 0 to 1000.
+  y: Int = 0,
+}
+
+pub data Road { a: TownId, b: TownId, miles: RoadLength }
+
+pub data Atlas { towns: List<Town>, roads: List<Road> }
+
+pub fn Road.joins(self, one: TownId, other: TownId) -> Bool {
+  (@a == one and @b == other) or (@a == other and @b == one)
+}
+
+pub fn Atlas.has_road(self, from: TownId, to: TownId) -> Bool {
+  @roads.any(road => road.joins(from, to))
+}
+
+// Returns none if no road joins the two towns.
+pub fn Atlas.miles(self, from: TownId, to: TownId) -> RoadLength? {
+  @roads.first_where(road => road.joins(from, to))?.miles
+}
+
+// The towns that are one road away, nearest first.
+pub fn Atlas.neighbors(self, town: TownId) -> List<TownId> {
+  @roads.filter(road => road.a == town or road.b == town)
+    .sorted_by(road => road.miles)
+    .map(road => if road.a == town { road.b } else { road.a })
+}
+
+pub fn Atlas.find(self, name: Str) -> TownId? {
+  @towns.find_where(town => town.name.equals_no_case_ascii(name))
+}
+
+pub fn Atlas.name(self, town: TownId) -> Text { @towns[town].name }
