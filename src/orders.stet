@@ -1,0 +1,66 @@
+// Marching orders, and where they take a column.
+import ./atlas { Atlas, TownId }
+import ./board { Men }
+
+// Time passes in ticks of half an hour from dawn, and a column marches a mile in each.
+pub const ticks_per_hour = 2
+pub const ticks_per_day = 12
+
+pub type Tick = Int where 0 <= it <= ticks_per_day
+pub type WaitHours = Int where 0 <= it <= 5
+
+// Sends some of the men in `from` through each town of `route` in turn.
+pub data Order { from: TownId, men: Men, route: List<TownId>, wait_hours: WaitHours = 0 }
+
+pub data Milestone { from: TownId, to: TownId, miles_along: Int }
+
+// A milestone is counted from the road's town with the lower id, so that it's equal for columns
+// that come from either end.
+pub type Spot = town(TownId) | road(Milestone)
+
+pub type Flaw = no_march | no_road(TownId, TownId) | too_far | too_few_men
+
+pub data Refusal { order_index: Int, flaw: Flaw }
+
+// Says what's wrong with the first order that can't be carried out. `men_by_town` has only the
+// side's own men, so a refusal can't tell a player anything about the others.
+pub fn refusal(atlas: Atlas, men_by_town: [Men], orders: [Order]) -> Refusal? {
+  var unordered: List<Men> = copy men_by_town
+  for order_index, order in orders {
+    if order.flaw(atlas) is some(flaw) { return Refusal { order_index, flaw } }
+    if order.men > unordered[order.from] { return Refusal { order_index, flaw: :too_few_men } }
+    unordered[order.from] -= order.men
+  }
+
+  none
+}
+
+fn Order.flaw(self, atlas: Atlas) -> Flaw? {
+  if @men == 0 or @route.is_empty() { return :no_march }
+  var at = @from, arrival = @wait_hours * ticks_per_hour
+  for next in @route {
+    arrival += atlas.miles(at, next) else return :no_road(at, next)
+    if arrival > ticks_per_day { return :too_far }
+    at = next
+  }
+
+  none
+}
+
+// Where the column is at that time, unless it has been beaten. A victory doesn't delay it.
+pub fn Order.spot_at(self, atlas: Atlas, tick: Tick) -> Spot {
+  var at = @from, miles_left = tick - @wait_hours * ticks_per_hour
+  for next in @route {
+    if miles_left <= 0 { break }
+    length = atlas.miles(at, next) else panic("an accepted order follows roads")
+    if miles_left < length {
+      miles_along = if at < next { miles_left } else { length - miles_left }
+      return :road(Milestone { from: min(at, next), to: max(at, next), miles_along })
+    }
+
+    miles_left -= length
+    at = next
+  }
+
+  :town(at)
+}
