@@ -1,0 +1,130 @@
+// The daylight hours. Every column moves at once, a mile at a time, and those that meet fight.
+//
+// Columns leave towns on the hour, and roads are an even number of miles. So two that approach each
+// other are always an even number of miles apart, and can't pass without sharing a spot.
+import ./atlas { Atlas, TownId }
+import ./battle { Force }
+import ./board { Board, Men }
+import ./orders { Order, Spot, Tick, ticks_per_day }
+import ./side { Side }
+
+pub data Column {
+  side: Side,
+  order: Order,  // The men who stay in a town have an order with no route.
+  men: Men,
+  fallen: Men = 0,
+  spot: Spot,
+  last_town: TownId,  // The last town that it stood in without being beaten.
+  is_beaten: Bool = false,
+  captured: List<TownId> = [],
+}
+
+pub data Battle { tick: Tick, spot: Spot, forces: List<Force> }
+
+pub data Field { holders: List<Side?>, columns: List<Column>, battles: List<Battle> = [] }
+
+fn Column.new(side: Side, take order: Order) -> Column {
+  Column { side, men: order.men, spot: :town(order.from), last_town: order.from, order }
+}
+
+// A beaten column takes no further part in the day.
+fn Column.is_in_play(self) -> Bool { @men > 0 and not @is_beaten }
+
+fn Column.stands_at(self, spot: Spot, side: Side) -> Bool {
+  @is_in_play() and @side == side and @spot == spot
+}
+
+// Splits each town's men into a column for each order, and one of those who stay. This goes by
+// town, so it can't matter whose orders were put in the map first.
+pub fn muster(board: Board, orders: Map<Side, List<Order>>) -> List<Column> {
+  var columns = List<Column>()
+  for town, post in board.posts {
+    side = post.holder else continue
+    var staying = post.men
+    if orders.get(side) is some(given) {
+      for order in given {
+        if order.from != town { continue }
+        staying = Men.of(staying - order.men) else panic("accepted orders have enough men")
+        columns.push(Column(side, order))
+      }
+    }
+
+    if staying > 0 {
+      columns.push(Column(side, Order { from: town, men: staying, route: [] }))
+    }
+  }
+
+  columns
+}
+
+// Plays from dawn to dusk.
+pub fn march(atlas: Atlas, board: Board, take columns: List<Column>) -> Field {
+  var field = Field { holders: board.posts.map(post => post.holder), columns }
+  for tick in 1..=ticks_per_day { field.advance(atlas, tick) }
+  field
+}
+
+// Everyone moves before anyone fights. A column is at one spot, so the meetings of one tick don't
+// affect each other.
+fn Field.advance(edit self, atlas: Atlas, tick: Tick) {
+  var spots = Set<Spot>()
+  for edit column in @columns {
+    if column.is_in_play() {
+      column.spot = column.order.spot_at(atlas, tick)
+      spots.add(column.spot)
+    }
+  }
+
+  for spot in spots {
+    forces = @forces_at(spot)
+    if forces.size > 1 { @fight(Battle { tick, spot, forces }) }
+  }
+
+  @enter_towns()
+}
+
+fn Field.forces_at(self, spot: Spot) -> List<Force> {
+  var forces = List<Force>()
+  for side in Side.all {
+    men = @columns.sum(column => if column.stands_at(spot, side) { column.men } else { 0 })
+    is_behind_walls = spot is :town(town) and @holders[town] == side
+    if men > 0 { forces.push(Force { side, men, is_behind_walls }) }
+  }
+
+  forces
+}
+
+fn Field.fight(edit self, take battle: Battle) {
+  for force in battle.forces { @suffer(battle, force) }
+  @battles.push(battle)
+}
+
+// Shares a side's toll among its columns by their size. Fractions carry over to the next column, so
+// the shares add up to the toll.
+fn Field.suffer(edit self, battle: Battle, force: Force) {
+  toll = force.toll(battle.forces)
+  is_beaten = not force.wins(battle.forces)
+  var carry = 0
+  for edit column in @columns {
+    if column.stands_at(battle.spot, force.side) {
+      due = toll * column.men + carry
+      column.men -= due / force.men
+      column.fallen += due / force.men
+      column.is_beaten = is_beaten
+      carry = due % force.men
+    }
+  }
+}
+
+// After the fighting, at most one side is still in play in each town.
+fn Field.enter_towns(edit self) {
+  for edit column in @columns {
+    if column.is_in_play() and column.spot is :town(town) {
+      column.last_town = town
+      if @holders[town] != column.side {
+        @holders[town] = column.side
+        column.captured.push(town)
+      }
+    }
+  }
+}
