@@ -1,4 +1,5 @@
 // Small maps and boards for tests of the rules.
+import random { Rng }
 import ./atlas { Atlas, Road, RoadLength, Town, TownId }
 import ./board { Board, Men, Post }
 import ./orders { Order, WaitHours }
@@ -18,4 +19,31 @@ pub fn board_of(posts: [Post]) -> Board { Board { posts } }
 
 pub fn send(men: Men, from: TownId, route: [TownId], wait_hours: WaitHours = 0) -> Order {
   Order { from, men, route, wait_hours }
+}
+
+// Orders that split each of a side's columns at random, and send the parts on random walks.
+pub fn random_orders(edit rng: Rng, atlas: Atlas, board: Board, side: Side) -> List<Order> {
+  var orders = List<Order>()
+  for from, post in board.posts {
+    var left = post.men_of(side)
+    while left > 0 and rng.chance(0.6) {
+      men = rng.between(1, left)
+      wait_hours = if rng.chance(0.3) { rng.between(0, 3) } else { 0 }
+      var route = List<TownId>(), at = from, arrival = 2 * wait_hours
+      loop {
+        next = rng.choice(atlas.neighbors(at)) else break
+        arrival += atlas.miles(at, next) else break
+        if arrival > 12 { break }
+        route.push(next)
+        at = next
+      }
+
+      if not route.is_empty() {
+        orders.push(Order { from, men, route, wait_hours })
+        left -= men
+      }
+    }
+  }
+
+  orders
 }
