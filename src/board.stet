@@ -24,6 +24,8 @@ pub fn Board.is_held(self, town: TownId, by: Side) -> Bool { @posts[town].holder
 
 pub fn Board.men_in(self, town: TownId, side: Side) -> Men { @posts[town].men_of(side) }
 
-pub fn Post.men_of(self, side: Side) -> Men { if @holder == side { @men } else { 0 } }
+pub fn Post.men_of(self, side: Side) -> Men {
+  if @holder == side { @men } else { 0 }
+}
 
 pub fn Board.town_count(self, side: Side) -> Size { @posts.count(post => post.holder == side) }

@@ -8,7 +8,10 @@ import ./side { Side }
 // Towns named A, B, C and so on in a row, with that much grain and roads of one length.
 pub fn row_of(grain: [u8], miles: RoadLength = 4) -> Atlas {
   Atlas {
-    towns: List.filled_by(grain.size, id => Town { name: "ABCDEFGH"[id..id + 1], grain: grain[id] }),
+    towns: List.filled_by(grain.size, id => Town {
+      name: "ABCDEFGH"[id..id + 1],
+      grain: grain[id],
+    }),
     roads: List.filled_by(grain.size - 1, id => Road { a: id, b: id + 1, miles }),
   }
 }

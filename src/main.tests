@@ -41,6 +41,26 @@ test "a campaign's settings are checked" with scenarios {
   })
 }
 
+test "a campaign and its map are shown only to its players" with scenarios {
+  with_server(() => {
+    (ann, bo) = (sign_up("ann"), sign_up("bo"))
+    id = ann.post("/campaigns", `{"title":"War","seed":7,"players":2}`).text_at("id")
+    expect ann.get("/campaigns/{id}").json_at("players")
+      == `[{"side":"red","name":"ann"},{"side":"blue"}]`
+    expect ann.get("/campaigns").text_at("campaigns.0.id") == id
+    map = ann.get("/campaigns/{id}/map")
+    expect map.int_at("towns.size") == 11 and map.text_at("towns.5.capital_of") == "blue"
+
+    expect bo.get("/campaigns").int_at("campaigns.size") == 0
+    expect bo.get("/campaigns/{id}").status() == 404
+    expect bo.get("/campaigns/{id}/map").status() == 404
+
+    // The seed alone decides the map.
+    other = bo.post("/campaigns", `{"title":"Feud","seed":7,"players":2}`).text_at("id")
+    expect bo.get("/campaigns/{other}/map").body == map.body
+  })
+}
+
 // The next two tests find each route by themselves, and start from what this sets up.
 fn set_up_customer(name: Str) -> Customer {
   (owner, spare) = (sign_up(name), log_in(name))

@@ -1,0 +1,30 @@
+// Who may see what. Handlers reach a campaign only through these functions, and don't test the
+// caller themselves.
+import error
+import server/http
+import server/saved_state { Tx }
+import ./campaign { Campaign }
+import ./side { Side }
+import ./state { State }
+
+// Who is asking.
+pub check Viewer { member_id: Text }
+
+pub fn viewer_for(caller: http.SignedIn<Text>) -> Viewer { Viewer { member_id: caller.id } }
+
+// Who a change is for, which a handler can't set.
+pub fn writer_for(tx: Tx) -> Viewer { Viewer { member_id: tx.user_id } }
+
+// A campaign, and the side that the viewer plays in it.
+pub data Seat { campaign_id: Text, campaign: Campaign, side: Side }
+
+// Someone else's campaign gets 404, as if it didn't exist.
+pub fn Viewer.seat(self, state: State, campaign_id: Str) -> Seat {
+  campaign = error.found(state.campaigns.get(campaign_id))
+  side = error.found(campaign.side_of(@member_id))
+  Seat { campaign_id, campaign, side }
+}
+
+pub fn Viewer.seats(self, state: State) -> List<Seat> {
+  state.campaigns.all_with_key(it => it.member, @member_id).keys().map(id => @seat(state, id))
+}

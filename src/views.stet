@@ -1,0 +1,58 @@
+// Campaigns and maps as players are sent them. These have their own types, so that a field that's
+// added to a stored row isn't sent by accident.
+import json { Json }
+import ./access { Seat }
+import ./atlas { Atlas }
+import ./side { Side }
+
+pub data CampaignView { id: Text, title: Text, seed: Int, you: Side, players: List<PlayerView> }
+pub CampaignView is Json
+
+// An empty seat has no name.
+pub data PlayerView { side: Side, name: Text? }
+
+pub fn campaign_view(seat: Seat) -> CampaignView {
+  campaign = seat.campaign
+  CampaignView {
+    id: seat.campaign_id,
+    title: campaign.title,
+    seed: campaign.seed,
+    you: seat.side,
+    players: campaign.sides().map(side => PlayerView { side, name: campaign.player(side)?.name }),
+  }
+}
+
+pub data MapView { towns: List<TownView> }
+pub MapView is Json
+
+pub data TownView {
+  name: Text,
+  grain: Int,
+  capital_of: Side?,
+  x: Int,
+  y: Int,
+  roads: List<RoadView>,
+}
+
+pub data RoadView { to: Text, miles: Int }
+
+pub fn map_view(atlas: Atlas) -> MapView {
+  var towns = List<TownView>()
+  for id, town in atlas.towns {
+    roads = atlas.neighbors(id).map(other => RoadView {
+      to: atlas.name(other),
+      miles: atlas.miles(id, other) else panic("a road leads to each neighbor"),
+    })
+
+    towns.push(TownView {
+      name: town.name,
+      grain: town.grain,
+      capital_of: town.capital_of,
+      x: town.x,
+      y: town.y,
+      roads,
+    })
+  }
+
+  MapView { towns }
+}
