@@ -28,3 +28,18 @@ pub fn Viewer.seat(self, state: State, campaign_id: Str) -> Seat {
 pub fn Viewer.seats(self, state: State) -> List<Seat> {
   state.campaigns.all_with_key(it => it.member, @member_id).keys().map(id => @seat(state, id))
 }
+
+// The id of the campaign that an invitation is to, while it still has an empty seat.
+pub fn Viewer.invited_to(self, state: State, invitation: Str) -> Text {
+  (id, campaign) = state.campaigns.find(it => it.invitation, invitation) else fail error.new(
+    404,
+    "No campaign is waiting for players under that invitation.",
+    code: "not_found",
+  )
+
+  if campaign.side_of(@member_id) is not none {
+    fail error.conflict("You already have a seat in this campaign.", code: "already_seated")
+  }
+
+  id
+}

@@ -1,9 +1,11 @@
-// The routes for opening campaigns and looking them up.
+// The routes for opening, joining, leaving and looking up campaigns.
+import codec
 import json { Json }
 import server/http { Created, Reply, Request, Response, SignedIn }
 import server/saved_state { Tx }
 import server/verbs { Verbs }
 import ./access
+import ./calendar { Calendar, DayCount, DaySeconds }
 import ./campaign { Campaign, Player, Seed, Title }
 import ./side { SideCount }
 import ./state { database }
@@ -11,18 +13,58 @@ import ./views { CampaignView, MapView }
 
 pub fn add_routes(edit router: http.Router<Text>) {
   router.write("POST /campaigns", open)
+  router.write("POST /seats", take_seat)
+  router.write("DELETE /campaigns/:id/seat", leave)
   router.read("GET /campaigns", list)
   router.read("GET /campaigns/:id", show)
   router.read("GET /campaigns/:id/map", show_map)
 }
 
-data NewCampaign is Json { title: Title, seed: Seed, players: SideCount = 6 }
+data NewCampaign is Json {
+  title: Title,
+  seed: Seed,
+  players: SideCount = 6,
+  days: DayCount = 20,
+  day_seconds: DaySeconds = 86_400,
+  deadlines_at: Moment? = none,
+}
 
 fn open(caller: SignedIn<Text>, request: Request, new: NewCampaign) -> Response {
+  invitation = codec.hex(Random.bytes(16))
   database.write(request, caller, (state, tx) => {
     id = tx.new_id()
-    state.campaigns.insert(id, Campaign(new.title, new.seed, new.players, player_for(tx)))
+    calendar = Calendar {
+      day_count: new.days,
+      day_seconds: new.day_seconds,
+      anchor: new.deadlines_at else tx.now,
+    }
+
+    state.campaigns.insert(
+      id,
+      Campaign(new.title, new.seed, new.players, calendar, invitation, player_for(tx)),
+    )
     Created(views.campaign_view(access.writer_for(tx).seat(state, id))).respond()
+  })
+}
+
+data Invited is Json { invitation: Text }
+
+fn take_seat(caller: SignedIn<Text>, request: Request, invited: Invited) -> Response {
+  database.write(request, caller, (state, tx) => {
+    viewer = access.writer_for(tx)
+    id = viewer.invited_to(state, invited.invitation)
+    var campaign = state.campaigns.get(id) else panic("an invitation's campaign is there")
+    campaign.admit(player_for(tx), tx.now)
+    state.campaigns.put(id, campaign)
+    Created(views.campaign_view(viewer.seat(state, id))).respond()
+  })
+}
+
+fn leave(caller: SignedIn<Text>, request: Request, id: Str) -> Response {
+  database.write(request, caller, (state, tx) => {
+    seat = access.writer_for(tx).seat(state, id)
+    state.unseat(seat.campaign_id, tx.user_id)
+    http.empty(204)
   })
 }
 

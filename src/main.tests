@@ -1,4 +1,6 @@
 // These tests run the real server on a simulated network, disk and clock.
+import json
+import tasks
 import server/access_test { Customer }
 import server/request_search
 import server/scenarios { Reply, TestClient, anonymous, as_user, day, kill, start, wait }
@@ -33,6 +35,9 @@ test "a campaign's settings are checked" with scenarios {
       `{"title":"War","seed":-1}`,
       `{"title":"War","seed":7,"players":1}`,
       `{"title":"War","seed":7,"players":7}`,
+      `{"title":"War","seed":7,"days":0}`,
+      `{"title":"War","seed":7,"day_seconds":0}`,
+      `{"title":"War","seed":7,"deadlines_at":"tonight"}`,
     ] {
       expect ann.post("/campaigns", body).status() == 400
     }
@@ -61,16 +66,77 @@ test "a campaign and its map are shown only to its players" with scenarios {
   })
 }
 
+fn open(host: TestClient, players: Int, days: Int = 20) -> Reply {
+  host.post(
+    "/campaigns",
+    json.object()
+      .put("title", "War")
+      .put("seed", 7)
+      .put("players", players)
+      .put("days", days)
+      .put("deadlines_at", "2027-03-01T22:00:00Z")
+      .finish(),
+  )
+}
+
+fn take_seat(guest: TestClient, opened: Reply) -> Reply {
+  guest.post("/seats", json.object().put("invitation", opened.text_at("invitation")).finish())
+}
+
+test "a campaign begins when its last seat is taken" with scenarios {
+  with_server(() => {
+    (ann, bo, cy, di) = (sign_up("ann"), sign_up("bo"), sign_up("cy"), sign_up("di"))
+    opened = open(ann, 3)
+    expect take_seat(ann, opened).status() == 409
+    expect bo.post("/seats", `{"invitation":"guess"}`).status() == 404
+    expect take_seat(bo, opened).text_at("status") == "gathering"
+
+    last = take_seat(cy, opened)
+    expect last.text_at("you") == "green" and last.text_at("status") == "marching"
+    expect last.int_at("day") == 1 and last.text_at("deadline").starts_with("2027-03-01T22:00:00")
+
+    // A seat that's given up after that stays empty.
+    expect bo.delete("/campaigns/{opened.text_at("id")}/seat").status() == 204
+    expect take_seat(di, opened).status() == 404
+  })
+}
+
+test "when two players reach for the last seat, one gets it" with scenarios {
+  with_server(() => {
+    opened = open(sign_up("ann"), 2)
+    guests = [sign_up("bo"), sign_up("cy")]
+    statuses =
+      simulate(only: [], () => tasks.map_index(2, i => take_seat(guests[i], opened).status()))
+    expect statuses.sorted() == [201, 404]
+  })
+}
+
+test "before it begins, a guest can give up a seat, and the host can call it off" with scenarios {
+  with_server(() => {
+    (ann, bo, cy) = (sign_up("ann"), sign_up("bo"), sign_up("cy"))
+    opened = open(ann, 3)
+    path = "/campaigns/{take_seat(bo, opened).text_at("id")}"
+    expect bo.delete("{path}/seat").status() == 204 and bo.get(path).status() == 404
+    expect take_seat(cy, opened).text_at("you") == "blue"
+
+    expect ann.delete("{path}/seat").status() == 204
+    expect cy.get(path).status() == 404 and take_seat(bo, opened).status() == 404
+  })
+}
+
 // The next two tests find each route by themselves, and start from what this sets up.
 fn set_up_customer(name: Str) -> Customer {
-  (owner, spare) = (sign_up(name), log_in(name))
-  Customer { people: [owner], leavers: [(spare, spare.new_request("POST", "/logout", ""))] }
+  (owner, spare, guest) = (sign_up(name), log_in(name), sign_up("{name}2"))
+  settings = json.object().put("title", "War of {name}").put("seed", 7).put("players", 2).finish()
+  _ = take_seat(guest, owner.post("/campaigns", settings))
+  _ = owner.post("/campaigns", settings)
+  Customer { people: [owner, guest], leavers: [(spare, spare.new_request("POST", "/logout", ""))] }
 }
 
 // This fails if one customer can see or change another's data.
 test "each route keeps customers apart" with scenarios {
   set_time_limit(5m)
-  access_test.run(with_server, set_up_customer)
+  access_test.run(with_server, set_up_customer, [:shared_input("POST /seats", "invitation")])
 }
 
 // This sends thousands of generated requests, and fails if one breaks a rule in state.stet, causes

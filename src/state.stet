@@ -4,10 +4,11 @@ import server/saved_state { Tx }
 import server/store
 import ./campaign { Campaign }
 
-pub data CampaignIndexes { member: store.Index<Text> }
+pub data CampaignIndexes { member: store.Index<Text>, invitation: store.Index<Text> }
 
 pub CampaignIndexes is store.Indexes<Text, Campaign> {
   fn add_keys(edit self, _id: Text, campaign: Campaign) {
+    if campaign.phase is :gathering { @invitation.add_unique(campaign.invitation) }
     for seat in campaign.seats {
       if seat is some(player) { @member.add(player.member_id) }
     }
@@ -22,9 +23,20 @@ pub State is store.Tables
 
 pub const database = saved_state.Database<State>.new()
 
-// Deletes a removed member's campaigns. The library calls it as that member.
+// Takes a member out of a campaign, if they're in it.
+pub fn State.unseat(edit self, campaign_id: Str, member_id: Str) {
+  var campaign = @campaigns.get(campaign_id) else return
+  side = campaign.side_of(member_id) else return
+  if campaign.vacate(side) {
+    @campaigns.put(campaign_id, campaign)
+  } else {
+    @campaigns.remove(campaign_id)
+  }
+}
+
+// Takes a removed member out of all their campaigns. The library calls it as that member.
 pub fn State.remove_member(edit self, edit tx: Tx, _member_id: Str) {
-  for id in @campaigns.all_with_key(it => it.member, tx.user_id).keys() { @campaigns.remove(id) }
+  for id in @campaigns.all_with_key(it => it.member, tx.user_id).keys() { @unseat(id, tx.user_id) }
 }
 
 pub State is saved_state.Stored {

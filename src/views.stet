@@ -5,7 +5,22 @@ import ./access { Seat }
 import ./atlas { Atlas }
 import ./side { Side }
 
-pub data CampaignView { id: Text, title: Text, seed: Int, you: Side, players: List<PlayerView> }
+pub type Status = gathering | marching
+
+pub data CampaignView {
+  id: Text,
+  title: Text,
+  seed: Int,
+  days: Int,
+  day_seconds: Int,
+  you: Side,
+  players: List<PlayerView>,
+  status: Status = :gathering,
+  invitation: Text? = none,
+  day: Int? = none,
+  deadline: Moment? = none,
+}
+
 pub CampaignView is Json
 
 // An empty seat has no name.
@@ -13,12 +28,24 @@ pub data PlayerView { side: Side, name: Text? }
 
 pub fn campaign_view(seat: Seat) -> CampaignView {
   campaign = seat.campaign
-  CampaignView {
+  view = CampaignView {
     id: seat.campaign_id,
     title: campaign.title,
     seed: campaign.seed,
+    days: campaign.calendar.day_count,
+    day_seconds: campaign.calendar.day_seconds,
     you: seat.side,
     players: campaign.sides().map(side => PlayerView { side, name: campaign.player(side)?.name }),
+  }
+
+  match campaign.phase {
+    :gathering => CampaignView { ..view, invitation: campaign.invitation }
+    :marching(turn) => CampaignView {
+      ..view,
+      status: :marching,
+      day: turn.day,
+      deadline: turn.deadline,
+    }
   }
 }
 
