@@ -2,18 +2,28 @@
 // caller themselves.
 import error
 import server/http
+import server/private_rows { Reader }
 import server/saved_state { Tx }
 import ./campaign { Campaign }
+import ./report { Report }
 import ./side { Side }
 import ./state { State }
 
-// Who is asking.
-pub check Viewer { member_id: Text }
+// Who is asking. The field is private, so that handlers can't read a row themselves.
+pub check Viewer { reader: Reader }
 
-pub fn viewer_for(caller: http.SignedIn<Text>) -> Viewer { Viewer { member_id: caller.id } }
+pub fn viewer_for(caller: http.SignedIn<Text>) -> Viewer {
+  claim result.reader.owner == caller.id
+
+  Viewer { reader: private_rows.read_as(caller.id) }
+}
 
 // Who a change is for, which a handler can't set.
-pub fn writer_for(tx: Tx) -> Viewer { Viewer { member_id: tx.user_id } }
+pub fn writer_for(tx: Tx) -> Viewer {
+  claim result.reader.owner == tx.user_id
+
+  Viewer { reader: private_rows.read_as(tx.user_id) }
+}
 
 // A campaign, and the side that the viewer plays in it.
 pub data Seat { campaign_id: Text, campaign: Campaign, side: Side }
@@ -21,12 +31,12 @@ pub data Seat { campaign_id: Text, campaign: Campaign, side: Side }
 // Someone else's campaign gets 404, as if it didn't exist.
 pub fn Viewer.seat(self, state: State, campaign_id: Str) -> Seat {
   campaign = error.found(state.campaigns.get(campaign_id))
-  side = error.found(campaign.side_of(@member_id))
+  side = error.found(campaign.side_of(@reader.owner))
   Seat { campaign_id, campaign, side }
 }
 
 pub fn Viewer.seats(self, state: State) -> List<Seat> {
-  state.campaigns.all_with_key(it => it.member, @member_id).keys().map(id => @seat(state, id))
+  state.campaigns.all_with_key(it => it.member, @reader.owner).keys().map(id => @seat(state, id))
 }
 
 // The id of the campaign that an invitation is to, while it still has an empty seat.
@@ -37,9 +47,19 @@ pub fn Viewer.invited_to(self, state: State, invitation: Str) -> Text {
     code: "not_found",
   )
 
-  if campaign.side_of(@member_id) is not none {
+  if campaign.side_of(@reader.owner) is not none {
     fail error.conflict("You already have a seat in this campaign.", code: "already_seated")
   }
 
   id
+}
+
+pub fn Viewer.report(self, state: State, campaign_id: Str, day: Int) -> Report? {
+  stored = try state.reports.get((campaign_id, @reader.owner, day))
+  stored.read(@reader)
+}
+
+pub fn Viewer.latest_report(self, state: State, campaign_id: Str) -> Report? {
+  newest = state.reports.all().under((campaign_id, @reader.owner)).reversed().limit(1).values()
+  (try newest.first()).read(@reader)
 }

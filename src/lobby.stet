@@ -7,6 +7,7 @@ import server/verbs { Verbs }
 import ./access
 import ./calendar { Calendar, DayCount, DaySeconds }
 import ./campaign { Campaign, Player, Seed, Title }
+import ./referee
 import ./side { SideCount }
 import ./state { database }
 import ./views { CampaignView, MapView }
@@ -55,6 +56,7 @@ fn take_seat(caller: SignedIn<Text>, request: Request, invited: Invited) -> Resp
     id = viewer.invited_to(state, invited.invitation)
     var campaign = state.campaigns.get(id) else panic("an invitation's campaign is there")
     campaign.admit(player_for(tx), tx.now)
+    if campaign.phase is :marching(_) { referee.begin(edit state, id, campaign) }
     state.campaigns.put(id, campaign)
     Created(views.campaign_view(viewer.seat(state, id))).respond()
   })

@@ -8,14 +8,27 @@ import server/auth
 import server/config
 import server/http
 import server/members
+import server/private_rows
 import server/saved_state
+import ./access
 import ./accounts
 import ./lobby
+import ./play
+import ./referee
 import ./state { database }
+
+// A private row can be read only by its owner, or by the referee at a deadline.
+claim never uses private_rows.read_as except [
+  access.viewer_for,
+  access.writer_for,
+  referee.play_day,
+]
 
 fn add_routes(edit router: http.Router<Text>) {
   accounts.add_routes(edit router)
   lobby.add_routes(edit router)
+  play.add_routes(edit router)
+  referee.add_job(edit router)
   router.health("/healthz", () => true)
 }
 

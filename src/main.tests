@@ -124,6 +124,43 @@ test "before it begins, a guest can give up a seat, and the host can call it off
   })
 }
 
+// Ann plays red and Bo plays blue. Scenes start at 09:00, so the first deadline is 13 hours away.
+data Duel { ann: TestClient, bo: TestClient, path: Text }
+
+fn duel(days: Int = 20) -> Duel {
+  (ann, bo) = (sign_up("ann"), sign_up("bo"))
+  Duel { ann, bo, path: "/campaigns/{take_seat(bo, open(ann, 2, days)).text_at("id")}" }
+}
+
+test "each deadline brings a report" with scenarios {
+  with_server(() => {
+    Duel { ann, bo, path } = duel()
+    wait(12h)
+    expect ann.get("{path}/report").int_at("day") == 0
+    expect ann.get("{path}/days/1/report").status() == 404
+
+    wait(1h)
+    expect ann.get(path).int_at("day") == 2
+    expect ann.get("{path}/report").body == ann.get("{path}/days/1/report").body
+    expect ann.get("{path}/days/0/report").int_at("roll.present") == 40
+    expect bo.get("{path}/report").text_at("side") == "blue"
+    expect sign_up("cy").get("{path}/report").status() == 404
+  })
+}
+
+test "an outage costs the players one day, however long it is" with scenarios {
+  with_server(() => {
+    Duel { ann, path, .. } = duel()
+    kill()
+    wait(4 * day + 12h)
+    start([])
+    wait(2h)
+    campaign = ann.get(path)
+    expect campaign.int_at("day") == 2
+    expect campaign.text_at("deadline").starts_with("2027-03-06T22:00:00")
+  })
+}
+
 // The next two tests find each route by themselves, and start from what this sets up.
 fn set_up_customer(name: Str) -> Customer {
   (owner, spare, guest) = (sign_up(name), log_in(name), sign_up("{name}2"))

@@ -1,36 +1,61 @@
 // The stored data, and the rules that it follows. Rows are kept in memory, and each change is
 // synced to a log on disk before its response is sent.
+import server/private_rows { Private }
 import server/saved_state { Tx }
 import server/store
-import ./campaign { Campaign }
+import ./board { Board }
+import ./campaign { Campaign, Turn }
+import ./report { Report }
 
-pub data CampaignIndexes { member: store.Index<Text>, invitation: store.Index<Text> }
+pub data CampaignIndexes {
+  member: store.Index<Text>,
+  invitation: store.Index<Text>,
+  deadline: store.Due,
+}
 
 pub CampaignIndexes is store.Indexes<Text, Campaign> {
   fn add_keys(edit self, _id: Text, campaign: Campaign) {
-    if campaign.phase is :gathering { @invitation.add_unique(campaign.invitation) }
+    match campaign.phase {
+      :gathering => @invitation.add_unique(campaign.invitation)
+      :marching(turn) => @deadline.add(turn.deadline)
+    }
+
     for seat in campaign.seats {
       if seat is some(player) { @member.add(player.member_id) }
     }
   }
 }
 
+// A campaign's id, a member's id and a day.
+pub type PlayerDay = (Text, Text, Int)
+
 pub type State {
   pub campaigns: store.Table<Text, Campaign, store.InMemory, CampaignIndexes> = store.Table(),
+  // A board's owner is its campaign, so no member can read it.
+  pub boards: store.Table<Text, Private<Board>> = store.Table(),
+  pub reports: store.Table<PlayerDay, Private<Report>> = store.Table(),
 }
 
 pub State is store.Tables
 
 pub const database = saved_state.Database<State>.new()
 
-// Takes a member out of a campaign, if they're in it.
+fn State.turn(self, campaign_id: Str) -> Turn? {
+  campaign = try @campaigns.get(campaign_id)
+  if campaign.phase is :marching(turn) { turn } else { none }
+}
+
+// Takes a member out of a campaign, if they're in it, and deletes what was kept for them.
 pub fn State.unseat(edit self, campaign_id: Str, member_id: Str) {
+  State { campaigns: _, boards: _, reports: _ } = self  // A new table has to be listed here.
   var campaign = @campaigns.get(campaign_id) else return
   side = campaign.side_of(member_id) else return
+  _ = @reports.remove_range(:under((campaign_id, member_id)))
   if campaign.vacate(side) {
     @campaigns.put(campaign_id, campaign)
   } else {
     @campaigns.remove(campaign_id)
+    @boards.remove(campaign_id)
   }
 }
 
@@ -46,7 +71,19 @@ pub State is saved_state.Stored {
   // saved.
   fn rules(before: State, after: State, edit tx: Tx) {
     // A new table won't compile until it's listed here.
-    State { campaigns } = after
+    State { campaigns, boards, reports } = after
+
+    moves_on_time = boards.all_changes(before.boards, (id, was, now) => {
+      was is none or now is none or (before.turn(id) is some(turn) and tx.now >= turn.deadline)
+    })
+
+    tx.guard_rule("nobody moves before the deadline", moves_on_time)
+
+    reports_stand = reports.all_changes(before.reports, ((_, member_id, _), was, now) => {
+      now is none or (was is none and now?.owner == member_id)
+    })
+
+    tx.guard_rule("a report is written once, for its own player", reports_stand)
 
     seat_count = campaigns.count_by(it => it.member, tx.user_id)
     tx.guard_rule(

@@ -1,0 +1,52 @@
+// Sets out a campaign's board, and plays each day at its deadline. No other code can read a board.
+import server/http
+import server/jobs
+import server/private_rows { Private }
+import server/saved_state { Tx }
+import ./board { Board }
+import ./campaign { Campaign, Turn }
+import ./day
+import ./report { Report }
+import ./side { Side }
+import ./state { database, State }
+
+pub fn add_job(edit router: http.Router<Text>) {
+  router.background(() => {
+    jobs.when_due(database, state => state.campaigns.times(it => it.deadline), play_day)
+  })
+}
+
+// Call this in the change that fills the last seat.
+pub fn begin(edit state: State, id: Str, campaign: Campaign) {
+  board = Board.opening(campaign.atlas)
+  send_reports(edit state, id, campaign, side => report.opening(campaign.atlas, board, side))
+  state.boards.insert(id, Private(id, board))
+}
+
+// This is one change, so a day is played once, or not at all until the server is back.
+fn play_day(edit state: State, edit tx: Tx, id: Str) {
+  var campaign = state.campaigns.get(id) else panic("a campaign that's due is there")
+  :marching(turn) = copy campaign.phase else panic("a campaign with a deadline is marching")
+  stored = state.boards.get(id) else panic("a campaign that has begun has a board")
+  dawn = stored.read(private_rows.read_as(id)) else panic("a board belongs to its campaign")
+
+  today = day.resolve(campaign.atlas, dawn, Map())
+  send_reports(
+    edit state,
+    id,
+    campaign,
+    side => report.write(campaign.atlas, today, turn.day, side),
+  )
+  state.boards.put(id, Private(id, today.night))
+  campaign.phase =
+    :marching(Turn { day: turn.day + 1, deadline: campaign.calendar.next_deadline(tx.now) })
+  state.campaigns.put(id, campaign)
+}
+
+fn send_reports(edit state: State, id: Str, campaign: Campaign, report_for: fn(Side) -> Report) {
+  for side in campaign.sides() {
+    player = campaign.player(side) else continue
+    news = report_for(side)
+    state.reports.insert((id, player.member_id, news.day), Private(player.member_id, news))
+  }
+}
