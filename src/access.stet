@@ -5,6 +5,7 @@ import server/http
 import server/private_rows { Reader }
 import server/saved_state { Tx }
 import ./campaign { Campaign }
+import ./orders { Order }
 import ./report { Report }
 import ./side { Side }
 import ./state { State }
@@ -62,4 +63,9 @@ pub fn Viewer.report(self, state: State, campaign_id: Str, day: Int) -> Report? 
 pub fn Viewer.latest_report(self, state: State, campaign_id: Str) -> Report? {
   newest = state.reports.all().under((campaign_id, @reader.owner)).reversed().limit(1).values()
   (try newest.first()).read(@reader)
+}
+
+pub fn Viewer.orders(self, state: State, campaign_id: Str, day: Int) -> List<Order>? {
+  stored = try state.orders.get((campaign_id, @reader.owner, day))
+  stored.read(@reader)
 }

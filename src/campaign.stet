@@ -67,3 +67,8 @@ pub fn Campaign.side_of(self, member_id: Str) -> Side? {
   index = try @seats.find_where(seat => seat is some(player) and player.member_id == member_id)
   Side.all[index]
 }
+
+// This looks at the time too, since the referee may be late.
+pub fn Campaign.takes_orders(self, day: Int, now: Moment) -> Bool {
+  @phase is :marching(turn) and turn.day == day and now < turn.deadline
+}

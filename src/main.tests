@@ -3,7 +3,10 @@ import json
 import tasks
 import server/access_test { Customer }
 import server/request_search
-import server/scenarios { Reply, TestClient, anonymous, as_user, day, kill, start, wait }
+import server/scenarios {
+  Reply, TestClient, anonymous, as_user, becomes_true, day, kill, set_disk_fault, start, wait,
+}
+import server/two_worlds
 
 fn with_server(scenario: fn()) { scenarios.run(main, scenario) }
 
@@ -161,11 +164,130 @@ test "an outage costs the players one day, however long it is" with scenarios {
   })
 }
 
+fn march(from: Str, men: Int, route: List<Text>, wait_hours: Int = 0) -> Text {
+  order = json.object().put("from", from).put("men", men).put("route", route)
+  "\{\"orders\":[{order.put("wait_hours", wait_hours).finish()}]}"
+}
+
+// On the map of seed 7, red starts in Gorbury and blue in Hartcombe. One way between them is
+// Gorbury, 4 miles, Bargate, 4 miles, Jarby, 6 miles, Langton, 6 miles, Hartcombe.
+const red_to_jarby = march("Gorbury", 30, ["Bargate", "Jarby"])
+const blue_to_jarby = march("Hartcombe", 20, ["Langton", "Jarby"])
+
+test "columns meet on a road, and it doesn't matter who sent orders first" with scenarios {
+  with_server(() => {
+    Duel { ann, bo, path } = duel()
+    (cy, di) = (sign_up("cy"), sign_up("di"))
+    mirror = "/campaigns/{take_seat(di, open(cy, 2)).text_at("id")}"
+    days = [
+      (red_to_jarby, march("Hartcombe", 20, ["Langton"])),
+      (march("Jarby", 30, ["Langton"]), march("Langton", 20, ["Jarby"], wait_hours: 1)),
+    ]
+
+    for index, (red, blue) in days {
+      orders = "days/{index + 1}/orders"
+      expect ann.put("{path}/{orders}", red).status() == 200
+      expect bo.put("{path}/{orders}", blue).status() == 200
+      expect di.put("{mirror}/{orders}", blue).status() == 200
+      expect cy.put("{mirror}/{orders}", red).status() == 200
+      wait(day)
+      expect ann.get("{path}/report").body == cy.get("{mirror}/report").body
+      expect bo.get("{path}/report").body == di.get("{mirror}/report").body
+    }
+
+    report = bo.get("{path}/report")
+    expect report.int_at("battles.0.minutes_after_dawn") == 120
+    expect report.json_at("battles.0.place")
+      == `{"road":{"from":"Jarby","to":"Langton","miles_along":4}}`
+    expect report.int_at("roll.fallen") == 10 and report.text_at("columns.1.camp") == "Hartcombe"
+  })
+}
+
+test "later orders replace earlier ones, unless they're refused" with scenarios {
+  with_server(() => {
+    Duel { ann, bo, path } = duel()
+    orders = "{path}/days/1/orders"
+    expect ann.put(orders, red_to_jarby).status() == 200
+    expect ann.put(orders, march("gorbury", 5, ["THORNMERE"])).status() == 200
+    for (body, code) in [
+      (march("Gorbury", 41, ["Bargate"]), "too_few_men"),
+      (blue_to_jarby, "too_few_men"),
+      (march("Gorbury", 5, ["Jarby"]), "no_road"),
+      (march("Gorbury", 5, ["Atlantis"]), "no_town"),
+      (march("Gorbury", 5, ["Halmere"], wait_hours: 2), "too_far"),
+      (march("Gorbury", 0, ["Bargate"]), "no_march"),
+    ] {
+      refused = ann.put(orders, body)
+      expect refused.status() == 400 and refused.text_at("error") == code
+    }
+
+    expect ann.get(orders).body == march("Gorbury", 5, ["Thornmere"])
+    expect bo.get(orders).status() == 404
+    wait(day)
+    expect ann.get("{path}/report").json_at("columns.0.captured") == `["Thornmere"]`
+  })
+}
+
+test "orders are taken only for the open day, until its deadline" with scenarios {
+  with_server(() => {
+    Duel { ann, path, .. } = duel()
+    waiting = "/campaigns/{open(ann, 2).text_at("id")}"
+    expect ann.put("{waiting}/days/1/orders", red_to_jarby).text_at("error") == "too_early"
+    expect ann.put("{path}/days/2/orders", red_to_jarby).text_at("error") == "too_early"
+
+    // The referee can't save the day while the disk is failing, but the deadline still holds.
+    wait(12h)
+    set_disk_fault(:full)
+    wait(1h)
+    set_disk_fault(:ok)
+    expect ann.put("{path}/days/1/orders", red_to_jarby).text_at("error") == "too_late"
+    expect becomes_true(15m, () => ann.get(path).int_at("day") == 2)
+    expect ann.put("{path}/days/1/orders", red_to_jarby).text_at("error") == "too_late"
+  })
+}
+
+// This runs many times, with crashes, power losses, a full disk and failed syncs.
+test "whatever fails, accepted orders are carried out, and a day is played once" with scenarios {
+  with_server(() => {
+    Duel { ann, bo, path } = duel()
+    players = [(ann, red_to_jarby), (bo, blue_to_jarby)]
+    wait(12h + 58m)
+    replies = simulate(() => {
+      sent = tasks.map_index(2, i => players[i].0.put("{path}/days/1/orders", players[i].1))
+      wait(3m)
+      sent
+    })
+
+    expect becomes_true(15m, () => ann.get(path).int_at("day") == 2)
+    for i, (player, _) in players {
+      report = player.get("{path}/report")
+      expect report.int_at("day") == 1 and report.int_at("roll.at_dawn") == 40
+      if replies[i].end is :status(200) { expect report.text_at("columns.0.route.1") == "Jarby" }
+    }
+  })
+}
+
+// This runs in two worlds, and fails if Bo or a guest is sent anything different by any route.
+test "nobody else can tell what Ann ordered, or see a march that's out of sight" with scenarios {
+  is_played = each(false, true)
+  two_worlds.run(with_server, worlds => {
+    Duel { ann, bo, path } = duel()
+    _ = worlds.secretly(
+      owner: ann,
+      outsiders: [bo, anonymous()],
+      () => ann.put("{path}/days/1/orders", red_to_jarby),
+    )
+    if is_played { wait(day) }
+    worlds.also_get(["{path}/days/1/orders", "{path}/days/1/report"])
+  })
+}
+
 // The next two tests find each route by themselves, and start from what this sets up.
 fn set_up_customer(name: Str) -> Customer {
   (owner, spare, guest) = (sign_up(name), log_in(name), sign_up("{name}2"))
   settings = json.object().put("title", "War of {name}").put("seed", 7).put("players", 2).finish()
-  _ = take_seat(guest, owner.post("/campaigns", settings))
+  id = take_seat(guest, owner.post("/campaigns", settings)).text_at("id")
+  _ = owner.put("/campaigns/{id}/days/1/orders", red_to_jarby)
   _ = owner.post("/campaigns", settings)
   Customer { people: [owner, guest], leavers: [(spare, spare.new_request("POST", "/logout", ""))] }
 }

@@ -18,7 +18,7 @@ pub data Milestone { from: TownId, to: TownId, miles_along: Int }
 // that come from either end.
 pub type Spot = town(TownId) | road(Milestone)
 
-pub type Flaw = no_march | no_road(TownId, TownId) | too_far | too_few_men
+pub type Flaw = no_march | no_road(leg: Size) | too_far | too_few_men
 
 pub data Refusal { order_index: Int, flaw: Flaw }
 
@@ -38,8 +38,8 @@ pub fn refusal(atlas: Atlas, men_by_town: [Men], orders: [Order]) -> Refusal? {
 fn Order.flaw(self, atlas: Atlas) -> Flaw? {
   if @men == 0 or @route.is_empty() { return :no_march }
   var at = @from, arrival = @wait_hours * ticks_per_hour
-  for next in @route {
-    arrival += atlas.miles(at, next) else return :no_road(at, next)
+  for leg, next in @route {
+    arrival += atlas.miles(at, next) else return :no_road(leg)
     if arrival > ticks_per_day { return :too_far }
     at = next
   }

@@ -10,8 +10,8 @@ test "an order has to follow roads, and end by dusk" {
   expect flaw_in([send(10, 0, [1], wait_hours: 4)]) is none
   expect flaw_in([send(10, 0, [1, 2, 3, 4])]) == :too_far
   expect flaw_in([send(10, 0, [1], wait_hours: 5)]) == :too_far
-  expect flaw_in([send(10, 0, [1, 3])]) == :no_road(1, 3)
-  expect flaw_in([send(10, 0, [0])]) == :no_road(0, 0)
+  expect flaw_in([send(10, 0, [1, 3])]) == :no_road(1)
+  expect flaw_in([send(10, 0, [0])]) == :no_road(0)
   expect flaw_in([send(10, 0, [])]) == :no_march
   expect flaw_in([send(0, 0, [1])]) == :no_march
 }

@@ -1,14 +1,22 @@
 // The routes for a player's evening.
 import error
-import server/http { Request, SignedIn }
+import json { Json }
+import server/http { Request, Response, SignedIn }
+import server/private_rows { Private }
 import server/verbs { Verbs }
 import ./access
+import ./atlas { Atlas, TownId }
+import ./board { Men }
+import ./campaign { Phase }
+import ./orders { Order, Refusal, WaitHours, ticks_per_day }
 import ./report { Report }
 import ./state { database }
 
 pub fn add_routes(edit router: http.Router<Text>) {
   router.read("GET /campaigns/:id/report", latest_report)
   router.read("GET /campaigns/:id/days/:day/report", report_of_day)
+  router.read("GET /campaigns/:id/days/:day/orders", show_orders)
+  router.write("PUT /campaigns/:id/days/:day/orders", send_orders)
 }
 
 fn latest_report(caller: SignedIn<Text>, request: Request, id: Str) -> Report {
@@ -17,4 +25,101 @@ fn latest_report(caller: SignedIn<Text>, request: Request, id: Str) -> Report {
 
 fn report_of_day(caller: SignedIn<Text>, request: Request, id: Str, day: Int) -> Report {
   database.read(request, state => error.found(access.viewer_for(caller).report(state, id, day)))
+}
+
+// Players write orders with the names of towns.
+data WrittenOrder { from: Text, men: Men, route: List<Text>, wait_hours: WaitHours = 0 }
+type WrittenOrders = List<WrittenOrder> where it.size <= 100, "can have at most 100 orders"
+data Dispatch is Json { orders: WrittenOrders }
+
+fn show_orders(caller: SignedIn<Text>, request: Request, id: Str, day: Int) -> Dispatch {
+  database.read(request, state => {
+    viewer = access.viewer_for(caller)
+    atlas = viewer.seat(state, id).campaign.atlas
+    written(atlas, error.found(viewer.orders(state, id, day)))
+  })
+}
+
+// Replaces the caller's orders for that day. The path names the day, so that orders which arrive
+// late can't be taken for the next one's.
+fn send_orders(
+  caller: SignedIn<Text>,
+  request: Request,
+  id: Str,
+  day: Int,
+  dispatch: Dispatch,
+) -> Response {
+  database.write(request, caller, (state, tx) => {
+    viewer = access.writer_for(tx)
+    campaign = viewer.seat(state, id).campaign
+    if not campaign.takes_orders(day, tx.now) { fail why_closed(campaign.phase, day) }
+
+    // They're checked against the player's own report, so a refusal gives nothing else away.
+    known = viewer.latest_report(state, id) else panic("a player gets a report when play begins")
+    given = read_orders(campaign.atlas, dispatch)
+    if orders.refusal(campaign.atlas, known.men_by_town(campaign.atlas), given) is some(refusal) {
+      fail explain(refusal)
+    }
+
+    state.orders.put((id, tx.user_id, day), Private(tx.user_id, given))
+    http.json_of(200, written(campaign.atlas, given))
+  })
+}
+
+fn why_closed(phase: Phase, day: Int) -> error.Error {
+  match phase {
+    :gathering => error.conflict("The campaign is still waiting for players.", code: "too_early")
+    :marching(turn) if day > turn.day =>
+      error.conflict("It's only day {turn.day}.", code: "too_early")
+    :marching(_) => error.conflict("That day's deadline has passed.", code: "too_late")
+  }
+}
+
+fn read_orders(atlas: Atlas, dispatch: Dispatch) -> List<Order> {
+  var given = List<Order>()
+  for index, order in dispatch.orders {
+    from = town_named(atlas, order.from, index)
+    route = order.route.map(name => town_named(atlas, name, index))
+    given.push(Order { from, men: order.men, route, wait_hours: order.wait_hours })
+  }
+
+  given
+}
+
+fn town_named(atlas: Atlas, name: Str, order_index: Int) -> TownId {
+  atlas.find(name) else fail error.bad_request(
+    "Order {order_index + 1} names a town that isn't on the map.",
+    code: "no_town",
+  )
+}
+
+fn explain(refusal: Refusal) -> error.Error {
+  number = refusal.order_index + 1
+  match refusal.flaw {
+    :no_march =>
+      error.bad_request("Order {number} needs a route and at least one man.", code: "no_march")
+    :no_road(leg) => error.bad_request(
+      "No road leads to stop {leg + 1} of order {number} from the town before it.",
+      code: "no_road",
+    )
+    :too_far => error.bad_request(
+      "Order {number} can't be marched by dusk. A day is {ticks_per_day} miles, less 2 for each hour of waiting.",
+      code: "too_far",
+    )
+    :too_few_men => error.bad_request(
+      "Order {number} needs more men than you have left in that town.",
+      code: "too_few_men",
+    )
+  }
+}
+
+fn written(atlas: Atlas, given: [Order]) -> Dispatch {
+  Dispatch {
+    orders: given.map(order => WrittenOrder {
+      from: atlas.name(order.from),
+      men: order.men,
+      route: order.route.map(town => atlas.name(town)),
+      wait_hours: order.wait_hours,
+    }),
+  }
 }

@@ -6,6 +6,7 @@ import server/saved_state { Tx }
 import ./board { Board }
 import ./campaign { Campaign, Turn }
 import ./day
+import ./orders { Order }
 import ./report { Report }
 import ./side { Side }
 import ./state { database, State }
@@ -30,7 +31,15 @@ fn play_day(edit state: State, edit tx: Tx, id: Str) {
   stored = state.boards.get(id) else panic("a campaign that has begun has a board")
   dawn = stored.read(private_rows.read_as(id)) else panic("a board belongs to its campaign")
 
-  today = day.resolve(campaign.atlas, dawn, Map())
+  var given = Map<Side, List<Order>>()
+  for side in campaign.sides() {
+    player = campaign.player(side) else continue
+    sealed = state.orders.get((id, player.member_id, turn.day)) else continue
+    given[side] = sealed.read(private_rows.read_as(player.member_id))
+      else panic("orders belong to their player")
+  }
+
+  today = day.resolve(campaign.atlas, dawn, given)
   send_reports(
     edit state,
     id,

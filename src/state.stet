@@ -5,6 +5,7 @@ import server/saved_state { Tx }
 import server/store
 import ./board { Board }
 import ./campaign { Campaign, Turn }
+import ./orders { Order }
 import ./report { Report }
 
 pub data CampaignIndexes {
@@ -33,6 +34,7 @@ pub type State {
   pub campaigns: store.Table<Text, Campaign, store.InMemory, CampaignIndexes> = store.Table(),
   // A board's owner is its campaign, so no member can read it.
   pub boards: store.Table<Text, Private<Board>> = store.Table(),
+  pub orders: store.Table<PlayerDay, Private<List<Order>>> = store.Table(),
   pub reports: store.Table<PlayerDay, Private<Report>> = store.Table(),
 }
 
@@ -47,9 +49,11 @@ fn State.turn(self, campaign_id: Str) -> Turn? {
 
 // Takes a member out of a campaign, if they're in it, and deletes what was kept for them.
 pub fn State.unseat(edit self, campaign_id: Str, member_id: Str) {
-  State { campaigns: _, boards: _, reports: _ } = self  // A new table has to be listed here.
+  // A new table won't compile until it's listed here.
+  State { campaigns: _, boards: _, orders: _, reports: _ } = self
   var campaign = @campaigns.get(campaign_id) else return
   side = campaign.side_of(member_id) else return
+  _ = @orders.remove_range(:under((campaign_id, member_id)))
   _ = @reports.remove_range(:under((campaign_id, member_id)))
   if campaign.vacate(side) {
     @campaigns.put(campaign_id, campaign)
@@ -71,7 +75,19 @@ pub State is saved_state.Stored {
   // saved.
   fn rules(before: State, after: State, edit tx: Tx) {
     // A new table won't compile until it's listed here.
-    State { campaigns, boards, reports } = after
+    State { campaigns, boards, orders, reports } = after
+
+    own_orders = orders.all_changes(before.orders, ((_, member_id, _), _, now) => {
+      member_id == tx.user_id and (now is none or now?.owner == member_id)
+    })
+
+    tx.guard_rule("a player can change only their own orders", own_orders)
+
+    sent_in_time = orders.all_changes(before.orders, ((id, _, day), _, now) => {
+      now is none or (before.turn(id) is some(turn) and turn.day == day and tx.now < turn.deadline)
+    })
+
+    tx.guard_rule("orders are sent before their day's deadline", sent_in_time)
 
     moves_on_time = boards.all_changes(before.boards, (id, was, now) => {
       was is none or now is none or (before.turn(id) is some(turn) and tx.now >= turn.deadline)

@@ -39,6 +39,23 @@ fn under_way() -> State {
 
 const deadline = Moment.epoch() + 60s
 
+fn order_nothing(edit state: State, member_id: Str, day: Int, owner: Str) {
+  state.orders.put(("c", member_id, day), Private(owner, List<Order>()))
+}
+
+test "a player can change only their own orders" {
+  now = Moment.epoch()
+  expect is_allowed(under_way(), "ann", now, state => order_nothing(edit state, "ann", 1, "ann"))
+  expect not is_allowed(under_way(), "bo", now, state => order_nothing(edit state, "ann", 1, "ann"))
+  expect not is_allowed(under_way(), "ann", now, state => order_nothing(edit state, "ann", 1, "bo"))
+}
+
+test "orders are sent before their day's deadline" {
+  (now, day) = each((deadline - 1ms, 1), (deadline, 1), (deadline - 1ms, 2))
+  expect is_allowed(under_way(), "ann", now, state => order_nothing(edit state, "ann", day, "ann"))
+    == (now < deadline and day == 1)
+}
+
 test "nobody moves before the deadline" {
   moved = Private("c", Board { posts: [] })
   expect is_allowed(under_way(), "", deadline, state => state.boards.put("c", moved))
@@ -60,7 +77,9 @@ test "a report is written once, for its own player" {
 
 test "nothing is kept of a removed member, or of a campaign that everyone has left" {
   var state = under_way(), tx = saved_state.fake_tx("ann", Moment.epoch())
+  order_nothing(edit state, "ann", 1, "ann")
   state.remove_member(edit tx, "ann")
+  expect state.orders.size() == 0
   expect state.reports.all().keys() == [("c", "bo", 0)]
   expect state.campaigns.get("c")?.seats == [none, player("bo")]
   state.unseat("c", "bo")
