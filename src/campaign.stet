@@ -1,8 +1,10 @@
 // A campaign's map and players, and how far it has got.
 import ./atlas { Atlas }
+import ./board { Board }
 import ./calendar { Calendar }
 import ./side { Side, SideCount }
 import ./survey
+import ./victory { Standing }
 
 pub type Title = Text where 1 <= it.char_count() <= 80
 
@@ -14,7 +16,9 @@ pub data Player { member_id: Text, name: Text }
 // The day that's open for orders.
 pub data Turn { day: Int, deadline: Moment }
 
-pub type Phase = gathering | marching(Turn)
+pub data Ending { last_day: Int, standings: List<Standing> }
+
+pub type Phase = gathering | marching(Turn) | over(Ending)
 
 pub data Campaign {
   title: Title,
@@ -49,6 +53,15 @@ pub fn Campaign.admit(edit self, take player: Player, now: Moment) {
   @seats[index] = player
   if @seats.all(seat => seat is not none) {
     @phase = :marching(Turn { day: 1, deadline: @calendar.next_deadline(now) })
+  }
+}
+
+// Opens the next day for orders, unless the one that has just been played ends the campaign.
+pub fn Campaign.end_day(edit self, day: Int, night: Board, now: Moment) {
+  seated = @sides().filter(side => @player(side) is not none)
+  @phase = match victory.verdict(night, @sides(), seated, day == @calendar.day_count) {
+    some(standings) => :over(Ending { last_day: day, standings })
+    none => :marching(Turn { day: day + 1, deadline: @calendar.next_deadline(now) })
   }
 }
 

@@ -246,6 +246,31 @@ test "orders are taken only for the open day, until its deadline" with scenarios
   })
 }
 
+test "after the last day, everyone sees who won" with scenarios {
+  with_server(() => {
+    Duel { ann, bo, path } = duel(days: 1)
+    expect ann.put("{path}/days/1/orders", red_to_jarby).status() == 200
+    wait(3 * day)
+    expect bo.get(path).text_at("status") == "over" and bo.get("{path}/report").int_at("day") == 1
+    expect bo.get(path).json_at("standings")
+      == `[{"side":"red","towns":3,"won":true},{"side":"blue","towns":1,"won":false}]`
+    expect bo.put("{path}/days/2/orders", blue_to_jarby).text_at("error") == "too_late"
+  })
+}
+
+test "a player who resigns or deletes their account loses their orders and the war" with scenarios {
+  deletes_account = each(false, true)
+  with_server(() => {
+    Duel { ann, bo, path } = duel()
+    expect ann.put("{path}/days/1/orders", red_to_jarby).status() == 200
+    expect ann.delete(if deletes_account { "/me" } else { "{path}/seat" }).status() == 204
+    wait(day)
+    expect bo.get(path).json_at("standings")
+      == `[{"side":"red","towns":1,"won":false},{"side":"blue","towns":1,"won":true}]`
+    expect not bo.get(path).contains("ann")
+  })
+}
+
 // This runs many times, with crashes, power losses, a full disk and failed syncs.
 test "whatever fails, accepted orders are carried out, and a day is played once" with scenarios {
   with_server(() => {

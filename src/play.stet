@@ -72,6 +72,7 @@ fn why_closed(phase: Phase, day: Int) -> error.Error {
     :marching(turn) if day > turn.day =>
       error.conflict("It's only day {turn.day}.", code: "too_early")
     :marching(_) => error.conflict("That day's deadline has passed.", code: "too_late")
+    :over(_) => error.conflict("The campaign is over.", code: "too_late")
   }
 }
 

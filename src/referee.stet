@@ -4,7 +4,7 @@ import server/jobs
 import server/private_rows { Private }
 import server/saved_state { Tx }
 import ./board { Board }
-import ./campaign { Campaign, Turn }
+import ./campaign { Campaign }
 import ./day
 import ./orders { Order }
 import ./report { Report }
@@ -47,8 +47,7 @@ fn play_day(edit state: State, edit tx: Tx, id: Str) {
     side => report.write(campaign.atlas, today, turn.day, side),
   )
   state.boards.put(id, Private(id, today.night))
-  campaign.phase =
-    :marching(Turn { day: turn.day + 1, deadline: campaign.calendar.next_deadline(tx.now) })
+  campaign.end_day(turn.day, today.night, tx.now)
   state.campaigns.put(id, campaign)
 }
 

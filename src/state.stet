@@ -19,6 +19,7 @@ pub CampaignIndexes is store.Indexes<Text, Campaign> {
     match campaign.phase {
       :gathering => @invitation.add_unique(campaign.invitation)
       :marching(turn) => @deadline.add(turn.deadline)
+      :over(_) => {}
     }
 
     for seat in campaign.seats {

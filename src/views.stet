@@ -4,8 +4,9 @@ import json { Json }
 import ./access { Seat }
 import ./atlas { Atlas }
 import ./side { Side }
+import ./victory { Standing }
 
-pub type Status = gathering | marching
+pub type Status = gathering | marching | over
 
 pub data CampaignView {
   id: Text,
@@ -19,6 +20,7 @@ pub data CampaignView {
   invitation: Text? = none,
   day: Int? = none,
   deadline: Moment? = none,
+  standings: List<Standing>? = none,
 }
 
 pub CampaignView is Json
@@ -45,6 +47,12 @@ pub fn campaign_view(seat: Seat) -> CampaignView {
       status: :marching,
       day: turn.day,
       deadline: turn.deadline,
+    }
+    :over(ending) => CampaignView {
+      ..view,
+      status: :over,
+      day: ending.last_day,
+      standings: ending.standings,
     }
   }
 }
