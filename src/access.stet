@@ -69,3 +69,9 @@ pub fn Viewer.orders(self, state: State, campaign_id: Str, day: Int) -> List<Ord
   stored = try state.orders.get((campaign_id, @reader.owner, day))
   stored.read(@reader)
 }
+
+// These go from oldest to newest.
+pub fn Viewer.reports(self, state: State, campaign_id: Str) -> List<Report> {
+  rows = state.reports.all().under((campaign_id, @reader.owner)).values()
+  rows.filter_map(stored => copy stored.read(@reader))
+}

@@ -200,6 +200,9 @@ test "columns meet on a road, and it doesn't matter who sent orders first" with 
     expect report.json_at("battles.0.place")
       == `{"road":{"from":"Jarby","to":"Langton","miles_along":4}}`
     expect report.int_at("roll.fallen") == 10 and report.text_at("columns.1.camp") == "Hartcombe"
+    picture = bo.get("{path}/map.svg")
+    expect picture.header("content-type") == "image/svg+xml"
+    expect picture.contains("What blue knows after day 2")
   })
 }
 

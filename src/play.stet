@@ -9,14 +9,25 @@ import ./atlas { Atlas, TownId }
 import ./board { Men }
 import ./campaign { Phase }
 import ./orders { Order, Refusal, WaitHours, ticks_per_day }
+import ./picture
 import ./report { Report }
 import ./state { database }
 
 pub fn add_routes(edit router: http.Router<Text>) {
+  router.read("GET /campaigns/:id/map.svg", show_picture)
   router.read("GET /campaigns/:id/report", latest_report)
   router.read("GET /campaigns/:id/days/:day/report", report_of_day)
   router.read("GET /campaigns/:id/days/:day/orders", show_orders)
   router.write("PUT /campaigns/:id/days/:day/orders", send_orders)
+}
+
+fn show_picture(caller: SignedIn<Text>, request: Request, id: Str) -> Response {
+  svg = database.read(request, state => {
+    viewer = access.viewer_for(caller)
+    picture.draw(viewer.seat(state, id).campaign.atlas, viewer.reports(state, id))
+  })
+
+  http.user_file("image/svg+xml", copy svg.text().bytes)
 }
 
 fn latest_report(caller: SignedIn<Text>, request: Request, id: Str) -> Report {

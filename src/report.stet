@@ -59,9 +59,7 @@ pub fn opening(atlas: Atlas, board: Board, side: Side) -> Report {
 pub fn Report.men_by_town(self, atlas: Atlas) -> List<Men> {
   var men = List.filled(atlas.towns.size, Men(0))
   for seen in @towns {
-    if seen.holder == @side {
-      men[atlas.find(seen.town) else panic("a report names towns of its own map")] = seen.men
-    }
+    if seen.holder == @side { men[atlas.id_of(seen.town)] = seen.men }
   }
 
   men
