@@ -34,6 +34,8 @@ pub fn Atlas.miles(self, from: TownId, to: TownId) -> RoadLength? {
 
 // The towns that are one road away, nearest first.
 pub fn Atlas.neighbors(self, town: TownId) -> List<TownId> {
+  claim every other in result { @has_road(town, other) }
+
   @roads
     .filter(road => road.a == town or road.b == town)
     .sorted_by(road => road.miles)

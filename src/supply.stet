@@ -13,12 +13,48 @@ pub data Mess { fed: Men, hungry: Men, starved: Men, recruited: Men }
 
 const rations_per_recruit = 4
 
+// One side holds every town of the route, and a road joins each to the next.
+spec fn is_unbroken(atlas: Atlas, board: Board, line: Line) -> Bool {
+  line.route.size > 0
+    and line.route[0] == line.granary
+    and line.route[line.route.size - 1] == line.camp
+    and line.granary < board.posts.size
+    and board.posts[line.granary].holder is not none
+    and (every town in line.route {
+      town < board.posts.size and board.posts[town].holder == board.posts[line.granary].holder
+    })
+    and (every i in 1..line.route.size { atlas.has_road(line.route[i - 1], line.route[i]) })
+}
+
+spec fn sent_from(deliveries: [Delivery], town: Int) -> Int {
+  deliveries.sum(each => if each.line.granary == town { each.rations } else { 0 })
+}
+
+spec fn sent_to(deliveries: [Delivery], town: Int) -> Int {
+  deliveries.sum(each => if each.line.camp == town { each.rations } else { 0 })
+}
+
 // Shares out the grain, along the lines with the fewest roads first.
 pub fn deliver(atlas: Atlas, board: Board) -> List<Delivery> {
+  claim every each in result { is_unbroken(atlas, board, each.line) }
+
+  // No ration is eaten twice, and nobody is sent more than they can eat.
+  claim every town in 0..atlas.towns.size { sent_from(result, town) <= atlas.towns[town].grain }
+  claim every town in 0..board.posts.size { sent_to(result, town) <= board.posts[town].men }
+
   var spare: List<Men> = atlas.towns.map(town => Men(town.grain))
   var hungry: List<Men> = board.posts.map(post => post.men)
   var deliveries = List<Delivery>()
   for line in open_lines(atlas, board) {
+    invariant spare.size == atlas.towns.size and hungry.size == board.posts.size
+    invariant every town in 0..spare.size {
+      sent_from(deliveries, town) + spare[town] == atlas.towns[town].grain
+    }
+
+    invariant every town in 0..hungry.size {
+      sent_to(deliveries, town) + hungry[town] == board.posts[town].men
+    }
+
     rations = min(spare[line.granary], hungry[line.camp])
     if rations > 0 {
       spare[line.granary] -= rations
@@ -31,6 +67,8 @@ pub fn deliver(atlas: Atlas, board: Board) -> List<Delivery> {
 }
 
 fn open_lines(atlas: Atlas, board: Board) -> List<Line> {
+  claim every line in result { is_unbroken(atlas, board, line) }
+
   var lines = List<Line>()
   for granary, town in atlas.towns {
     if town.grain > 0 { lines.append(lines_from(atlas, board, granary)) }
@@ -41,13 +79,20 @@ fn open_lines(atlas: Atlas, board: Board) -> List<Line> {
 
 // A breadth-first search of the towns that the granary's holder also holds.
 fn lines_from(atlas: Atlas, board: Board, granary: TownId) -> List<Line> {
+  claim every line in result { is_unbroken(atlas, board, line) }
+
   side = board.posts[granary].holder else return []
   var lines: List<Line> = [Line { granary, camp: granary, route: [granary] }], searched = 0
   while searched < lines.size {
+    invariant every known in lines { known.granary == granary and is_unbroken(atlas, board, known) }
     line = copy lines[searched]
     for camp in atlas.neighbors(line.camp) {
+      invariant every known in lines { known.granary == granary and is_unbroken(atlas, board, known) }
       if board.is_held(camp, side) and not lines.any(known => known.camp == camp) {
-        lines.push(Line { granary, camp, route: line.route + [camp] })
+        longer = Line { granary, camp, route: line.route + [camp] }
+        prove is_unbroken(atlas, board, line) and line.granary == granary
+        prove is_unbroken(atlas, board, longer)
+        lines.push(longer)
       }
     }
 
@@ -59,6 +104,16 @@ fn lines_from(atlas: Atlas, board: Board, granary: TownId) -> List<Line> {
 
 // Returns what happened in each town.
 pub fn feed(atlas: Atlas, board: Board) -> List<Mess> {
+  claim result.size == board.posts.size
+
+  // Only delivered grain feeds anyone, and a column that goes short always loses men.
+  claim every town, mess in result {
+    mess.fed == sent_to(deliver(atlas, board), town)
+      and mess.fed + mess.hungry == board.posts[town].men
+      and mess.hungry <= 3 * mess.starved
+      and mess.starved <= mess.hungry
+  }
+
   deliveries = deliver(atlas, board)
   var messes = List<Mess>()
   for town, post in board.posts {
