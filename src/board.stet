@@ -28,4 +28,6 @@ pub fn Post.men_of(self, side: Side) -> Men {
   if @holder == side { @men } else { 0 }
 }
 
+pub spec fn men_posted(posts: [Post], side: Side) -> Int { posts.sum(post => post.men_of(side)) }
+
 pub fn Board.town_count(self, side: Side) -> Size { @posts.count(post => post.holder == side) }

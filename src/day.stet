@@ -1,7 +1,7 @@
 // One whole day of a campaign. It depends on nothing but the map, the board and the orders.
 import json { Json }
 import ./atlas { Atlas }
-import ./board { Board, Men }
+import ./board { Board, Men, men_posted }
 import ./march { Battle }
 import ./orders { Order }
 import ./retreat { Halted }
@@ -17,7 +17,19 @@ pub data Day {
   night: Board,
 }
 
+// Each of the side's men, old or new, is either in a town at night or among the day's losses.
+spec fn is_accounted_for(day: Day, side: Side) -> Bool {
+  men_posted(day.dawn.posts, side) + day.messes.sum(mess => mess.recruited_of(side))
+    == men_posted(day.night.posts, side)
+      + retreat.men_lost(day.halted, side)
+      + day.messes.sum(mess => mess.starved_of(side))
+}
+
 pub fn resolve(atlas: Atlas, dawn: Board, orders: Map<Side, List<Order>>) -> Day {
+  claim result.dawn == dawn
+
+  claim every side: Side { is_accounted_for(result, side) }
+
   field = march.march(atlas, dawn, march.muster(dawn, orders))
   dusk = retreat.settle(atlas, field.holders, field.columns)
   messes = supply.feed(atlas, dusk.board)
@@ -26,8 +38,25 @@ pub fn resolve(atlas: Atlas, dawn: Board, orders: Map<Side, List<Order>>) -> Day
 }
 
 fn after_supper(dusk: Board, messes: [Mess]) -> Board {
+  proved require messes.size == dusk.posts.size
+  proved require every town, mess in messes { mess.side == dusk.posts[town].holder }
+  claim every side: Side {
+    men_posted(result.posts, side) + messes.sum(mess => mess.starved_of(side))
+      == men_posted(dusk.posts, side) + messes.sum(mess => mess.recruited_of(side))
+  }
+
   var night = copy dusk
-  for town, mess in messes { night.posts[town].men += mess.recruited - mess.starved }
+  for town, mess in messes {
+    invariant night.posts.size == messes.size
+      and every i, post in night.posts { post.holder == messes[i].side }
+    invariant every side: Side {
+      men_posted(night.posts, side) + messes[..town].sum(each => each.starved_of(side))
+        == men_posted(dusk.posts, side) + messes[..town].sum(each => each.recruited_of(side))
+    }
+
+    night.posts[town].men += mess.recruited - mess.starved
+  }
+
   night
 }
 
@@ -45,27 +74,19 @@ pub data Roll {
 pub Roll is Json
 
 pub fn Day.roll(self, side: Side) -> Roll {
-  var fallen: Men = 0, surrendered: Men = 0, starved: Men = 0, recruited: Men = 0
-  for halted in @halted {
-    if halted.column.side == side {
-      fallen += halted.column.fallen
-      if halted.camp is none { surrendered += halted.column.men }
-    }
-  }
-
-  for town, mess in @messes {
-    if @night.is_held(town, side) {
-      starved += mess.starved
-      recruited += mess.recruited
-    }
+  claim result.at_dawn == men_posted(@dawn.posts, side)
+  claim result.present == men_posted(@night.posts, side)
+  claim if is_accounted_for(self, side) {
+    result.at_dawn + result.recruited
+      == result.present + result.fallen + result.surrendered + result.starved
   }
 
   Roll {
     at_dawn: @dawn.posts.sum(post => post.men_of(side)),
-    recruited,
-    fallen,
-    surrendered,
-    starved,
+    recruited: @messes.sum(mess => mess.recruited_of(side)),
+    fallen: @halted.sum(each => each.fallen_of(side)),
+    surrendered: @halted.sum(each => each.surrendered_of(side)),
+    starved: @messes.sum(mess => mess.starved_of(side)),
     present: @night.posts.sum(post => post.men_of(side)),
   }
 }

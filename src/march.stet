@@ -4,7 +4,7 @@
 // other are always an even number of miles apart, and can't pass without sharing a spot.
 import ./atlas { Atlas, TownId }
 import ./battle { Force }
-import ./board { Board, Men }
+import ./board { Board, Men, men_posted }
 import ./orders { Order, Spot, Tick, ticks_per_day }
 import ./side { Side }
 
@@ -23,6 +23,11 @@ pub data Battle { tick: Tick, spot: Spot, forces: List<Force> }
 
 pub data Field { holders: List<Side?>, columns: List<Column>, battles: List<Battle> = [] }
 
+// All of the side's men who set out, whether or not they have fallen since.
+pub spec fn men_mustered(columns: [Column], side: Side) -> Int {
+  columns.sum(column => if column.side == side { column.men + column.fallen } else { 0 })
+}
+
 fn Column.new(side: Side, take order: Order) -> Column {
   Column { side, men: order.men, spot: :town(order.from), last_town: order.from, order }
 }
@@ -37,12 +42,23 @@ fn Column.stands_at(self, spot: Spot, side: Side) -> Bool {
 // Splits each town's men into a column for each order, and one of those who stay. This goes by
 // town, so it can't matter whose orders were put in the map first.
 pub fn muster(board: Board, orders: Map<Side, List<Order>>) -> List<Column> {
+  claim every side: Side { men_mustered(result, side) == men_posted(board.posts, side) }
+
   var columns = List<Column>()
   for town, post in board.posts {
+    invariant every one: Side {
+      men_mustered(columns, one) == men_posted(board.posts[..town], one)
+    }
+
     side = post.holder else continue
     var staying = post.men
     if orders.get(side) is some(given) {
       for order in given {
+        invariant every one: Side {
+          men_mustered(columns, one) + (if one == side { staying } else { 0 })
+            == men_posted(board.posts[..town], one) + post.men_of(one)
+        }
+
         if order.from != town { continue }
         staying = Men.of(staying - order.men) else panic("accepted orders have enough men")
         columns.push(Column(side, order))
@@ -59,6 +75,10 @@ pub fn muster(board: Board, orders: Map<Side, List<Order>>) -> List<Column> {
 
 // Plays from dawn to dusk.
 pub fn march(atlas: Atlas, board: Board, take columns: List<Column>) -> Field {
+  claim every side: Side {
+    men_mustered(result.columns, side) == men_mustered(old columns, side)
+  }
+
   var field = Field { holders: board.posts.map(post => post.holder), columns }
   for tick in 1..=ticks_per_day { field.advance(atlas, tick) }
   field
@@ -67,6 +87,10 @@ pub fn march(atlas: Atlas, board: Board, take columns: List<Column>) -> Field {
 // Everyone moves before anyone fights. A column is at one spot, so the meetings of one tick don't
 // affect each other.
 fn Field.advance(edit self, atlas: Atlas, tick: Tick) {
+  claim every side: Side {
+    men_mustered(@columns, side) == men_mustered(old @columns, side)
+  }
+
   var spots = Set<Spot>()
   for edit column in @columns {
     if column.is_in_play() {
@@ -95,6 +119,10 @@ fn Field.forces_at(self, spot: Spot) -> List<Force> {
 }
 
 fn Field.fight(edit self, take battle: Battle) {
+  claim every side: Side {
+    men_mustered(@columns, side) == men_mustered(old @columns, side)
+  }
+
   for force in battle.forces { @suffer(battle, force) }
   @battles.push(battle)
 }
@@ -102,6 +130,10 @@ fn Field.fight(edit self, take battle: Battle) {
 // Shares a side's toll among its columns by their size. Fractions carry over to the next column, so
 // the shares add up to the toll.
 fn Field.suffer(edit self, battle: Battle, force: Force) {
+  claim every side: Side {
+    men_mustered(@columns, side) == men_mustered(old @columns, side)
+  }
+
   toll = force.toll(battle.forces)
   is_beaten = not force.wins(battle.forces)
   var carry = 0
@@ -118,6 +150,10 @@ fn Field.suffer(edit self, battle: Battle, force: Force) {
 
 // After the fighting, at most one side is still in play in each town.
 fn Field.enter_towns(edit self) {
+  claim every side: Side {
+    men_mustered(@columns, side) == men_mustered(old @columns, side)
+  }
+
   for edit column in @columns {
     if column.is_in_play() and column.spot is :town(town) {
       column.last_town = town

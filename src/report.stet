@@ -99,7 +99,7 @@ fn column_news(atlas: Atlas, halted: Halted) -> ColumnNews {
     route: column.order.route.map(town => atlas.name(town)),
     men: column.order.men,
     fallen: column.fallen,
-    surrendered: if halted.camp is none { column.men } else { 0 },
+    surrendered: halted.surrendered_of(column.side),
     was_beaten: column.is_beaten,
     captured: column.captured.map(town => atlas.name(town)),
     camp: halted.camp.map(town => atlas.name(town)),
@@ -136,7 +136,7 @@ fn place_of(atlas: Atlas, spot: Spot) -> Place {
 fn supply_news(atlas: Atlas, day: Day, side: Side) -> List<SupplyNews> {
   var news = List<SupplyNews>()
   for town, mess in day.messes {
-    if day.night.is_held(town, side) and mess.fed + mess.hungry + mess.recruited > 0 {
+    if mess.side == side and mess.fed + mess.hungry + mess.recruited > 0 {
       news.push(SupplyNews {
         town: atlas.name(town),
         fed: mess.fed,

@@ -1,8 +1,8 @@
 // Dusk. Who holds each town is already settled, and a retreat never takes one, so no retreat
 // depends on another.
 import ./atlas { Atlas, TownId }
-import ./board { Board, Post }
-import ./march { Column }
+import ./board { Board, Men, Post, men_posted }
+import ./march { Column, men_mustered }
 import ./side { Side }
 
 // A column at the end of the day. If it has no `camp`, any men that it had left have surrendered.
@@ -10,10 +10,33 @@ pub data Halted { column: Column, camp: TownId? }
 
 pub data Dusk { board: Board, halted: List<Halted> }
 
+pub fn Halted.fallen_of(self, side: Side) -> Men {
+  if @column.side == side { @column.fallen } else { 0 }
+}
+
+pub fn Halted.surrendered_of(self, side: Side) -> Men {
+  if @column.side == side and @camp is none { @column.men } else { 0 }
+}
+
+pub spec fn men_lost(halted: [Halted], side: Side) -> Int {
+  halted.sum(each => each.fallen_of(side)) + halted.sum(each => each.surrendered_of(side))
+}
+
 // Puts each column in a town of its own side, where it joins any others.
 pub fn settle(atlas: Atlas, holders: [Side?], columns: [Column]) -> Dusk {
+  claim every side: Side {
+    men_posted(result.board.posts, side) + men_lost(result.halted, side)
+      == men_mustered(columns, side)
+  }
+
   var posts = holders.map(holder => Post { holder }), halted = List<Halted>()
-  for column in columns {
+  for at, column in columns {
+    invariant posts.size == holders.size
+      and every town, post in posts { post.holder == holders[town] }
+    invariant every side: Side {
+      men_posted(posts, side) + men_lost(halted, side) == men_mustered(columns[..at], side)
+    }
+
     camp = camp_for(atlas, holders, column)
     if camp is some(town) { posts[town].men += column.men }
     halted.push(Halted { column, camp })
@@ -25,6 +48,8 @@ pub fn settle(atlas: Atlas, holders: [Side?], columns: [Column]) -> Dusk {
 // A beaten column falls back to the last town that it stood in. If that has been lost, it goes on
 // to the nearest friendly town that's one road from there.
 fn camp_for(atlas: Atlas, holders: [Side?], column: Column) -> TownId? {
+  claim if result is some(town) { town < holders.size and holders[town] == column.side }
+
   if column.men == 0 { return none }
   if holders[column.last_town] == column.side { return column.last_town }
   if not column.is_beaten { panic("an unbeaten column holds the town that it stands in") }

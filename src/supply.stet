@@ -2,6 +2,7 @@
 // away, and grain that's left over draws recruits.
 import ./atlas { Atlas, TownId }
 import ./board { Board, Men }
+import ./side { Side }
 
 // A way to cart grain from the town that grew it to a column. `route` has both of those ends.
 pub data Line { granary: TownId, camp: TownId, route: List<TownId> }
@@ -9,7 +10,15 @@ pub data Line { granary: TownId, camp: TownId, route: List<TownId> }
 pub data Delivery { line: Line, rations: Men }
 
 // What happened in one town.
-pub data Mess { fed: Men, hungry: Men, starved: Men, recruited: Men }
+pub data Mess { side: Side?, fed: Men, hungry: Men, starved: Men, recruited: Men }
+
+pub fn Mess.starved_of(self, side: Side) -> Men {
+  if @side == side { @starved } else { 0 }
+}
+
+pub fn Mess.recruited_of(self, side: Side) -> Men {
+  if @side == side { @recruited } else { 0 }
+}
 
 const rations_per_recruit = 4
 
@@ -84,10 +93,16 @@ fn lines_from(atlas: Atlas, board: Board, granary: TownId) -> List<Line> {
   side = board.posts[granary].holder else return []
   var lines: List<Line> = [Line { granary, camp: granary, route: [granary] }], searched = 0
   while searched < lines.size {
-    invariant every known in lines { known.granary == granary and is_unbroken(atlas, board, known) }
+    invariant every known in lines {
+      known.granary == granary and is_unbroken(atlas, board, known)
+    }
+
     line = copy lines[searched]
     for camp in atlas.neighbors(line.camp) {
-      invariant every known in lines { known.granary == granary and is_unbroken(atlas, board, known) }
+      invariant every known in lines {
+        known.granary == granary and is_unbroken(atlas, board, known)
+      }
+
       if board.is_held(camp, side) and not lines.any(known => known.camp == camp) {
         longer = Line { granary, camp, route: line.route + [camp] }
         prove is_unbroken(atlas, board, line) and line.granary == granary
@@ -106,6 +121,8 @@ fn lines_from(atlas: Atlas, board: Board, granary: TownId) -> List<Line> {
 pub fn feed(atlas: Atlas, board: Board) -> List<Mess> {
   claim result.size == board.posts.size
 
+  claim every town, mess in result { mess.side == board.posts[town].holder }
+
   // Only delivered grain feeds anyone, and a column that goes short always loses men.
   claim every town, mess in result {
     mess.fed == sent_to(deliver(atlas, board), town)
@@ -122,6 +139,7 @@ pub fn feed(atlas: Atlas, board: Board) -> List<Mess> {
     hungry = post.men - fed
     spare = if post.holder is none { 0 } else { atlas.towns[town].grain - sent }
     messes.push(Mess {
+      side: post.holder,
       fed,
       hungry,
       starved: hungry.ceil_div(3),

@@ -1,7 +1,6 @@
 import ./atlas { Road }
 import ./board { Post }
 import ./fixtures { board_of, held, row_of }
-import ./side { Side }
 import ./survey
 
 fn fed(atlas: Atlas, posts: [Post]) -> List<Men> {
@@ -28,7 +27,7 @@ test "the nearest columns eat first" {
 
 test "a third of the hungry starve, rounded up" {
   messes = feed(row_of([10, 0, 0]), board_of([held(:red, 20), held(:blue, 1), held(:gold, 9)]))
-  expect messes[0] == Mess { fed: 10, hungry: 10, starved: 4, recruited: 0 }
+  expect messes[0] == Mess { side: :red, fed: 10, hungry: 10, starved: 4, recruited: 0 }
   expect messes.map(mess => mess.starved) == [4, 1, 3]
 }
 
