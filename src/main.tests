@@ -297,6 +297,7 @@ test "whatever fails, accepted orders are carried out, and a day is played once"
 
 // This runs in two worlds, and fails if Bo or a guest is sent anything different by any route.
 test "nobody else can tell what Ann ordered, or see a march that's out of sight" with scenarios {
+  set_time_limit(5m)
   is_played = each(false, true)
   two_worlds.run(with_server, worlds => {
     Duel { ann, bo, path } = duel()

@@ -38,7 +38,32 @@ pub data ForceNews { side: Side, men: Men, behind_walls: Bool, fallen: Men, won:
 pub data SupplyNews { town: Text, fed: Men, hungry: Men, starved: Men, recruited: Men }
 pub data Sighting { town: Text, holder: Side?, men: Men }
 
+// One of the side's columns is in the town, or one road from it.
+spec fn is_in_sight(atlas: Atlas, board: Board, side: Side, town: TownId) -> Bool {
+  any post_id, post in board.posts {
+    post.holder == side and post.men > 0 and (post_id == town or atlas.has_road(post_id, town))
+  }
+}
+
+spec fn tells_of(seen: Sighting, atlas: Atlas, board: Board, town: TownId) -> Bool {
+  town < atlas.towns.size
+    and town < board.posts.size
+    and seen.town == atlas.towns[town].name
+    and seen.holder == board.posts[town].holder
+    and seen.men == board.posts[town].men
+}
+
 pub fn write(atlas: Atlas, day: Day, number: Int, side: Side) -> Report {
+  claim every battle in result.battles {
+    any force in battle.forces { force.side == side }
+  }
+
+  claim every seen in result.towns {
+    any town in 0..day.night.posts.size {
+      tells_of(seen, atlas, day.night, town) and is_in_sight(atlas, day.night, side, town)
+    }
+  }
+
   Report {
     day: number,
     side,
@@ -75,6 +100,8 @@ fn own_battles(day: Day, side: Side) -> List<Battle> {
 
 // A column sees its own town, and those that are one road away. An empty town sees nothing.
 fn can_see(atlas: Atlas, board: Board, side: Side, town: TownId) -> Bool {
+  claim result == is_in_sight(atlas, board, side, town)
+
   board.men_in(town, side) > 0 or atlas.roads.any(road => {
     (road.a == town and board.men_in(road.b, side) > 0)
       or (road.b == town and board.men_in(road.a, side) > 0)
@@ -82,14 +109,20 @@ fn can_see(atlas: Atlas, board: Board, side: Side, town: TownId) -> Bool {
 }
 
 fn sightings(atlas: Atlas, board: Board, side: Side) -> List<Sighting> {
-  var seen = List<Sighting>()
-  for town, post in board.posts {
-    if can_see(atlas, board, side, town) {
-      seen.push(Sighting { town: atlas.name(town), holder: post.holder, men: post.men })
+  claim every seen in result {
+    any town in 0..board.posts.size {
+      tells_of(seen, atlas, board, town) and is_in_sight(atlas, board, side, town)
     }
   }
 
-  seen
+  var found = List<Sighting>()
+  for town, post in board.posts {
+    if can_see(atlas, board, side, town) {
+      found.push(Sighting { town: atlas.name(town), holder: post.holder, men: post.men })
+    }
+  }
+
+  found
 }
 
 fn column_news(atlas: Atlas, halted: Halted) -> ColumnNews {
