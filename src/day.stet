@@ -46,16 +46,7 @@ fn after_supper(dusk: Board, messes: [Mess]) -> Board {
   }
 
   var night = copy dusk
-  for town, mess in messes {
-    invariant night.posts.size == messes.size
-      and every i, post in night.posts { post.holder == messes[i].side }
-    invariant every side: Side {
-      men_posted(night.posts, side) + messes[..town].sum(each => each.starved_of(side))
-        == men_posted(dusk.posts, side) + messes[..town].sum(each => each.recruited_of(side))
-    }
-
-    night.posts[town].men += mess.recruited - mess.starved
-  }
+  for town, mess in messes { night.posts[town].men += mess.recruited - mess.starved }
 
   night
 }

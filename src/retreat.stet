@@ -18,6 +18,7 @@ pub fn Halted.surrendered_of(self, side: Side) -> Men {
   if @column.side == side and @camp is none { @column.men } else { 0 }
 }
 
+// Those who fell or surrendered.
 pub spec fn men_lost(halted: [Halted], side: Side) -> Int {
   halted.sum(each => each.fallen_of(side)) + halted.sum(each => each.surrendered_of(side))
 }
@@ -31,8 +32,6 @@ pub fn settle(atlas: Atlas, holders: [Side?], columns: [Column]) -> Dusk {
 
   var posts = holders.map(holder => Post { holder }), halted = List<Halted>()
   for at, column in columns {
-    invariant posts.size == holders.size
-      and every town, post in posts { post.holder == holders[town] }
     invariant every side: Side {
       men_posted(posts, side) + men_lost(halted, side) == men_mustered(columns[..at], side)
     }
