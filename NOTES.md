@@ -18,3 +18,22 @@ be wanted otherwise:
 5. Enemy columns never slip past each other, and an earlier meeting is settled before a later one.
 6. Orders that were accepted before the deadline are carried out, once, even if the server crashes.
    Later ones are refused.
+
+## Other rules
+- A deadline is always at least half a day after the campaign begins or the last day is played. One
+  that would come sooner is skipped.
+- After an outage, the day that was open is played with the orders that had come. Any later
+  deadlines that were missed are skipped, and don't count toward the campaign's length.
+- An invitation stops working when the campaign begins, and seats go by color in the order of joining.
+- If the host leaves before the campaign begins, it's called off. A guest who leaves frees a seat.
+- A player who leaves later can't return or win. Their name, orders and reports are deleted, and
+  their columns stand guard where they are. Deleting an account leaves all of its campaigns.
+- A campaign is deleted when its last player leaves.
+- Whether a campaign is over is decided only at a deadline. Players who tie for the most towns share
+  the victory, and the final standings show everyone's count of towns.
+- Nobody is told that a rival has sent orders or has been wiped out.
+- A side's losses in a battle are shared among its columns there by their size.
+- Columns that end the day in the same town merge. Men who arrive can't be sent on until the next day.
+- Where supply lines have equally many roads, the granary that's earlier in the map's list goes first.
+- A town's name may be written in any case.
+- A member can be in 50 campaigns, counting finished ones, and send 100 orders for a day.

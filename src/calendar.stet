@@ -7,7 +7,7 @@ pub type DaySeconds = Int where 1 <= it <= 604_800  // A week.
 pub data Calendar { day_count: DayCount, day_seconds: DaySeconds, anchor: Moment }
 
 // The first deadline that leaves at least half a day to send orders. After an outage this skips
-// the deadlines that were missed, so that no day is played without a chance to give its orders.
+// the deadlines that were missed, so that a run of days isn't played with no orders.
 pub fn Calendar.next_deadline(self, now: Moment) -> Moment {
   day_ms = @day_seconds * 1000
   earliest = now.ms() + day_ms / 2
