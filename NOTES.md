@@ -7,6 +7,8 @@ be wanted otherwise:
   meet on roads by day, and all are in towns by dusk.
 - **Is "home" the capital, or any town with grain?** Any friendly town with grain. Capitals have most
   of it, so a large column that's cut off from its capital still withers.
+- **Where does a column retreat when two towns are equally near?** To the one that's first in its
+  side's ranking of the towns (below), so its capital if that's one of them.
 - **Does a day end early once everyone has sent orders?** No, only at the deadline.
 - **Does a town with no column in it report to its holder?** No. Only columns see.
 
@@ -18,6 +20,7 @@ be wanted otherwise:
 5. Enemy columns never slip past each other, and an earlier meeting is settled before a later one.
 6. Orders that were accepted before the deadline are carried out, once, even if the server crashes.
    Later ones are refused.
+7. The same men and orders come to the same end, whichever seat and color I have.
 
 ## Other rules
 - A deadline is always at least half a day after the campaign begins or the last day is played. One
@@ -32,8 +35,14 @@ be wanted otherwise:
 - Whether a campaign is over is decided only at a deadline. Players who tie for the most towns share
   the victory, and the final standings show everyone's count of towns.
 - Nobody is told that a rival has sent orders or has been wiped out.
-- A side's losses in a battle are shared among its columns there by their size.
+- Each side ranks the towns for its ties: in the order of the map's list, starting from its own
+  capital and going round the provinces, with the central town last.
+- A column that retreats goes to the first in that ranking of the towns that are equally near.
+- A side's losses in a battle are shared among its columns there by their size. Fractions carry over
+  to the later column, by the ranking of the towns that they left and then by the order of the
+  player's orders, with those who stayed last. A report lists columns in that order.
 - Columns that end the day in the same town merge. Men who arrive can't be sent on until the next day.
-- Where supply lines have equally many roads, the granary that's earlier in the map's list goes first.
+- Where supply lines have equally many roads, the granary that's earlier in the ranking goes first.
+  Of two from one granary, it's the one with the shorter road where they fork, and then the ranking.
 - A town's name may be written in any case.
 - A member can be in 50 campaigns, counting finished ones, and send 100 orders for a day.

@@ -23,6 +23,10 @@ pub fn Road.joins(self, one: TownId, other: TownId) -> Bool {
   (@a == one and @b == other) or (@a == other and @b == one)
 }
 
+fn Road.far_end(self, town: TownId) -> TownId {
+  if @a == town { @b } else { @a }
+}
+
 pub fn Atlas.has_road(self, from: TownId, to: TownId) -> Bool {
   @roads.any(road => road.joins(from, to))
 }
@@ -39,7 +43,26 @@ pub fn Atlas.neighbors(self, town: TownId) -> List<TownId> {
   @roads
     .filter(road => road.a == town or road.b == town)
     .sorted_by(road => road.miles)
-    .map(road => if road.a == town { road.b } else { road.a })
+    .map(road => road.far_end(town))
+}
+
+// The same towns, with those that are equally near in the order of the side's `rank`.
+pub fn Atlas.neighbors_for(self, side: Side, town: TownId) -> List<TownId> {
+  claim every other in result { @has_road(town, other) }
+
+  @roads
+    .filter(road => road.a == town or road.b == town)
+    .sorted_by(road => (road.miles, @rank(side, road.far_end(town))))
+    .map(road => road.far_end(town))
+}
+
+// Where a town comes when a side has a tie to settle, lowest first. The map lists each province in
+// turn and then the central town. A side counts round the provinces from its own capital, and comes
+// to the center last. Going by a town's id, or by the order of the roads, would favor some seats.
+pub fn Atlas.rank(self, side: Side, town: TownId) -> Int {
+  capital = @towns.find_where(each => each.capital_of == side) else return town
+  ring = @towns.size - @towns.size % @towns.count(each => each.capital_of is not none)
+  if town < ring { (town - capital).floor_mod(ring) } else { town }
 }
 
 pub fn Atlas.find(self, name: Str) -> TownId? {

@@ -1,6 +1,7 @@
 import random
+import ./atlas { TownId }
 import ./board { Post }
-import ./fixtures { board_of, held, random_orders, row_of, send }
+import ./fixtures { board_of, held, random_board, random_orders, row_of, send }
 import ./orders { Spot }
 import ./side { SideCount }
 import ./survey
@@ -28,11 +29,13 @@ test "the roll counts the fallen and those who surrender" {
     == Roll { at_dawn: 30, recruited: 3, fallen: 3, surrendered: 0, starved: 0, present: 30 }
 }
 
-// Plays ten days of random orders, and passes each to `look`.
+// Plays ten days of random orders from the opening, and five from a board on which the sides are
+// already mixed up, and passes each day to `look`.
 fn play_randomly(seed: Int, sides: SideCount, look: fn(Atlas, Orders, Day)) {
   atlas = survey.draw_map(seed, sides)
   var rng = random.new(seed), board = Board.opening(atlas)
-  for _ in 0..10 {
+  for played in 0..15 {
+    if played == 10 { board = random_board(edit rng, atlas, sides) }
     var given = Orders()
     for side in Side.all { given[side] = random_orders(edit rng, atlas, board, side) }
     day = resolve(atlas, board, given)
@@ -78,8 +81,98 @@ fn recolored(board: Board) -> Board {
 test "no side gains by its color" (seed: Int, sides: SideCount) {
   play_randomly(seed, sides, (atlas, given, day) => {
     swapped = Map.of(given.entry_list(), entry => (opposite(entry.key), entry.value))
-    expect resolve(atlas, recolored(day.dawn), swapped).night == recolored(day.night)
+    var repainted = copy atlas
+    for edit town in repainted.towns {
+      town.capital_of = town.capital_of.map(side => opposite(side))
+    }
+
+    expect resolve(repainted, recolored(day.dawn), swapped).night == recolored(day.night)
   })
+}
+
+// The same town in the next province round the ring. The central town stays where it is.
+fn turned(town: TownId, sides: SideCount) -> TownId {
+  if town == 5 * sides { town } else { (town + 5) % (5 * sides) }
+}
+
+fn next_seat(side: Side, sides: SideCount) -> Side { Side.all[(Int(side) + 1) % sides] }
+
+fn turned_order(order: Order, sides: SideCount) -> Order {
+  route = order.route.map(town => turned(town, sides))
+  Order { ..order, from: turned(order.from, sides), route }
+}
+
+fn turned_board(board: Board, sides: SideCount) -> Board {
+  var posts = copy board.posts
+  for town, post in board.posts {
+    posts[turned(town, sides)] = Post {
+      ..post,
+      holder: post.holder.map(side => next_seat(side, sides)),
+    }
+  }
+
+  Board { posts }
+}
+
+// Moves every player one seat on, with their men and orders, and expects the same day.
+fn expect_same_from_next_seat(atlas: Atlas, sides: SideCount, dawn: Board, given: Orders) {
+  var moved = Orders()
+  for side in Side.all[..sides] {
+    own = given.get(side) else continue
+    moved[next_seat(side, sides)] = own.map(order => turned_order(order, sides))
+  }
+
+  expect resolve(atlas, turned_board(dawn, sides), moved).night
+    == turned_board(resolve(atlas, dawn, given).night, sides)
+}
+
+test "no side gains by its seat" (seed: Int, sides: SideCount) {
+  play_randomly(seed, sides, (atlas, given, day) => {
+    expect_same_from_next_seat(atlas, sides, day.dawn, given)
+  })
+}
+
+// Drawn days seldom have these. With two sides, 3 and 8 are the gates on either side of the center,
+// and 4 is the ford between the farms 2 and 6.
+test "ties over losses and grain are settled alike from every seat" (seed: Int) {
+  ties: List<(List<(TownId, Post)>, List<Order>)> = [
+    // Which column loses the odd man?
+    (
+      [(3, held(:red, 5)), (8, held(:red, 5)), (10, held(:blue, 30))],
+      [send(5, 3, [10]), send(5, 8, [10])],
+    ),
+    // Which column gets the center's grain?
+    ([(3, held(:red, 30)), (8, held(:red, 30)), (10, held(:red))], []),
+    // Which farm feeds the ford?
+    ([(2, held(:red)), (6, held(:red)), (4, held(:red, 8))], []),
+  ]
+
+  for (placed, reds) in ties {
+    var posts = List.filled(11, Post {})
+    for (town, post) in placed { posts[town] = post }
+    given = Orders.of_pairs([(:red, reds)])
+    expect_same_from_next_seat(survey.draw_map(seed, 2), 2, Board { posts }, given)
+  }
+}
+
+test "five players who send the same orders all retreat to their capitals" {
+  atlas = survey.draw_map(23, 5)
+  [zelgate, foxby, penstead, elmton, wilworth] = [
+    "Zelgate", "Foxby", "Penstead", "Elmton", "Wilworth",
+  ].map(name => atlas.id_of(name)) else panic("there are five names")
+  var board = Board.opening(atlas)
+  for reds in [send(40, zelgate, [foxby, penstead], 1), send(29, penstead, [elmton, wilworth])] {
+    var given = Orders(), order = copy reds
+    for side in Side.all[..5] {
+      given[side] = [order]
+      order = turned_order(order, 5)
+    }
+
+    board = resolve(atlas, board, given).night
+  }
+
+  expect turned_board(board, 5) == board
+  for side in Side.all[..5] { expect board.posts.sum(post => post.men_of(side)) == 43 }
 }
 
 // Where a column that was never beaten stood at each tick.

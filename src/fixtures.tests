@@ -3,7 +3,7 @@ import random { Rng }
 import ./atlas { Atlas, Road, RoadLength, Town, TownId }
 import ./board { Board, Men, Post }
 import ./orders { Order, WaitHours }
-import ./side { Side }
+import ./side { Side, SideCount }
 
 // Towns named A, B, C and so on in a row, with that much grain and roads of one length.
 pub fn row_of(grain: [u8], miles: RoadLength = 4) -> Atlas {
@@ -22,6 +22,17 @@ pub fn board_of(posts: [Post]) -> Board { Board { posts } }
 
 pub fn send(men: Men, from: TownId, route: [TownId], wait_hours: WaitHours = 0) -> Order {
   Order { from, men, route, wait_hours }
+}
+
+// Gives most towns to a side at random, and leaves some of those empty.
+pub fn random_board(edit rng: Rng, atlas: Atlas, sides: SideCount) -> Board {
+  var posts = List<Post>()
+  for _ in atlas.towns {
+    men = if rng.chance(0.3) { 0 } else { rng.between(1, 40) }
+    posts.push(if rng.chance(0.1) { Post {} } else { held(Side.all[rng.below(sides)], men) })
+  }
+
+  Board { posts }
 }
 
 // Orders that split each of a side's columns at random, and send the parts on random walks.

@@ -79,6 +79,8 @@ pub fn march(atlas: Atlas, board: Board, take columns: List<Column>) -> Field {
     men_mustered(result.columns, side) == men_mustered(old columns, side)
   }
 
+  // The order of a side's columns decides which of them loses the odd man in a battle.
+  columns.sort_by(column => atlas.rank(column.side, column.order.from))
   var field = Field { holders: board.posts.map(post => post.holder), columns }
   for tick in 1..=ticks_per_day { field.advance(atlas, tick) }
   field

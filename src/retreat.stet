@@ -52,7 +52,7 @@ fn camp_for(atlas: Atlas, holders: [Side?], column: Column) -> TownId? {
   if column.men == 0 { return none }
   if holders[column.last_town] == column.side { return column.last_town }
   if not column.is_beaten { panic("an unbeaten column holds the town that it stands in") }
-  for town in atlas.neighbors(column.last_town) {
+  for town in atlas.neighbors_for(column.side, column.last_town) {
     if holders[town] == column.side { return town }
   }
 

@@ -78,11 +78,20 @@ fn open_lines(atlas: Atlas, board: Board) -> List<Line> {
   claim every line in result { is_unbroken(atlas, board, line) }
 
   var lines = List<Line>()
-  for granary, town in atlas.towns {
-    if town.grain > 0 { lines.append(lines_from(atlas, board, granary)) }
+  for granary in granaries(atlas, board) { lines.append(lines_from(atlas, board, granary)) }
+  lines.sorted_by(line => line.route.size)
+}
+
+// The towns that have grain and a holder, each side's in the order of its `rank`.
+fn granaries(atlas: Atlas, board: Board) -> List<TownId> {
+  var ranked = List<(Int, TownId)>()
+  for id, town in atlas.towns {
+    if town.grain > 0 and board.posts[id].holder is some(side) {
+      ranked.push((atlas.rank(side, id), id))
+    }
   }
 
-  lines.sorted_by(line => line.route.size)
+  ranked.sorted().map(((_, id)) => id)
 }
 
 // A breadth-first search of the towns that the granary's holder also holds.
@@ -97,7 +106,7 @@ fn lines_from(atlas: Atlas, board: Board, granary: TownId) -> List<Line> {
     }
 
     line = copy lines[searched]
-    for camp in atlas.neighbors(line.camp) {
+    for camp in atlas.neighbors_for(side, line.camp) {
       if board.is_held(camp, side) and not lines.any(known => known.camp == camp) {
         lines.push(Line { granary, camp, route: line.route + [camp] })
       }

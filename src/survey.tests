@@ -49,3 +49,9 @@ test "every side is as far from the same grain, and over a day from any rival" (
 
   expect outlooks.all(outlook => outlook == outlooks[0])
 }
+
+test "a side ranks the towns from its own capital round the ring, and the center last" (seed: Int) {
+  atlas = draw_map(seed, 2)
+  expect List.filled_by(11, town => atlas.rank(:red, town)) == [0, 1, 2, 3, 4, 5, 6, 7, 8, 9, 10]
+  expect List.filled_by(11, town => atlas.rank(:blue, town)) == [5, 6, 7, 8, 9, 0, 1, 2, 3, 4, 10]
+}
