@@ -16,6 +16,7 @@ import ./lobby
 import ./play
 import ./referee
 import ./state { database }
+import ./submission
 
 // A private row can be read only by its owner, or by the referee at a deadline.
 claim never uses private_rows.read_as except [

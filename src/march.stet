@@ -39,9 +39,33 @@ fn Column.stands_at(self, spot: Spot, side: Side) -> Bool {
   @is_in_play() and @side == side and @spot == spot
 }
 
-// Splits each town's men into a column for each order, and one of those who stay. This goes by
-// town, so it can't matter whose orders were put in the map first.
+// The orders that the town's holder gave to the men in it.
+pub spec fn orders_from(board: Board, orders: Map<Side, List<Order>>, town: Int) -> [Order] {
+  side = board.posts.get(town)?.holder else return []
+  given = orders.get(side) else return []
+  given.filter(order => order.from == town)
+}
+
+// This is all that a day reads of the orders, so it can't matter whose were put in the map first.
+pub fn orders_by_town(board: Board, orders: Map<Side, List<Order>>) -> List<List<Order>> {
+  claim result.size == board.posts.size
+  claim every town, given in result { given == orders_from(board, orders, town) }
+
+  List.filled_by(board.posts.size, town => {
+    if board.posts[town].holder is some(side) and orders.get(side) is some(given) {
+      given.filter(order => order.from == town)
+    } else {
+      List<Order>()
+    }
+  })
+}
+
+// Splits each town's men into a column for each order, and one of those who stay.
 pub fn muster(board: Board, orders: Map<Side, List<Order>>) -> List<Column> {
+  form_columns(board, orders_by_town(board, orders))
+}
+
+fn form_columns(board: Board, by_town: [List<Order>]) -> List<Column> {
   claim every side: Side { men_mustered(result, side) == men_posted(board.posts, side) }
 
   var columns = List<Column>()
@@ -52,17 +76,14 @@ pub fn muster(board: Board, orders: Map<Side, List<Order>>) -> List<Column> {
 
     side = post.holder else continue
     var staying = post.men
-    if orders.get(side) is some(given) {
-      for order in given {
-        invariant every one: Side {
-          men_mustered(columns, one) + (if one == side { staying } else { 0 })
-            == men_posted(board.posts[..town], one) + post.men_of(one)
-        }
-
-        if order.from != town { continue }
-        staying = Men.of(staying - order.men) else panic("accepted orders have enough men")
-        columns.push(Column(side, order))
+    for order in by_town[town] {
+      invariant every one: Side {
+        men_mustered(columns, one) + (if one == side { staying } else { 0 })
+          == men_posted(board.posts[..town], one) + post.men_of(one)
       }
+
+      staying = Men.of(staying - order.men) else panic("accepted orders have enough men")
+      columns.push(Column(side, order))
     }
 
     if staying > 0 {

@@ -3,6 +3,7 @@ import error
 import json { Json }
 import server/http { Request, Response, SignedIn }
 import server/private_rows { Private }
+import server/saved_state { Tx }
 import server/verbs { Verbs }
 import ./access
 import ./atlas { Atlas, TownId }
@@ -11,7 +12,7 @@ import ./campaign { Phase }
 import ./orders { Order, Refusal, WaitHours, ticks_per_day }
 import ./picture
 import ./report { Report }
-import ./state { database }
+import ./state { database, State }
 
 pub fn add_routes(edit router: http.Router<Text>) {
   router.read("GET /campaigns/:id/map.svg", show_picture)
@@ -39,9 +40,9 @@ fn report_of_day(caller: SignedIn<Text>, request: Request, id: Str, day: Int) ->
 }
 
 // Players write orders with the names of towns.
-data WrittenOrder { from: Text, men: Men, route: List<Text>, wait_hours: WaitHours = 0 }
-type WrittenOrders = List<WrittenOrder> where it.size <= 100, "can have at most 100 orders"
-data Dispatch is Json { orders: WrittenOrders }
+pub data WrittenOrder { from: Text, men: Men, route: List<Text>, wait_hours: WaitHours = 0 }
+pub type WrittenOrders = List<WrittenOrder> where it.size <= 100, "can have at most 100 orders"
+pub data Dispatch is Json { orders: WrittenOrders }
 
 fn show_orders(caller: SignedIn<Text>, request: Request, id: Str, day: Int) -> Dispatch {
   database.read(request, state => {
@@ -61,20 +62,30 @@ fn send_orders(
   dispatch: Dispatch,
 ) -> Response {
   database.write(request, caller, (state, tx) => {
-    viewer = access.writer_for(tx)
-    campaign = viewer.seat(state, id).campaign
-    if not campaign.takes_orders(day, tx.now) { fail why_closed(campaign.phase, day) }
-
-    // They're checked against the player's own report, so a refusal gives nothing else away.
-    known = viewer.latest_report(state, id) else panic("a player gets a report when play begins")
-    given = read_orders(campaign.atlas, dispatch)
-    if orders.refusal(campaign.atlas, known.men_by_town(campaign.atlas), given) is some(refusal) {
-      fail explain(refusal)
-    }
-
-    state.orders.put((id, tx.user_id, day), Private(tx.user_id, given))
-    http.json_of(200, written(campaign.atlas, given))
+    http.json_of(200, accept_orders(edit state, tx, id, day, dispatch))
   })
+}
+
+// Stores the orders, and returns them as they were understood.
+pub fn accept_orders(edit state: State, tx: Tx, id: Str, day: Int, dispatch: Dispatch) -> Dispatch {
+  viewer = access.writer_for(tx)
+  campaign = viewer.seat(state, id).campaign
+  if not campaign.takes_orders(day, tx.now) { fail why_closed(campaign.phase, day) }
+
+  known = viewer.latest_report(state, id) else panic("a player gets a report when play begins")
+  given = checked_orders(campaign.atlas, known, dispatch)
+  state.orders.put((id, tx.user_id, day), Private(tx.user_id, given))
+  written(campaign.atlas, given)
+}
+
+// Orders are checked against the player's own report, so a refusal gives nothing else away.
+fn checked_orders(atlas: Atlas, known: Report, dispatch: Dispatch) -> List<Order> {
+  given = read_orders(atlas, dispatch)
+  if orders.refusal(atlas, known.men_by_town(atlas), given) is some(refusal) {
+    fail explain(refusal)
+  }
+
+  given
 }
 
 fn why_closed(phase: Phase, day: Int) -> error.Error {
