@@ -49,6 +49,9 @@ pub fn Atlas.neighbors(self, town: TownId) -> List<TownId> {
 // The same towns, with those that are equally near in the order of the side's `rank`.
 pub fn Atlas.neighbors_for(self, side: Side, town: TownId) -> List<TownId> {
   claim every other in result { @has_road(town, other) }
+  claim every other: TownId {
+    if @has_road(town, other) { result.has(other) }
+  }
 
   @roads
     .filter(road => road.a == town or road.b == town)

@@ -6,13 +6,14 @@ import ./march { Battle }
 import ./orders { Order }
 import ./retreat { Halted }
 import ./side { Side }
-import ./supply { Mess }
+import ./supply { Line, Mess }
 
 // Everything that happened, including what no player saw.
 pub data Day {
   dawn: Board,
   battles: List<Battle>,
   halted: List<Halted>,
+  dusk: Board,         // After the retreats, and before anyone eats.
   messes: List<Mess>,  // One for each town.
   night: Board,
 }
@@ -25,21 +26,68 @@ spec fn is_accounted_for(day: Day, side: Side) -> Bool {
       + day.messes.sum(mess => mess.starved_of(side))
 }
 
+// No town changes hands, and each loses its starved and gains its recruits.
+spec fn is_after_supper(dusk: Board, messes: [Mess], night: Board) -> Bool {
+  night.posts.size == dusk.posts.size
+    and messes.size == dusk.posts.size
+    and every town, post in night.posts {
+      post.holder == dusk.posts[town].holder
+        and post.men == dusk.posts[town].men - messes[town].starved + messes[town].recruited
+    }
+}
+
 pub fn resolve(atlas: Atlas, dawn: Board, orders: Map<Side, List<Order>>) -> Day {
   claim result.dawn == dawn
 
   claim every side: Side { is_accounted_for(result, side) }
 
+  // At dusk a town belongs to a side that took it that day, or else to whoever held it at dawn.
+  claim result.dusk.posts.size == dawn.posts.size
+  claim every town, post in result.dusk.posts {
+    march.is_rightly_held(
+      result.halted.map(each => each.column),
+      town,
+      dawn.posts[town].holder,
+      post.holder,
+    )
+  }
+
+  // Its men are those of the columns that halted there.
+  claim every town, post in result.dusk.posts {
+    post.men == retreat.men_camped(result.halted, town)
+  }
+
+  // Those are the men who are fed, through those towns, and nothing else changes by night.
+  claim result.messes == supply.feed(atlas, result.dusk)
+  claim is_after_supper(result.dusk, result.messes, result.night)
+
+  // On the board that players wake to, nobody who ate is cut off from grain, and nobody who went
+  // hungry has a route to a town that raised recruits.
+  claim every town, mess in result.messes {
+    if mess.fed > 0 { supply.reaches_grain(atlas, result.night, town) }
+  }
+
+  claim every line: Line {
+    if supply.is_unbroken(atlas, result.night, line) {
+      result.messes[line.granary].recruited == 0 or result.messes[line.camp].hungry == 0
+    }
+  }
+
   field = march.march(atlas, dawn, march.muster(dawn, orders))
   dusk = retreat.settle(atlas, field.holders, field.columns)
   messes = supply.feed(atlas, dusk.board)
   night = after_supper(dusk.board, messes)
-  Day { dawn, battles: field.battles, halted: dusk.halted, messes, night }
+  prove every line: Line {
+    supply.is_unbroken(atlas, night, line) == supply.is_unbroken(atlas, dusk.board, line)
+  }
+
+  Day { dawn, battles: field.battles, halted: dusk.halted, dusk: dusk.board, messes, night }
 }
 
 fn after_supper(dusk: Board, messes: [Mess]) -> Board {
   proved require messes.size == dusk.posts.size
   proved require every town, mess in messes { mess.side == dusk.posts[town].holder }
+  claim is_after_supper(dusk, messes, result)
   claim every side: Side {
     men_posted(result.posts, side) + messes.sum(mess => mess.starved_of(side))
       == men_posted(dusk.posts, side) + messes.sum(mess => mess.recruited_of(side))

@@ -28,6 +28,44 @@ pub spec fn men_mustered(columns: [Column], side: Side) -> Int {
   columns.sum(column => if column.side == side { column.men + column.fallen } else { 0 })
 }
 
+// A town that was taken belongs to a side that took it. Any other has the holder that it had.
+pub spec fn is_rightly_held(columns: [Column], town: Int, was: Side?, now: Side?) -> Bool {
+  (any column in columns { column.side == now and has_taken(column, town) })
+    or (now == was and every column in columns { not has_taken(column, town) })
+}
+
+spec fn has_taken(column: Column, town: Int) -> Bool {
+  any taken in column.captured { taken == town }
+}
+
+spec fn holders_follow(field: Field, board: Board) -> Bool {
+  field.holders.size == board.posts.size and every town, holder in field.holders {
+    is_rightly_held(field.columns, town, board.posts[town].holder, holder)
+  }
+}
+
+// Nothing has changed but the columns' losses, and which of them are beaten.
+spec fn only_fought(was: Field, now: Field) -> Bool {
+  now.holders == was.holders
+    and now.columns.size == was.columns.size
+    and every i, column in now.columns {
+      column == Column {
+        ..was.columns[i],
+        men: column.men,
+        fallen: column.fallen,
+        is_beaten: column.is_beaten,
+      }
+    }
+}
+
+// The column is as it was at dawn.
+spec fn is_fresh(column: Column) -> Bool {
+  column.men == column.order.men
+    and column.fallen == 0
+    and not column.is_beaten
+    and column.captured.is_empty()
+}
+
 fn Column.new(side: Side, take order: Order) -> Column {
   Column { side, men: order.men, spot: :town(order.from), last_town: order.from, order }
 }
@@ -66,6 +104,7 @@ pub fn muster(board: Board, orders: Map<Side, List<Order>>) -> List<Column> {
 }
 
 fn form_columns(board: Board, by_town: [List<Order>]) -> List<Column> {
+  claim every column in result { is_fresh(column) }
   claim every side: Side { men_mustered(result, side) == men_posted(board.posts, side) }
 
   var columns = List<Column>()
@@ -96,14 +135,22 @@ fn form_columns(board: Board, by_town: [List<Order>]) -> List<Column> {
 
 // Plays from dawn to dusk.
 pub fn march(atlas: Atlas, board: Board, take columns: List<Column>) -> Field {
+  proved require every column in columns { is_fresh(column) }
   claim every side: Side {
     men_mustered(result.columns, side) == men_mustered(old columns, side)
   }
 
+  claim holders_follow(result, board)
+
   // The order of a side's columns decides which of them loses the odd man in a battle.
   columns.sort_by(column => atlas.rank(column.side, column.order.from))
   var field = Field { holders: board.posts.map(post => post.holder), columns }
-  for tick in 1..=ticks_per_day { field.advance(atlas, tick) }
+  for tick in 1..ticks_per_day + 1 {
+    invariant holders_follow(field, board)
+
+    field.advance(atlas, tick)
+  }
+
   field
 }
 
@@ -114,6 +161,10 @@ fn Field.advance(edit self, atlas: Atlas, tick: Tick) {
     men_mustered(@columns, side) == men_mustered(old @columns, side)
   }
 
+  claim every dawn: Board {
+    if holders_follow(old self, dawn) { holders_follow(self, dawn) }
+  }
+
   var spots = Set<Spot>()
   for edit column in @columns {
     if column.is_in_play() {
@@ -122,9 +173,20 @@ fn Field.advance(edit self, atlas: Atlas, tick: Tick) {
     }
   }
 
+  prove every dawn: Board {
+    if holders_follow(old self, dawn) { holders_follow(self, dawn) }
+  }
+
+  spec moved = self
   for spot in spots {
+    invariant only_fought(moved, self)
+
     forces = @forces_at(spot)
     if forces.size > 1 { @fight(Battle { tick, spot, forces }) }
+  }
+
+  prove every dawn: Board {
+    if holders_follow(old self, dawn) { holders_follow(self, dawn) }
   }
 
   @enter_towns()
@@ -146,6 +208,8 @@ fn Field.fight(edit self, take battle: Battle) {
     men_mustered(@columns, side) == men_mustered(old @columns, side)
   }
 
+  claim only_fought(old self, self)
+
   for force in battle.forces { @suffer(battle, force) }
   @battles.push(battle)
 }
@@ -156,6 +220,8 @@ fn Field.suffer(edit self, battle: Battle, force: Force) {
   claim every side: Side {
     men_mustered(@columns, side) == men_mustered(old @columns, side)
   }
+
+  claim only_fought(old self, self)
 
   toll = force.toll(battle.forces)
   is_beaten = not force.wins(battle.forces)
@@ -177,7 +243,15 @@ fn Field.enter_towns(edit self) {
     men_mustered(@columns, side) == men_mustered(old @columns, side)
   }
 
+  claim every dawn: Board {
+    if holders_follow(old self, dawn) { holders_follow(self, dawn) }
+  }
+
   for edit column in @columns {
+    invariant every dawn: Board {
+      if holders_follow(old self, dawn) { holders_follow(self, dawn) }
+    }
+
     if column.is_in_play() and column.spot is :town(town) {
       column.last_town = town
       if @holders[town] != column.side {

@@ -23,6 +23,10 @@ pub spec fn men_lost(halted: [Halted], side: Side) -> Int {
   halted.sum(each => each.fallen_of(side)) + halted.sum(each => each.surrendered_of(side))
 }
 
+pub spec fn men_camped(halted: [Halted], town: Int) -> Int {
+  halted.sum(each => if each.camp is some(camp) and camp == town { each.column.men } else { 0 })
+}
+
 // Puts each column in a town of its own side, where it joins any others.
 pub fn settle(atlas: Atlas, holders: [Side?], columns: [Column]) -> Dusk {
   claim every side: Side {
@@ -30,10 +34,21 @@ pub fn settle(atlas: Atlas, holders: [Side?], columns: [Column]) -> Dusk {
       == men_mustered(columns, side)
   }
 
+  claim result.halted.map(each => each.column) == columns
+  claim result.board.posts.size == holders.size
+  claim every town, post in result.board.posts {
+    post.holder == holders[town] and post.men == men_camped(result.halted, town)
+  }
+
   var posts = holders.map(holder => Post { holder }), halted = List<Halted>()
   for at, column in columns {
     invariant every side: Side {
       men_posted(posts, side) + men_lost(halted, side) == men_mustered(columns[..at], side)
+    }
+
+    invariant halted.map(each => each.column) == columns[..at]
+    invariant every town, post in posts {
+      post.holder == holders[town] and post.men == men_camped(halted, town)
     }
 
     camp = camp_for(atlas, holders, column)
