@@ -9,21 +9,31 @@ import ./side { Side }
 import ./supply { Line, Mess }
 
 // Everything that happened, including what no player saw.
-pub data Day {
-  dawn: Board,
-  battles: List<Battle>,
-  halted: List<Halted>,
-  dusk: Board,         // After the retreats, and before anyone eats.
-  messes: List<Mess>,  // One for each town.
-  night: Board,
+pub type Day {
+  pub readonly dawn: Board,
+  pub readonly battles: List<Battle>,
+  pub readonly halted: List<Halted>,
+  pub readonly dusk: Board,         // After the retreats, and before anyone eats.
+  pub readonly messes: List<Mess>,  // One for each town.
+  pub readonly night: Board,
 }
+  // Each of a side's men, old or new, is either in a town at night or among the day's losses.
+  claim every side: Side {
+    men_posted(@dawn.posts, side) + @messes.sum(mess => mess.recruited_of(side))
+      == men_posted(@night.posts, side)
+        + retreat.men_lost(@halted, side)
+        + @messes.sum(mess => mess.starved_of(side))
+  }
+  // The fallen are those of the day's battles.
+  claim every side: Side {
+    @halted.sum(each => each.fallen_of(side)) == march.battle_losses(@battles, side)
+  }
 
-// Each of the side's men, old or new, is either in a town at night or among the day's losses.
-spec fn is_accounted_for(day: Day, side: Side) -> Bool {
-  men_posted(day.dawn.posts, side) + day.messes.sum(mess => mess.recruited_of(side))
-    == men_posted(day.night.posts, side)
-      + retreat.men_lost(day.halted, side)
-      + day.messes.sum(mess => mess.starved_of(side))
+// Day 0, on which nothing happens.
+pub fn Day.before_play(board: Board) -> Day {
+  claim result.dawn == board and result.night == board
+
+  Day { dawn: board, battles: [], halted: [], dusk: board, messes: [], night: board }
 }
 
 // No town changes hands, and each loses its starved and gains its recruits.
@@ -38,8 +48,6 @@ spec fn is_after_supper(dusk: Board, messes: [Mess], night: Board) -> Bool {
 
 pub fn resolve(atlas: Atlas, dawn: Board, orders: Map<Side, List<Order>>) -> Day {
   claim result.dawn == dawn
-
-  claim every side: Side { is_accounted_for(result, side) }
 
   // At dusk a town belongs to a side that took it that day, or else to whoever held it at dawn.
   claim result.dusk.posts.size == dawn.posts.size
@@ -112,13 +120,15 @@ pub data Roll {
 
 pub Roll is Json
 
+pub spec fn adds_up(roll: Roll) -> Bool {
+  roll.at_dawn + roll.recruited == roll.present + roll.fallen + roll.surrendered + roll.starved
+}
+
 pub fn Day.roll(self, side: Side) -> Roll {
   claim result.at_dawn == men_posted(@dawn.posts, side)
   claim result.present == men_posted(@night.posts, side)
-  claim if is_accounted_for(self, side) {
-    result.at_dawn + result.recruited
-      == result.present + result.fallen + result.surrendered + result.starved
-  }
+  claim result.fallen == march.battle_losses(@battles, side)
+  claim adds_up(result)
 
   Roll {
     at_dawn: @dawn.posts.sum(post => post.men_of(side)),

@@ -3,7 +3,7 @@
 // Columns leave towns on the hour, and roads are an even number of miles. So two that approach each
 // other are always an even number of miles apart, and can't pass without sharing a spot.
 import ./atlas { Atlas, TownId }
-import ./battle { Force }
+import ./battle { Force, losses }
 import ./board { Board, Men, men_posted }
 import ./orders { Order, Spot, Tick, ticks_per_day }
 import ./side { Side }
@@ -26,6 +26,33 @@ pub data Field { holders: List<Side?>, columns: List<Column>, battles: List<Batt
 // All of the side's men who set out, whether or not they have fallen since.
 pub spec fn men_mustered(columns: [Column], side: Side) -> Int {
   columns.sum(column => if column.side == side { column.men + column.fallen } else { 0 })
+}
+
+pub spec fn men_fallen(columns: [Column], side: Side) -> Int {
+  columns.sum(column => if column.side == side { column.fallen } else { 0 })
+}
+
+// What these battles cost the side, by the rules of battle.
+pub spec fn battle_losses(battles: [Battle], side: Side) -> Int {
+  battles.sum(battle => losses_among(battle.forces, battle, side))
+}
+
+pub spec fn losses_among(forces: [Force], battle: Battle, side: Side) -> Int {
+  forces.sum(force => if force.side == side { losses(force, battle.forces) } else { 0 })
+}
+
+spec fn men_at(columns: [Column], spot: Spot, side: Side) -> Int {
+  columns.sum(column => if column.stands_at(spot, side) { column.men } else { 0 })
+}
+
+// Each force is all of one side's men at that spot, and no side has two.
+spec fn are_gathered(forces: [Force], columns: [Column], spot: Spot) -> Bool {
+  (every force in forces {
+    force.men > 0 and force.men == men_at(columns, spot, force.side)
+  })
+    and every j in 0..forces.size {
+      every i in 0..j { forces[i].side != forces[j].side }
+    }
 }
 
 // A town that was taken belongs to a side that took it. Any other has the holder that it had.
@@ -64,6 +91,12 @@ spec fn is_fresh(column: Column) -> Bool {
     and column.fallen == 0
     and not column.is_beaten
     and column.captured.is_empty()
+}
+
+spec fn fell_in_battles(field: Field) -> Bool {
+  every side: Side {
+    men_fallen(field.columns, side) == battle_losses(field.battles, side)
+  }
 }
 
 fn Column.new(side: Side, take order: Order) -> Column {
@@ -141,12 +174,13 @@ pub fn march(atlas: Atlas, board: Board, take columns: List<Column>) -> Field {
   }
 
   claim holders_follow(result, board)
+  claim fell_in_battles(result)
 
   // The order of a side's columns decides which of them loses the odd man in a battle.
   columns.sort_by(column => atlas.rank(column.side, column.order.from))
   var field = Field { holders: board.posts.map(post => post.holder), columns }
   for tick in 1..ticks_per_day + 1 {
-    invariant holders_follow(field, board)
+    invariant holders_follow(field, board) and fell_in_battles(field)
 
     field.advance(atlas, tick)
   }
@@ -165,6 +199,8 @@ fn Field.advance(edit self, atlas: Atlas, tick: Tick) {
     if holders_follow(old self, dawn) { holders_follow(self, dawn) }
   }
 
+  claim if fell_in_battles(old self) { fell_in_battles(self) }
+
   var spots = Set<Spot>()
   for edit column in @columns {
     if column.is_in_play() {
@@ -180,6 +216,7 @@ fn Field.advance(edit self, atlas: Atlas, tick: Tick) {
   spec moved = self
   for spot in spots {
     invariant only_fought(moved, self)
+    invariant if fell_in_battles(old self) { fell_in_battles(self) }
 
     forces = @forces_at(spot)
     if forces.size > 1 { @fight(Battle { tick, spot, forces }) }
@@ -193,6 +230,8 @@ fn Field.advance(edit self, atlas: Atlas, tick: Tick) {
 }
 
 fn Field.forces_at(self, spot: Spot) -> List<Force> {
+  claim are_gathered(result, @columns, spot)
+
   var forces = List<Force>()
   for side in Side.all {
     men = @columns.sum(column => if column.stands_at(spot, side) { column.men } else { 0 })
@@ -204,19 +243,44 @@ fn Field.forces_at(self, spot: Spot) -> List<Force> {
 }
 
 fn Field.fight(edit self, take battle: Battle) {
+  proved require are_gathered(battle.forces, @columns, battle.spot)
+  claim if fell_in_battles(old self) { fell_in_battles(self) }
   claim every side: Side {
     men_mustered(@columns, side) == men_mustered(old @columns, side)
   }
 
   claim only_fought(old self, self)
 
-  for force in battle.forces { @suffer(battle, force) }
+  for at, force in battle.forces {
+    invariant @battles == old @battles
+    invariant every later in at..battle.forces.size {
+      battle.forces[later].men == men_at(@columns, battle.spot, battle.forces[later].side)
+    }
+
+    invariant every side: Side {
+      men_fallen(@columns, side)
+        == men_fallen(old @columns, side) + losses_among(battle.forces[..at], battle, side)
+    }
+
+    @suffer(battle, force)
+  }
+
   @battles.push(battle)
 }
 
 // Shares a side's toll among its columns by their size. Fractions carry over to the next column, so
 // the shares add up to the toll.
 fn Field.suffer(edit self, battle: Battle, force: Force) {
+  proved require force.men > 0 and force.men == men_at(@columns, battle.spot, force.side)
+  claim men_fallen(@columns, force.side)
+    == men_fallen(old @columns, force.side) + losses(force, battle.forces)
+  claim every other: Side {
+    if other != force.side {
+      men_fallen(@columns, other) == men_fallen(old @columns, other)
+        and men_at(@columns, battle.spot, other) == men_at(old @columns, battle.spot, other)
+    }
+  }
+
   claim every side: Side {
     men_mustered(@columns, side) == men_mustered(old @columns, side)
   }
@@ -226,7 +290,13 @@ fn Field.suffer(edit self, battle: Battle, force: Force) {
   toll = force.toll(battle.forces)
   is_beaten = not force.wins(battle.forces)
   var carry = 0
-  for edit column in @columns {
+  for at, edit column in @columns {
+    invariant 0 <= carry < force.men
+    invariant every i in at..@columns.size { @columns[i] == (old @columns)[i] }
+    invariant (men_fallen(@columns, force.side) - men_fallen(old @columns, force.side)) * force.men
+        + carry
+      == toll * men_at((old @columns)[..at], battle.spot, force.side)
+
     if column.stands_at(battle.spot, force.side) {
       due = toll * column.men + carry
       column.men -= due / force.men
