@@ -41,6 +41,8 @@ be wanted otherwise:
 - A side's losses in a battle are shared among its columns there by their size. Fractions carry over
   to the later column, by the ranking of the towns that they left and then by the order of the
   player's orders, with those who stayed last. A report lists columns in that order.
+- A report lists battles at the same time in the order of the map's towns, with each road after the
+  first of its two.
 - Columns that end the day in the same town merge. Men who arrive can't be sent on until the next day.
 - Where supply lines have equally many roads, the granary that's earlier in the ranking goes first.
   Of two from one granary, it's the one with the shorter road where they fork, and then the ranking.

@@ -214,7 +214,9 @@ fn Field.advance(edit self, atlas: Atlas, tick: Tick) {
   }
 
   spec moved = self
-  for spot in spots {
+
+  // A report lists battles in this order, so it mustn't depend on where an enemy set out from.
+  for spot in spots.keys().sorted_by(each => each.map_order()) {
     invariant only_fought(moved, self)
     invariant if fell_in_battles(old self) { fell_in_battles(self) }
 

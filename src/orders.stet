@@ -18,6 +18,14 @@ pub data Milestone { from: TownId, to: TownId, miles_along: Int }
 // that come from either end.
 pub type Spot = town(TownId) | road(Milestone)
 
+// Sorts spots as the map lists its towns, with each road after the first of its two.
+pub fn Spot.map_order(self) -> (TownId, TownId, Int) {
+  match self {
+    :town(town) => (town, town, 0)
+    :road(at) => (at.from, at.to, at.miles_along)
+  }
+}
+
 pub type Flaw = no_march | no_road(leg: Size) | too_far | too_few_men
 
 pub data Refusal { order_index: Int, flaw: Flaw }

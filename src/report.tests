@@ -1,4 +1,5 @@
 import random
+import ./atlas { Road }
 import ./board { Post }
 import ./fixtures { board_of, held, random_orders, row_of, send }
 import ./orders { Order }
@@ -46,6 +47,16 @@ test "what happens out of sight leaves no trace, even in a side's own empty town
   expect reds_report(atlas, posts, [(:blue, unseen)]) == reds_report(atlas, posts, [])
   expect reds_report(atlas, posts, [(:blue, [send(9, 4, [3, 2, 1])])])
     != reds_report(atlas, posts, [])
+}
+
+test "the order of two battles at one time doesn't tell where the attackers set out" {
+  var star = row_of([0, 0, 0, 20, 20])
+  star.roads = [0, 1, 3, 4].map(town => Road { a: town, b: 2, miles: 4 })
+  posts = [held(:blue, 5), held(:blue, 5), held(:blue), held(:red, 9), held(:red, 9)]
+  one = reds_report(star, posts, [(:blue, [send(5, 0, [2, 3]), send(5, 1, [2, 4])])])
+  other = reds_report(star, posts, [(:blue, [send(5, 0, [2, 4]), send(5, 1, [2, 3])])])
+  expect one == other
+  expect one.battles.map(battle => battle.place) == [:town("D"), :town("E")]
 }
 
 test "a report's lines add up to its roll, and give the true columns" (
