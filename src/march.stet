@@ -21,6 +21,10 @@ pub data Column {
 
 pub data Battle { tick: Tick, spot: Spot, forces: List<Force> }
 
+pub spec fn Battle.has_side(self, side: Side) -> Bool {
+  any force in @forces { force.side == side }
+}
+
 pub data Field { holders: List<Side?>, columns: List<Column>, battles: List<Battle> = [] }
 
 // All of the side's men who set out, whether or not they have fallen since.

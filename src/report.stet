@@ -1,12 +1,16 @@
 // What one side learns of a day. This is the only way from a Day or a Board to a player.
+part report_terms
+
 import json { Json }
 import ./atlas { Atlas, TownId }
-import ./board { Board, Men }
-import ./day { Day, Roll }
+import ./battle { Force, is_strongest, losses }
+import ./board { Board, Men, men_posted }
+import ./day { Day, Roll, adds_up }
 import ./march { Battle }
 import ./orders { Spot, ticks_per_hour }
 import ./retreat { Halted }
 import ./side { Side }
+import ./supply { Mess }
 
 pub data Report {
   day: Int,
@@ -38,38 +42,29 @@ pub data ForceNews { side: Side, men: Men, behind_walls: Bool, fallen: Men, won:
 pub data SupplyNews { town: Text, fed: Men, hungry: Men, starved: Men, recruited: Men }
 pub data Sighting { town: Text, holder: Side?, men: Men }
 
-// One of the side's columns is in the town, or one road from it.
-spec fn is_in_sight(atlas: Atlas, board: Board, side: Side, town: TownId) -> Bool {
-  any post_id, post in board.posts {
-    post.holder == side and post.men > 0 and (post_id == town or atlas.has_road(post_id, town))
-  }
-}
-
-spec fn tells_of(seen: Sighting, atlas: Atlas, board: Board, town: TownId) -> Bool {
-  town < atlas.towns.size
-    and town < board.posts.size
-    and seen.town == atlas.towns[town].name
-    and seen.holder == board.posts[town].holder
-    and seen.men == board.posts[town].men
-}
-
 pub fn write(atlas: Atlas, day: Day, number: Int, side: Side) -> Report {
-  claim every battle in result.battles {
-    any force in battle.forces { force.side == side }
-  }
+  claim result.day == number and result.side == side
 
-  claim every seen in result.towns {
-    any town in 0..day.night.posts.size {
-      tells_of(seen, atlas, day.night, town) and is_in_sight(atlas, day.night, side, town)
-    }
-  }
+  // The roll is true to the boards, it adds up, and its fallen are those of the report's battles.
+  claim result.roll == day.roll(side)
+  claim result.roll.at_dawn == men_posted(day.dawn.posts, side)
+  claim result.roll.present == men_posted(day.night.posts, side)
+  claim adds_up(result.roll)
+  claim result.roll.fallen == result.battles.sum(battle => fallen_in(battle, side))
+
+  // It has one true entry for each of the side's own columns, battles and messes, and each town in
+  // its sight, and no others.
+  claim lists_columns(result.columns, atlas, day, side)
+  claim lists_battles(result.battles, atlas, day, side)
+  claim lists_supplies(result.supplies, atlas, day, side)
+  claim lists_towns(result.towns, atlas, day.night, side)
 
   Report {
     day: number,
     side,
     roll: day.roll(side),
-    columns: own_columns(day, side).map(halted => column_news(atlas, halted)),
-    battles: own_battles(day, side).map(battle => battle_news(atlas, battle)),
+    columns: own_columns(atlas, day, side),
+    battles: own_battles(atlas, day, side),
     supplies: supply_news(atlas, day, side),
     towns: sightings(atlas, day.night, side),
   }
@@ -90,12 +85,29 @@ pub fn Report.men_by_town(self, atlas: Atlas) -> List<Men> {
   men
 }
 
-fn own_columns(day: Day, side: Side) -> List<Halted> {
-  day.halted.filter(halted => halted.column.side == side)
+fn own_columns(atlas: Atlas, day: Day, side: Side) -> List<ColumnNews> {
+  claim lists_columns(result, atlas, day, side)
+
+  day.halted.filter(halted => halted.column.side == side).map(halted => column_news(atlas, halted))
 }
 
-fn own_battles(day: Day, side: Side) -> List<Battle> {
-  day.battles.filter(battle => battle.forces.any(force => force.side == side))
+fn own_battles(atlas: Atlas, day: Day, side: Side) -> List<BattleNews> {
+  claim lists_battles(result, atlas, day, side)
+  claim result.sum(battle => fallen_in(battle, side)) == march.battle_losses(day.battles, side)
+
+  var news = List<BattleNews>()
+  for at, battle in day.battles {
+    invariant news.sum(each => fallen_in(each, side))
+      == march.battle_losses(day.battles[..at], side)
+    invariant news.size == day.battles[..at].filter(each => each.has_side(side)).size
+    invariant every i, each in news {
+      tells_of_battle(each, atlas, day.battles[..at].filter(one => one.has_side(side))[i])
+    }
+
+    if battle.forces.any(force => force.side == side) { news.push(battle_news(atlas, battle)) }
+  }
+
+  news
 }
 
 // A column sees its own town, and those that are one road away. An empty town sees nothing.
@@ -109,14 +121,15 @@ fn can_see(atlas: Atlas, board: Board, side: Side, town: TownId) -> Bool {
 }
 
 fn sightings(atlas: Atlas, board: Board, side: Side) -> List<Sighting> {
-  claim every seen in result {
-    any town in 0..board.posts.size {
-      tells_of(seen, atlas, board, town) and is_in_sight(atlas, board, side, town)
-    }
-  }
+  claim lists_towns(result, atlas, board, side)
 
   var found = List<Sighting>()
   for town, post in board.posts {
+    spec so_far = towns_in_sight(atlas, board, side, town)
+
+    invariant found.size == so_far.size
+      and every i, seen in found { tells_of_town(seen, atlas, board, so_far[i]) }
+
     if can_see(atlas, board, side, town) {
       found.push(Sighting { town: atlas.name(town), holder: post.holder, men: post.men })
     }
@@ -126,6 +139,8 @@ fn sightings(atlas: Atlas, board: Board, side: Side) -> List<Sighting> {
 }
 
 fn column_news(atlas: Atlas, halted: Halted) -> ColumnNews {
+  claim tells_of_column(result, atlas, halted)
+
   column = halted.column
   ColumnNews {
     from: atlas.name(column.order.from),
@@ -140,6 +155,11 @@ fn column_news(atlas: Atlas, halted: Halted) -> ColumnNews {
 }
 
 fn battle_news(atlas: Atlas, battle: Battle) -> BattleNews {
+  claim tells_of_battle(result, atlas, battle)
+  claim every side: Side {
+    fallen_in(result, side) == march.losses_among(battle.forces, battle, side)
+  }
+
   BattleNews {
     minutes_after_dawn: battle.tick * 60 / ticks_per_hour,
     place: place_of(atlas, battle.spot),
@@ -167,8 +187,15 @@ fn place_of(atlas: Atlas, spot: Spot) -> Place {
 // This leaves out towns with no men, since nobody there could say that they're still held. It also
 // leaves out where the grain came from, for the same reason.
 fn supply_news(atlas: Atlas, day: Day, side: Side) -> List<SupplyNews> {
+  claim lists_supplies(result, atlas, day, side)
+
   var news = List<SupplyNews>()
   for town, mess in day.messes {
+    spec so_far = manned_towns(day.messes, side, town)
+
+    invariant news.size == so_far.size
+      and every i, each in news { tells_of_mess(each, atlas, day.messes, so_far[i]) }
+
     if mess.side == side and mess.fed + mess.hungry + mess.recruited > 0 {
       news.push(SupplyNews {
         town: atlas.name(town),
