@@ -1,6 +1,7 @@
 // Marching orders, and where they take a column.
 import ./atlas { Atlas, TownId }
 import ./board { Men }
+import ./trail { spot_after, spot_of }
 
 // Time passes in ticks of half an hour from dawn, and a column marches a mile in each.
 pub const ticks_per_hour = 2
@@ -30,11 +31,31 @@ pub type Flaw = no_march | no_road(leg: Size) | too_far | too_few_men
 
 pub data Refusal { order_index: Int, flaw: Flaw }
 
+spec fn ends_by_dusk(atlas: Atlas, order: Order) -> Bool {
+  order.route.last() is some(goal) and spot_of(atlas, order, ticks_per_day) == :town(goal)
+}
+
+spec fn men_sent(orders: [Order], town: Int) -> Int {
+  orders.sum(order => if order.from == town { order.men } else { 0 })
+}
+
 // Says what's wrong with the first order that can't be carried out. `men_by_town` has only the
 // side's own men, so a refusal can't tell a player anything about the others.
 pub fn refusal(atlas: Atlas, men_by_town: [Men], orders: [Order]) -> Refusal? {
+  claim if result is none {
+    every order in orders { order.men > 0 and ends_by_dusk(atlas, order) }
+  }
+
+  claim if result is none {
+    every town, men in men_by_town { men_sent(orders, town) <= men }
+  }
+
   var unordered: List<Men> = copy men_by_town
   for order_index, order in orders {
+    invariant every town, men in men_by_town {
+      men_sent(orders[..order_index], town) + unordered[town] == men
+    }
+
     if order.flaw(atlas) is some(flaw) { return Refusal { order_index, flaw } }
     if order.men > unordered[order.from] { return Refusal { order_index, flaw: :too_few_men } }
     unordered[order.from] -= order.men
@@ -44,9 +65,15 @@ pub fn refusal(atlas: Atlas, men_by_town: [Men], orders: [Order]) -> Refusal? {
 }
 
 fn Order.flaw(self, atlas: Atlas) -> Flaw? {
+  claim if result is none { @men > 0 and ends_by_dusk(atlas, self) }
+
   if @men == 0 or @route.is_empty() { return :no_march }
   var at = @from, arrival = @wait_hours * ticks_per_hour
   for leg, next in @route {
+    invariant arrival <= ticks_per_day and (leg == 0 or at == @route[leg - 1])
+    invariant spot_after(atlas, at, @route[leg..], ticks_per_day - arrival)
+      == spot_of(atlas, self, ticks_per_day)
+
     arrival += atlas.miles(at, next) else return :no_road(leg)
     if arrival > ticks_per_day { return :too_far }
     at = next
@@ -57,8 +84,12 @@ fn Order.flaw(self, atlas: Atlas) -> Flaw? {
 
 // Where the column is at that time, unless it has been beaten. A victory doesn't delay it.
 pub fn Order.spot_at(self, atlas: Atlas, tick: Tick) -> Spot {
+  claim result == spot_of(atlas, self, tick)
+
   var at = @from, miles_left = tick - @wait_hours * ticks_per_hour
-  for next in @route {
+  for leg, next in @route {
+    invariant spot_after(atlas, at, @route[leg..], miles_left) == spot_of(atlas, self, tick)
+
     if miles_left <= 0 { break }
     length = atlas.miles(at, next) else panic("an accepted order follows roads")
     if miles_left < length {
