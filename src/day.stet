@@ -3,7 +3,7 @@ import json { Json }
 import ./atlas { Atlas }
 import ./board { Board, Men, men_posted }
 import ./march { Battle }
-import ./orders { Order }
+import ./orders { Order, ticks_per_day }
 import ./retreat { Halted }
 import ./side { Side }
 import ./supply { Line, Mess }
@@ -48,6 +48,14 @@ spec fn is_after_supper(dusk: Board, messes: [Mess], night: Board) -> Bool {
 
 pub fn resolve(atlas: Atlas, dawn: Board, orders: Map<Side, List<Order>>) -> Day {
   claim result.dawn == dawn
+
+  // Enemies never slip past each other, and their meetings are fought in time order.
+  claim march.meetings_are_settled(
+    atlas,
+    result.halted.map(each => each.column),
+    result.battles,
+    ticks_per_day,
+  )
 
   // At dusk a town belongs to a side that took it that day, or else to whoever held it at dawn.
   claim result.dusk.posts.size == dawn.posts.size

@@ -2,6 +2,7 @@ import random
 import ./atlas { TownId }
 import ./board { Post }
 import ./fixtures { board_of, held, random_board, random_orders, row_of, send }
+import ./march { Column }
 import ./orders { Spot }
 import ./side { SideCount }
 import ./survey
@@ -175,22 +176,31 @@ test "five players who send the same orders all retreat to their capitals" {
   for side in Side.all[..5] { expect board.posts.sum(post => post.men_of(side)) == 43 }
 }
 
-// Where a column that was never beaten stood at each tick.
-fn trail(atlas: Atlas, order: Order) -> List<Spot> {
-  List.filled_by(13, tick => order.spot_at(atlas, tick))
+// Where a column stood at each tick, up to the one at which it was stopped.
+fn trail(atlas: Atlas, column: Column) -> List<Spot> {
+  List.filled_by(column.marched_until + 1, tick => column.order.spot_at(atlas, tick))
 }
 
-test "enemies that both march on have never met or crossed" (seed: Int, sides: SideCount) {
+fn marches_on(column: Column, tick: Int) -> Bool {
+  tick < column.marched_until or (column.men > 0 and not column.is_beaten)
+}
+
+test "enemies never cross, or both march on from a spot, even if one is beaten later" (
+  seed: Int,
+  sides: SideCount,
+) {
   play_randomly(seed, sides, (atlas, _, day) => {
-    trails = day.halted
-      .filter(halted => not halted.column.is_beaten and halted.column.men > 0)
-      .map(halted => (halted.column.side, trail(atlas, halted.column.order)))
-    for (side, ours) in trails {
+    trails = day.halted.map(halted => (halted.column, trail(atlas, halted.column)))
+    for (one, ours) in trails {
+      if one.men > 0 and not one.is_beaten { expect ours.size == 13 }
       for (other, theirs) in trails {
-        if side == other { continue }
-        for tick in 1..13 {
-          expect ours[tick] != theirs[tick]
+        if one.side == other.side { continue }
+        for tick in 1..min(ours.size, theirs.size) {
           expect ours[tick] != theirs[tick - 1] or theirs[tick] != ours[tick - 1]
+          if ours[tick] == theirs[tick] {
+            expect day.battles.any(battle => battle.tick == tick and battle.spot == ours[tick])
+            expect not (marches_on(one, tick) and marches_on(other, tick))
+          }
         }
       }
     }

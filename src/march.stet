@@ -2,11 +2,14 @@
 //
 // Columns leave towns on the hour, and roads are an even number of miles. So two that approach each
 // other are always an even number of miles apart, and can't pass without sharing a spot.
+part meetings
+
 import ./atlas { Atlas, TownId }
-import ./battle { Force, losses }
+import ./battle { Force, is_strongest, losses }
 import ./board { Board, Men, men_posted }
 import ./orders { Order, Spot, Tick, ticks_per_day }
 import ./side { Side }
+import ./trail { spot_of }
 
 pub data Column {
   side: Side,
@@ -14,7 +17,8 @@ pub data Column {
   men: Men,
   fallen: Men = 0,
   spot: Spot,
-  last_town: TownId,  // The last town that it stood in without being beaten.
+  marched_until: Tick = 0,  // The latest tick that it took part in.
+  last_town: TownId,        // The last town that it stood in without being beaten.
   is_beaten: Bool = false,
   captured: List<TownId> = [],
 }
@@ -59,6 +63,29 @@ spec fn are_gathered(forces: [Force], columns: [Column], spot: Spot) -> Bool {
     }
 }
 
+spec fn are_all_sides_at(forces: [Force], columns: [Column], spot: Spot) -> Bool {
+  (every column in columns {
+    if is_at(column, spot) {
+      any force in forces { force.side == column.side }
+    }
+  })
+    and every force in forces {
+      any column in columns { column.side == force.side and is_at(column, spot) }
+    }
+}
+
+// A column in one of these forces is beaten unless that force is the strongest. Others are
+// untouched.
+spec fn have_fought(forces: [Force], battle: Battle, was: Column, now: Column) -> Bool {
+  if is_at(was, battle.spot) and any force in forces { force.side == was.side } {
+    any force in forces {
+      force.side == was.side and now.is_beaten == not is_strongest(force, battle.forces)
+    }
+  } else {
+    now == was
+  }
+}
+
 // A town that was taken belongs to a side that took it. Any other has the holder that it had.
 pub spec fn is_rightly_held(columns: [Column], town: Int, was: Side?, now: Side?) -> Bool {
   (any column in columns { column.side == now and has_taken(column, town) })
@@ -95,6 +122,8 @@ spec fn is_fresh(column: Column) -> Bool {
     and column.fallen == 0
     and not column.is_beaten
     and column.captured.is_empty()
+    and column.marched_until == 0
+    and column.spot == :town(column.order.from)
 }
 
 spec fn fell_in_battles(field: Field) -> Bool {
@@ -179,12 +208,14 @@ pub fn march(atlas: Atlas, board: Board, take columns: List<Column>) -> Field {
 
   claim holders_follow(result, board)
   claim fell_in_battles(result)
+  claim meetings_are_settled(atlas, result.columns, result.battles, ticks_per_day)
 
   // The order of a side's columns decides which of them loses the odd man in a battle.
   columns.sort_by(column => atlas.rank(column.side, column.order.from))
   var field = Field { holders: board.posts.map(post => post.holder), columns }
   for tick in 1..ticks_per_day + 1 {
     invariant holders_follow(field, board) and fell_in_battles(field)
+    invariant meetings_are_settled(atlas, field.columns, field.battles, tick - 1)
 
     field.advance(atlas, tick)
   }
@@ -195,6 +226,8 @@ pub fn march(atlas: Atlas, board: Board, take columns: List<Column>) -> Field {
 // Everyone moves before anyone fights. A column is at one spot, so the meetings of one tick don't
 // affect each other.
 fn Field.advance(edit self, atlas: Atlas, tick: Tick) {
+  proved require tick > 0 and meetings_are_settled(atlas, @columns, @battles, tick - 1)
+  claim meetings_are_settled(atlas, @columns, @battles, tick)
   claim every side: Side {
     men_mustered(@columns, side) == men_mustered(old @columns, side)
   }
@@ -205,38 +238,82 @@ fn Field.advance(edit self, atlas: Atlas, tick: Tick) {
 
   claim if fell_in_battles(old self) { fell_in_battles(self) }
 
-  var spots = Set<Spot>()
-  for edit column in @columns {
-    if column.is_in_play() {
-      column.spot = column.order.spot_at(atlas, tick)
-      spots.add(column.spot)
-    }
-  }
-
+  @move_columns(atlas, tick)
   prove every dawn: Board {
     if holders_follow(old self, dawn) { holders_follow(self, dawn) }
   }
 
   spec moved = self
-
-  // A report lists battles in this order, so it mustn't depend on where an enemy set out from.
-  for spot in spots.keys().sorted_by(each => each.map_order()) {
-    invariant only_fought(moved, self)
-    invariant if fell_in_battles(old self) { fell_in_battles(self) }
-
-    forces = @forces_at(spot)
-    if forces.size > 1 { @fight(Battle { tick, spot, forces }) }
-  }
-
+  @fight_meetings(tick)
   prove every dawn: Board {
     if holders_follow(old self, dawn) { holders_follow(self, dawn) }
   }
 
+  proof tick_settles_meetings(atlas, old @columns, moved, self, tick)
+  spec survivors = @columns
   @enter_towns()
+  proof entering_changes_no_meeting(atlas, survivors, @columns, @battles, tick)
+}
+
+fn Field.move_columns(edit self, atlas: Atlas, tick: Tick) {
+  claim only_moved(atlas, old @columns, @columns, tick)
+  claim every side: Side {
+    men_mustered(@columns, side) == men_mustered(old @columns, side)
+      and men_fallen(@columns, side) == men_fallen(old @columns, side)
+  }
+
+  for edit column in @columns {
+    if column.is_in_play() {
+      column.spot = column.order.spot_at(atlas, tick)
+      column.marched_until = tick
+    }
+  }
+}
+
+// A report lists battles in this order, so it mustn't depend on where an enemy set out from.
+fn Field.occupied_spots(self) -> List<Spot> {
+  claim every column in @columns {
+    if column.is_in_play() { result.has(column.spot) }
+  }
+
+  var spots = Set<Spot>()
+  for column in @columns {
+    if column.is_in_play() { spots.add(column.spot) }
+  }
+
+  spots.keys().sorted_by(spot => spot.map_order())
+}
+
+fn Field.fight_meetings(edit self, tick: Tick) {
+  claim fought_where_they_stand(old self, self, tick)
+  claim every spot: Spot { is_settled(old @columns, self, spot, tick) }
+  claim if fell_in_battles(old self) { fell_in_battles(self) }
+  claim every side: Side {
+    men_mustered(@columns, side) == men_mustered(old @columns, side)
+  }
+
+  spots = @occupied_spots()
+  for at, spot in spots {
+    invariant fought_where_they_stand(old self, self, tick)
+    invariant every i in 0..at { is_settled(old @columns, self, spots[i], tick) }
+    invariant every i, column in old @columns {
+      @columns[i] == column or spots[..at].has(column.spot)
+    }
+
+    invariant if fell_in_battles(old self) { fell_in_battles(self) }
+
+    spec earlier = self
+    forces = @forces_at(spot)
+    if forces.size > 1 { @fight(Battle { tick, spot, forces }) }
+    prove is_settled(earlier.columns, self, spot, tick)
+    prove fought_where_they_stand(earlier, self, tick)
+    proof fighting_adds_up(old self, earlier, self, spot, tick)
+  }
 }
 
 fn Field.forces_at(self, spot: Spot) -> List<Force> {
   claim are_gathered(result, @columns, spot)
+  claim are_all_sides_at(result, @columns, spot)
 
   var forces = List<Force>()
   for side in Side.all {
@@ -250,6 +327,8 @@ fn Field.forces_at(self, spot: Spot) -> List<Force> {
 
 fn Field.fight(edit self, take battle: Battle) {
   proved require are_gathered(battle.forces, @columns, battle.spot)
+  claim @battles == old @battles + [battle]
+  claim every i, column in old @columns { have_fought(battle.forces, battle, column, @columns[i]) }
   claim if fell_in_battles(old self) { fell_in_battles(self) }
   claim every side: Side {
     men_mustered(@columns, side) == men_mustered(old @columns, side)
@@ -258,7 +337,11 @@ fn Field.fight(edit self, take battle: Battle) {
   claim only_fought(old self, self)
 
   for at, force in battle.forces {
-    invariant @battles == old @battles
+    invariant @battles == old @battles and only_fought(old self, self)
+    invariant every i, column in old @columns {
+      have_fought(battle.forces[..at], battle, column, @columns[i])
+    }
+
     invariant every later in at..battle.forces.size {
       battle.forces[later].men == men_at(@columns, battle.spot, battle.forces[later].side)
     }
@@ -278,6 +361,14 @@ fn Field.fight(edit self, take battle: Battle) {
 // the shares add up to the toll.
 fn Field.suffer(edit self, battle: Battle, force: Force) {
   proved require force.men > 0 and force.men == men_at(@columns, battle.spot, force.side)
+  claim every i, column in old @columns {
+    if column.stands_at(battle.spot, force.side) {
+      @columns[i].is_beaten == not is_strongest(force, battle.forces)
+    } else {
+      @columns[i] == column
+    }
+  }
+
   claim men_fallen(@columns, force.side)
     == men_fallen(old @columns, force.side) + losses(force, battle.forces)
   claim every other: Side {
