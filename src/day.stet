@@ -49,6 +49,9 @@ spec fn is_after_supper(dusk: Board, messes: [Mess], night: Board) -> Bool {
 pub fn resolve(atlas: Atlas, dawn: Board, orders: Map<Side, List<Order>>) -> Day {
   claim result.dawn == dawn
 
+  // Each order for a side's own town makes one column, and no column marches without one.
+  claim march.obey(result.halted.map(each => each.column), dawn, orders)
+
   // Enemies never slip past each other, and their meetings are fought in time order.
   claim march.meetings_are_settled(
     atlas,
@@ -68,7 +71,11 @@ pub fn resolve(atlas: Atlas, dawn: Board, orders: Map<Side, List<Order>>) -> Day
     )
   }
 
-  // Its men are those of the columns that halted there.
+  // Its men are those of the columns that halted there, each in a town of its own side.
+  claim every each in result.halted {
+    retreat.is_right_camp(atlas, result.dusk.posts.map(post => post.holder), each.column, each.camp)
+  }
+
   claim every town, post in result.dusk.posts {
     post.men == retreat.men_camped(result.halted, town)
   }
@@ -91,6 +98,7 @@ pub fn resolve(atlas: Atlas, dawn: Board, orders: Map<Side, List<Order>>) -> Day
 
   field = march.march(atlas, dawn, march.muster(dawn, orders))
   dusk = retreat.settle(atlas, field.holders, field.columns)
+  prove dusk.board.posts.map(post => post.holder) == field.holders
   messes = supply.feed(atlas, dusk.board)
   night = after_supper(dusk.board, messes)
   prove every line: Line {

@@ -164,13 +164,71 @@ pub fn orders_by_town(board: Board, orders: Map<Side, List<Order>>) -> List<List
   })
 }
 
+pub spec fn obey(columns: [Column], board: Board, orders: Map<Side, List<Order>>) -> Bool {
+  every side: Side {
+    every order: Order {
+      if not order.route.is_empty() {
+        marching(columns, side, order)
+          == if board.posts.get(order.from)?.holder == side and orders.get(side) is some(given) {
+            given.count_of(order)
+          } else {
+            0
+          }
+      }
+    }
+  }
+}
+
+spec fn keep_orders(was: [Column], now: [Column]) -> Bool {
+  now.size == was.size
+    and every i, column in now { column.side == was[i].side and column.order == was[i].order }
+}
+
+spec fn marching(columns: [Column], side: Side, order: Order) -> Int {
+  columns.count(column => column.side == side and column.order == order)
+}
+
 // Splits each town's men into a column for each order, and one of those who stay.
 pub fn muster(board: Board, orders: Map<Side, List<Order>>) -> List<Column> {
+  claim obey(result, board, orders)
+
   form_columns(board, orders_by_town(board, orders))
 }
 
+// There's a column for each order from the first `count` towns.
+spec fn are_formed(columns: [Column], board: Board, by_town: [List<Order>], count: Int) -> Bool {
+  every side: Side {
+    every order: Order {
+      if not order.route.is_empty() {
+        marching(columns, side, order) == times_given(board, by_town, count, side, order)
+      }
+    }
+  }
+}
+
+spec fn times_given(
+  board: Board,
+  by_town: [List<Order>],
+  count: Int,
+  side: Side,
+  order: Order,
+) -> Int {
+  if order.from < count
+      and board.posts.get(order.from)?.holder == side
+      and by_town.get(order.from) is some(given) {
+    given.count_of(order)
+  } else {
+    0
+  }
+}
+
 fn form_columns(board: Board, by_town: [List<Order>]) -> List<Column> {
+  proved require every town, given in by_town {
+    every order in given { order.from == town }
+  }
+
   claim every column in result { is_fresh(column) }
+  claim are_formed(result, board, by_town, board.posts.size)
   claim every side: Side { men_mustered(result, side) == men_posted(board.posts, side) }
 
   var columns = List<Column>()
@@ -179,9 +237,20 @@ fn form_columns(board: Board, by_town: [List<Order>]) -> List<Column> {
       men_mustered(columns, one) == men_posted(board.posts[..town], one)
     }
 
+    invariant are_formed(columns, board, by_town, town)
+
     side = post.holder else continue
+    spec earlier = columns
     var staying = post.men
-    for order in by_town[town] {
+    for at, order in by_town[town] {
+      invariant every one: Side {
+        every each: Order {
+          marching(columns, one, each)
+            == marching(earlier, one, each)
+              + if one == side { by_town[town][..at].count_of(each) } else { 0 }
+        }
+      }
+
       invariant every one: Side {
         men_mustered(columns, one) + (if one == side { staying } else { 0 })
           == men_posted(board.posts[..town], one) + post.men_of(one)
@@ -208,13 +277,21 @@ pub fn march(atlas: Atlas, board: Board, take columns: List<Column>) -> Field {
 
   claim holders_follow(result, board)
   claim fell_in_battles(result)
+  claim every side: Side {
+    every order: Order {
+      marching(result.columns, side, order) == marching(old columns, side, order)
+    }
+  }
+
   claim meetings_are_settled(atlas, result.columns, result.battles, ticks_per_day)
 
   // The order of a side's columns decides which of them loses the odd man in a battle.
   columns.sort_by(column => atlas.rank(column.side, column.order.from))
   var field = Field { holders: board.posts.map(post => post.holder), columns }
+  spec mustered = field.columns
   for tick in 1..ticks_per_day + 1 {
     invariant holders_follow(field, board) and fell_in_battles(field)
+    invariant keep_orders(mustered, field.columns)
     invariant meetings_are_settled(atlas, field.columns, field.battles, tick - 1)
 
     field.advance(atlas, tick)
@@ -228,6 +305,7 @@ pub fn march(atlas: Atlas, board: Board, take columns: List<Column>) -> Field {
 fn Field.advance(edit self, atlas: Atlas, tick: Tick) {
   proved require tick > 0 and meetings_are_settled(atlas, @columns, @battles, tick - 1)
   claim meetings_are_settled(atlas, @columns, @battles, tick)
+  claim keep_orders(old @columns, @columns)
   claim every side: Side {
     men_mustered(@columns, side) == men_mustered(old @columns, side)
   }

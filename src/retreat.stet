@@ -27,6 +27,23 @@ pub spec fn men_camped(halted: [Halted], town: Int) -> Int {
   halted.sum(each => if each.camp is some(camp) and camp == town { each.column.men } else { 0 })
 }
 
+// Survivors camp in the last town that they stood in if it's friendly, or else in a friendly town
+// one road from there. They surrender only if there's no such town.
+pub spec fn is_right_camp(atlas: Atlas, holders: [Side?], column: Column, camp: TownId?) -> Bool {
+  if column.men == 0 { return camp is none }
+  if is_friendly(holders, column.last_town, column.side) { return camp == column.last_town }
+  column.is_beaten and match camp {
+    some(town) => atlas.has_road(column.last_town, town) and is_friendly(holders, town, column.side)
+    none => every town: TownId {
+      not (atlas.has_road(column.last_town, town) and is_friendly(holders, town, column.side))
+    }
+  }
+}
+
+spec fn is_friendly(holders: [Side?], town: TownId, side: Side) -> Bool {
+  town < holders.size and holders[town] == side
+}
+
 // Puts each column in a town of its own side, where it joins any others.
 pub fn settle(atlas: Atlas, holders: [Side?], columns: [Column]) -> Dusk {
   claim every side: Side {
@@ -35,6 +52,7 @@ pub fn settle(atlas: Atlas, holders: [Side?], columns: [Column]) -> Dusk {
   }
 
   claim result.halted.map(each => each.column) == columns
+  claim every each in result.halted { is_right_camp(atlas, holders, each.column, each.camp) }
   claim result.board.posts.size == holders.size
   claim every town, post in result.board.posts {
     post.holder == holders[town] and post.men == men_camped(result.halted, town)
@@ -63,6 +81,8 @@ pub fn settle(atlas: Atlas, holders: [Side?], columns: [Column]) -> Dusk {
 // to the nearest friendly town that's one road from there.
 fn camp_for(atlas: Atlas, holders: [Side?], column: Column) -> TownId? {
   claim if result is some(town) { town < holders.size and holders[town] == column.side }
+
+  claim is_right_camp(atlas, holders, column, result)
 
   if column.men == 0 { return none }
   if holders[column.last_town] == column.side { return column.last_town }
