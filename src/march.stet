@@ -2,7 +2,7 @@
 //
 // Columns leave towns on the hour, and roads are an even number of miles. So two that approach each
 // other are always an even number of miles apart, and can't pass without sharing a spot.
-part meetings
+part march_terms, meetings, mustering
 
 import ./atlas { Atlas, TownId }
 import ./battle { Force, is_strongest, losses }
@@ -25,112 +25,7 @@ pub data Column {
 
 pub data Battle { tick: Tick, spot: Spot, forces: List<Force> }
 
-pub spec fn Battle.has_side(self, side: Side) -> Bool {
-  any force in @forces { force.side == side }
-}
-
 pub data Field { holders: List<Side?>, columns: List<Column>, battles: List<Battle> = [] }
-
-// All of the side's men who set out, whether or not they have fallen since.
-pub spec fn men_mustered(columns: [Column], side: Side) -> Int {
-  columns.sum(column => if column.side == side { column.men + column.fallen } else { 0 })
-}
-
-pub spec fn men_fallen(columns: [Column], side: Side) -> Int {
-  columns.sum(column => if column.side == side { column.fallen } else { 0 })
-}
-
-// What these battles cost the side, by the rules of battle.
-pub spec fn battle_losses(battles: [Battle], side: Side) -> Int {
-  battles.sum(battle => losses_among(battle.forces, battle, side))
-}
-
-pub spec fn losses_among(forces: [Force], battle: Battle, side: Side) -> Int {
-  forces.sum(force => if force.side == side { losses(force, battle.forces) } else { 0 })
-}
-
-spec fn men_at(columns: [Column], spot: Spot, side: Side) -> Int {
-  columns.sum(column => if column.stands_at(spot, side) { column.men } else { 0 })
-}
-
-// Each force is all of one side's men at that spot, and no side has two.
-spec fn are_gathered(forces: [Force], columns: [Column], spot: Spot) -> Bool {
-  (every force in forces {
-    force.men > 0 and force.men == men_at(columns, spot, force.side)
-  })
-    and every j in 0..forces.size {
-      every i in 0..j { forces[i].side != forces[j].side }
-    }
-}
-
-spec fn are_all_sides_at(forces: [Force], columns: [Column], spot: Spot) -> Bool {
-  (every column in columns {
-    if is_at(column, spot) {
-      any force in forces { force.side == column.side }
-    }
-  })
-    and every force in forces {
-      any column in columns { column.side == force.side and is_at(column, spot) }
-    }
-}
-
-// A column in one of these forces is beaten unless that force is the strongest. Others are
-// untouched.
-spec fn have_fought(forces: [Force], battle: Battle, was: Column, now: Column) -> Bool {
-  if is_at(was, battle.spot) and any force in forces { force.side == was.side } {
-    any force in forces {
-      force.side == was.side and now.is_beaten == not is_strongest(force, battle.forces)
-    }
-  } else {
-    now == was
-  }
-}
-
-// A town that was taken belongs to a side that took it. Any other has the holder that it had.
-pub spec fn is_rightly_held(columns: [Column], town: Int, was: Side?, now: Side?) -> Bool {
-  (any column in columns { column.side == now and has_taken(column, town) })
-    or (now == was and every column in columns { not has_taken(column, town) })
-}
-
-spec fn has_taken(column: Column, town: Int) -> Bool {
-  any taken in column.captured { taken == town }
-}
-
-spec fn holders_follow(field: Field, board: Board) -> Bool {
-  field.holders.size == board.posts.size and every town, holder in field.holders {
-    is_rightly_held(field.columns, town, board.posts[town].holder, holder)
-  }
-}
-
-// Nothing has changed but the columns' losses, and which of them are beaten.
-spec fn only_fought(was: Field, now: Field) -> Bool {
-  now.holders == was.holders
-    and now.columns.size == was.columns.size
-    and every i, column in now.columns {
-      column == Column {
-        ..was.columns[i],
-        men: column.men,
-        fallen: column.fallen,
-        is_beaten: column.is_beaten,
-      }
-    }
-}
-
-// The column is as it was at dawn.
-spec fn is_fresh(column: Column) -> Bool {
-  column.men == column.order.men
-    and column.fallen == 0
-    and not column.is_beaten
-    and column.captured.is_empty()
-    and column.marched_until == 0
-    and column.spot == :town(column.order.from)
-}
-
-spec fn fell_in_battles(field: Field) -> Bool {
-  every side: Side {
-    men_fallen(field.columns, side) == battle_losses(field.battles, side)
-  }
-}
 
 fn Column.new(side: Side, take order: Order) -> Column {
   Column { side, men: order.men, spot: :town(order.from), last_town: order.from, order }
@@ -141,131 +36,6 @@ fn Column.is_in_play(self) -> Bool { @men > 0 and not @is_beaten }
 
 fn Column.stands_at(self, spot: Spot, side: Side) -> Bool {
   @is_in_play() and @side == side and @spot == spot
-}
-
-// The orders that the town's holder gave to the men in it.
-pub spec fn orders_from(board: Board, orders: Map<Side, List<Order>>, town: Int) -> [Order] {
-  side = board.posts.get(town)?.holder else return []
-  given = orders.get(side) else return []
-  given.filter(order => order.from == town)
-}
-
-// This is all that a day reads of the orders, so it can't matter whose were put in the map first.
-pub fn orders_by_town(board: Board, orders: Map<Side, List<Order>>) -> List<List<Order>> {
-  claim result.size == board.posts.size
-  claim every town, given in result { given == orders_from(board, orders, town) }
-
-  List.filled_by(board.posts.size, town => {
-    if board.posts[town].holder is some(side) and orders.get(side) is some(given) {
-      given.filter(order => order.from == town)
-    } else {
-      List<Order>()
-    }
-  })
-}
-
-pub spec fn obey(columns: [Column], board: Board, orders: Map<Side, List<Order>>) -> Bool {
-  every side: Side {
-    every order: Order {
-      if not order.route.is_empty() {
-        marching(columns, side, order)
-          == if board.posts.get(order.from)?.holder == side and orders.get(side) is some(given) {
-            given.count_of(order)
-          } else {
-            0
-          }
-      }
-    }
-  }
-}
-
-spec fn keep_orders(was: [Column], now: [Column]) -> Bool {
-  now.size == was.size
-    and every i, column in now { column.side == was[i].side and column.order == was[i].order }
-}
-
-spec fn marching(columns: [Column], side: Side, order: Order) -> Int {
-  columns.count(column => column.side == side and column.order == order)
-}
-
-// Splits each town's men into a column for each order, and one of those who stay.
-pub fn muster(board: Board, orders: Map<Side, List<Order>>) -> List<Column> {
-  claim obey(result, board, orders)
-
-  form_columns(board, orders_by_town(board, orders))
-}
-
-// There's a column for each order from the first `count` towns.
-spec fn are_formed(columns: [Column], board: Board, by_town: [List<Order>], count: Int) -> Bool {
-  every side: Side {
-    every order: Order {
-      if not order.route.is_empty() {
-        marching(columns, side, order) == times_given(board, by_town, count, side, order)
-      }
-    }
-  }
-}
-
-spec fn times_given(
-  board: Board,
-  by_town: [List<Order>],
-  count: Int,
-  side: Side,
-  order: Order,
-) -> Int {
-  if order.from < count
-      and board.posts.get(order.from)?.holder == side
-      and by_town.get(order.from) is some(given) {
-    given.count_of(order)
-  } else {
-    0
-  }
-}
-
-fn form_columns(board: Board, by_town: [List<Order>]) -> List<Column> {
-  proved require every town, given in by_town {
-    every order in given { order.from == town }
-  }
-
-  claim every column in result { is_fresh(column) }
-  claim are_formed(result, board, by_town, board.posts.size)
-  claim every side: Side { men_mustered(result, side) == men_posted(board.posts, side) }
-
-  var columns = List<Column>()
-  for town, post in board.posts {
-    invariant every one: Side {
-      men_mustered(columns, one) == men_posted(board.posts[..town], one)
-    }
-
-    invariant are_formed(columns, board, by_town, town)
-
-    side = post.holder else continue
-    spec earlier = columns
-    var staying = post.men
-    for at, order in by_town[town] {
-      invariant every one: Side {
-        every each: Order {
-          marching(columns, one, each)
-            == marching(earlier, one, each)
-              + if one == side { by_town[town][..at].count_of(each) } else { 0 }
-        }
-      }
-
-      invariant every one: Side {
-        men_mustered(columns, one) + (if one == side { staying } else { 0 })
-          == men_posted(board.posts[..town], one) + post.men_of(one)
-      }
-
-      staying = Men.of(staying - order.men) else panic("accepted orders have enough men")
-      columns.push(Column(side, order))
-    }
-
-    if staying > 0 {
-      columns.push(Column(side, Order { from: town, men: staying, route: [] }))
-    }
-  }
-
-  columns
 }
 
 // Plays from dawn to dusk.
