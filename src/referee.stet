@@ -28,6 +28,7 @@ pub fn begin(edit state: State, id: Str, campaign: Campaign) {
 fn play_day(edit state: State, edit tx: Tx, id: Str) {
   var campaign = state.campaigns.get(id) else panic("a campaign that's due is there")
   :marching(turn) = copy campaign.phase else panic("a campaign with a deadline is marching")
+  if tx.now < turn.deadline { panic("a campaign isn't due before its deadline") }
   stored = state.boards.get(id) else panic("a campaign that has begun has a board")
   dawn = stored.read(private_rows.read_as(id)) else panic("a board belongs to its campaign")
 

@@ -4,7 +4,7 @@ import server/private_rows { Private }
 import server/saved_state { Tx }
 import server/store
 import ./board { Board }
-import ./campaign { Campaign, Turn }
+import ./campaign { Campaign, Phase, Turn }
 import ./orders { Order }
 import ./report { Report }
 
@@ -48,6 +48,29 @@ fn State.turn(self, campaign_id: Str) -> Turn? {
   if campaign.phase is :marching(turn) { turn } else { none }
 }
 
+fn State.is_seated(self, campaign_id: Str, member_id: Str) -> Bool {
+  @campaigns.get(campaign_id) is some(campaign)
+    and campaign.seats.any(seat => seat is some(player) and player.member_id == member_id)
+}
+
+// A campaign begins on day 1, and leaves a day only at its deadline, for the next day or the end.
+fn may_follow(was: Phase, next: Phase, now: Moment) -> Bool {
+  was == next or match (was, next) {
+    (:gathering, :marching(first)) => first.day == 1 and first.deadline > now
+    (:marching(turn), :marching(later)) =>
+      now >= turn.deadline and later.day - 1 == turn.day and later.deadline > now
+    (:marching(turn), :over(ending)) => now >= turn.deadline and ending.last_day == turn.day
+    else => false
+  }
+}
+
+// The day that a change plays in a campaign, if any. Beginning it counts as playing day 0.
+fn day_played(before: State, after: State, campaign_id: Str) -> Int? {
+  was = (try before.campaigns.get(campaign_id)).phase
+  if was == (try after.campaigns.get(campaign_id)).phase { return none }
+  if was is :marching(turn) { turn.day } else { 0 }
+}
+
 // Takes a member out of a campaign, if they're in it, and deletes what was kept for them.
 pub fn State.unseat(edit self, campaign_id: Str, member_id: Str) {
   // A new table won't compile until it's listed here.
@@ -82,25 +105,65 @@ pub State is saved_state.Stored {
       member_id == tx.user_id and (now is none or now?.owner == member_id)
     })
 
-    tx.guard_rule("a player can change only their own orders", own_orders)
+    kept_own_orders = tx.keeps_rule("a player can change only their own orders", own_orders)
+    proved require kept_own_orders
 
     sent_in_time = orders.all_changes(before.orders, ((id, _, day), _, now) => {
       now is none or (before.turn(id) is some(turn) and turn.day == day and tx.now < turn.deadline)
     })
 
-    tx.guard_rule("orders are sent before their day's deadline", sent_in_time)
+    kept_sent_in_time = tx.keeps_rule("orders are sent before their day's deadline", sent_in_time)
+    proved require kept_sent_in_time
 
     moves_on_time = boards.all_changes(before.boards, (id, was, now) => {
       was is none or now is none or (before.turn(id) is some(turn) and tx.now >= turn.deadline)
     })
 
-    tx.guard_rule("nobody moves before the deadline", moves_on_time)
+    kept_moves_on_time = tx.keeps_rule("nobody moves before the deadline", moves_on_time)
+    proved require kept_moves_on_time
 
     reports_stand = reports.all_changes(before.reports, ((_, member_id, _), was, now) => {
-      now is none or (was is none and now?.owner == member_id)
+      if now is none { member_id == tx.user_id } else { was is none and now?.owner == member_id }
     })
 
-    tx.guard_rule("a report is written once, for its own player", reports_stand)
+    kept_reports_stand = tx.keeps_rule(
+      "a report is written once, for its own player, and only they remove it",
+      reports_stand,
+    )
+    proved require kept_reports_stand
+
+    days_in_turn = campaigns.all_changes(before.campaigns, (_, was, now) => match (was, now) {
+      (some(earlier), some(later)) => may_follow(earlier.phase, later.phase, tx.now)
+      (none, some(opened)) => opened.phase is :gathering
+      (_, none) => true
+    })
+
+    kept_days_in_turn =
+      tx.keeps_rule("days are played one at a time, each at its deadline", days_in_turn)
+    proved require kept_days_in_turn
+
+    terms_stand = campaigns.all_changes(before.campaigns, (_, was, now) => {
+      was is none or now is none or (was?.atlas == now?.atlas and was?.calendar == now?.calendar)
+    })
+
+    kept_terms_stand = tx.keeps_rule("a campaign keeps its map and its calendar", terms_stand)
+    proved require kept_terms_stand
+
+    boards_follow_days = boards.all_changes(before.boards, (id, _, now) => {
+      if now is none { not campaigns.has(id) } else { day_played(before, after, id) is not none }
+    })
+
+    kept_boards_follow_days =
+      tx.keeps_rule("a board stays as it is from one night to the next dawn", boards_follow_days)
+    proved require kept_boards_follow_days
+
+    reports_follow_days = reports.all_changes(before.reports, ((id, member_id, day), _, now) => {
+      now is none or (day_played(before, after, id) == day and after.is_seated(id, member_id))
+    })
+
+    kept_reports_follow_days =
+      tx.keeps_rule("a report comes with its day, to a player with a seat", reports_follow_days)
+    proved require kept_reports_follow_days
 
     seat_count = campaigns.count_by(it => it.member, tx.user_id)
     tx.guard_rule(

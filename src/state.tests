@@ -1,7 +1,7 @@
 // These tests break each rule in `State.rules` on purpose. The routes never do, so nothing else
 // would notice if a rule were weakened or removed.
 import ./calendar { Calendar }
-import ./campaign { Player }
+import ./campaign { Ending, Player }
 import ./referee
 
 // Returns whether the rules let `user_id` make this edit to `before`.
@@ -56,23 +56,103 @@ test "orders are sent before their day's deadline" {
     == (now < deadline and day == 1)
 }
 
+fn set_phase(edit state: State, phase: Phase) {
+  campaign = state.campaigns.get("c") else panic("there's no campaign")
+  state.campaigns.put("c", Campaign { ..campaign, phase })
+}
+
+fn open_for(day: Int) -> Phase { :marching(Turn { day, deadline: deadline + 60s }) }
+
+fn ended_on(last_day: Int) -> Phase { :over(Ending { last_day, standings: [] }) }
+
+// Returns whether the referee may make this edit in the change that ends day 1.
+fn is_allowed_with_day(make_edit: fn(edit State)) -> Bool {
+  is_allowed(under_way(), "", deadline, state => {
+    set_phase(edit state, open_for(2))
+    make_edit(edit state)
+  })
+}
+
 test "nobody moves before the deadline" {
   moved = Private("c", Board { posts: [] })
-  expect is_allowed(under_way(), "", deadline, state => state.boards.put("c", moved))
+  expect is_allowed_with_day(state => state.boards.put("c", moved))
   expect not is_allowed(under_way(), "", deadline - 1ms, state => state.boards.put("c", moved))
 }
 
-test "a report is written once, for its own player" {
+test "a board stays as it is from one night to the next dawn" {
+  moved = Private("c", Board { posts: [] })
+  expect not is_allowed(under_way(), "", deadline, state => state.boards.put("c", moved))
+  expect not is_allowed(under_way(), "", deadline, state => state.boards.remove("c"))
+}
+
+test "days are played one at a time, each at its deadline" {
+  for next in [open_for(2), ended_on(1)] {
+    expect is_allowed(under_way(), "", deadline, state => set_phase(edit state, next))
+    expect not is_allowed(under_way(), "", deadline - 1ms, state => set_phase(edit state, next))
+  }
+
+  for next in [
+    open_for(0),
+    open_for(1),
+    open_for(3),
+    ended_on(2),
+    :gathering,
+    :marching(Turn { day: 2, deadline }),
+  ] {
+    expect not is_allowed(under_way(), "", deadline, state => set_phase(edit state, next))
+  }
+}
+
+test "a campaign begins on day 1, and stays over" {
+  var gathering = State {}, over = under_way()
+  gathering.campaigns.put("c", anns_campaign("code"))
+  set_phase(edit over, ended_on(1))
+  expect is_allowed(gathering, "bo", deadline, state => set_phase(edit state, open_for(1)))
+  expect not is_allowed(gathering, "bo", deadline, state => set_phase(edit state, open_for(2)))
+  expect not is_allowed(over, "", deadline, state => set_phase(edit state, open_for(2)))
+  begun = Campaign { ..anns_campaign("code"), phase: open_for(1) }
+  expect not is_allowed(State {}, "ann", deadline, state => state.campaigns.put("c", begun))
+}
+
+test "a campaign keeps its map and its calendar" {
+  var campaign = under_way().campaigns.get("c") else panic("there's no campaign")
+  if each(true, false) {
+    campaign.atlas.towns[0].grain += 1
+  } else {
+    campaign.calendar.day_count += 1
+  }
+
+  expect not is_allowed(
+    under_way(),
+    "ann",
+    Moment.epoch(),
+    state => state.campaigns.put("c", campaign),
+  )
+}
+
+fn news_for(owner: Str) -> Private<Report> {
   atlas = anns_campaign("").atlas
-  news = Private("ann", report.opening(atlas, Board.opening(atlas), :blue))
-  expect is_allowed(under_way(), "", deadline, state => state.reports.put(("c", "ann", 1), news))
+  Private(owner, report.opening(atlas, Board.opening(atlas), :blue))
+}
+
+test "a report is written once, for its own player, and only they remove it" {
+  expect is_allowed_with_day(state => state.reports.put(("c", "ann", 1), news_for("ann")))
+  expect not is_allowed_with_day(state => state.reports.put(("c", "ann", 0), news_for("ann")))
+  expect not is_allowed_with_day(state => state.reports.put(("c", "bo", 1), news_for("ann")))
+  user_id = each("ann", "bo", "")
+  expect is_allowed(under_way(), user_id, deadline, state => state.reports.remove(("c", "ann", 0)))
+    == (user_id == "ann")
+}
+
+test "a report comes with its day, to a player with a seat" {
   expect not is_allowed(
     under_way(),
     "",
     deadline,
-    state => state.reports.put(("c", "ann", 0), news),
+    state => state.reports.put(("c", "ann", 1), news_for("ann")),
   )
-  expect not is_allowed(under_way(), "", deadline, state => state.reports.put(("c", "bo", 1), news))
+  expect not is_allowed_with_day(state => state.reports.put(("c", "ann", 2), news_for("ann")))
+  expect not is_allowed_with_day(state => state.reports.put(("c", "cy", 1), news_for("cy")))
 }
 
 test "nothing is kept of a removed member, or of a campaign that everyone has left" {
