@@ -54,10 +54,7 @@ fn take_seat(caller: SignedIn<Text>, request: Request, invited: Invited) -> Resp
   database.write(request, caller, (state, tx) => {
     viewer = access.writer_for(tx)
     id = viewer.invited_to(state, invited.invitation)
-    var campaign = state.campaigns.get(id) else panic("an invitation's campaign is there")
-    campaign.admit(player_for(tx), tx.now)
-    if campaign.phase is :marching(_) { referee.begin(edit state, id, campaign) }
-    state.campaigns.put(id, campaign)
+    referee.admit(edit state, id, player_for(tx), tx.now)
     Created(views.campaign_view(viewer.seat(state, id))).respond()
   })
 }

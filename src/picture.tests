@@ -7,7 +7,10 @@ test "the picture remembers who held towns that are out of sight, but not their 
   board =
     board_of([held(:blue, 7), held(:red, 20), Post {}, Post {}, held(:gold, 9), held(:teal, 9)])
   today = day.resolve(atlas, board, Map.of_pairs([(Side.red, [send(20, 1, [2, 3])])]))
-  reports = [report.opening(atlas, board, :red), report.write(atlas, today, 1, :red)]
+  reports = [
+    report.write(atlas, day.Day.before_play(board), 0, :red),
+    report.write(atlas, today, 1, :red),
+  ]
   known = recall(reports)
   expect known.get("A") == Memory { holder: :blue, men: none }
   expect known.get("E") == Memory { holder: :gold, men: 9 }
@@ -20,6 +23,9 @@ test "the picture remembers who held towns that are out of sight, but not their 
 test "a town that was lost in battle is remembered as the winner's" {
   (atlas, board) = (row_of([9, 0]), board_of([held(:red, 1), held(:blue, 9)]))
   today = day.resolve(atlas, board, Map.of_pairs([(Side.blue, [send(9, 1, [0])])]))
-  reports = [report.opening(atlas, board, :red), report.write(atlas, today, 1, :red)]
+  reports = [
+    report.write(atlas, day.Day.before_play(board), 0, :red),
+    report.write(atlas, today, 1, :red),
+  ]
   expect recall(reports).get("A") == Memory { holder: :blue, men: none }
 }

@@ -4,8 +4,8 @@ import server/jobs
 import server/private_rows { Private }
 import server/saved_state { Tx }
 import ./board { Board }
-import ./campaign { Campaign }
-import ./day
+import ./campaign { Campaign, Player }
+import ./day { Day }
 import ./orders { Order }
 import ./report { Report }
 import ./side { Side }
@@ -17,45 +17,140 @@ pub fn add_job(edit router: http.Router<Text>) {
   })
 }
 
-// Call this in the change that fills the last seat.
-pub fn begin(edit state: State, id: Str, campaign: Campaign) {
-  board = Board.opening(campaign.atlas)
-  send_reports(edit state, id, campaign, side => report.opening(campaign.atlas, board, side))
-  state.boards.insert(id, Private(id, board))
+// Gives the player a seat, and sets out the board if it's the last one.
+pub fn admit(edit state: State, id: Str, take player: Player, now: Moment) {
+  claim days_are_played_truly(old state, state)
+
+  var campaign = state.campaigns.get(id) else panic("an invitation's campaign is there")
+  campaign.admit(player, now)
+  if campaign.phase is :marching(_) {
+    if state.boards.has(id) { panic("a campaign begins once") }
+    record(edit state, id, campaign, 0, Day.before_play(Board.opening(campaign.atlas)))
+  }
+
+  state.campaigns.put(id, campaign)
 }
 
 // This is one change, so a day is played once, or not at all until the server is back.
 fn play_day(edit state: State, edit tx: Tx, id: Str) {
+  claim days_are_played_truly(old state, state)
+
   var campaign = state.campaigns.get(id) else panic("a campaign that's due is there")
   :marching(turn) = copy campaign.phase else panic("a campaign with a deadline is marching")
   if tx.now < turn.deadline { panic("a campaign isn't due before its deadline") }
-  stored = state.boards.get(id) else panic("a campaign that has begun has a board")
-  dawn = stored.read(private_rows.read_as(id)) else panic("a board belongs to its campaign")
-
-  var given = Map<Side, List<Order>>()
-  for side in campaign.sides() {
-    player = campaign.player(side) else continue
-    sealed = state.orders.get((id, player.member_id, turn.day)) else continue
-    given[side] = sealed.read(private_rows.read_as(player.member_id))
-      else panic("orders belong to their player")
-  }
-
-  today = day.resolve(campaign.atlas, dawn, given)
-  send_reports(
-    edit state,
-    id,
-    campaign,
-    side => report.write(campaign.atlas, today, turn.day, side),
-  )
-  state.boards.put(id, Private(id, today.night))
+  today = play_stored(state, id, campaign, turn.day)
+    else panic("a campaign that has begun has its own board")
+  record(edit state, id, campaign, turn.day, today)
   campaign.end_day(turn.day, today.night, tx.now)
   state.campaigns.put(id, campaign)
 }
 
-fn send_reports(edit state: State, id: Str, campaign: Campaign, report_for: fn(Side) -> Report) {
-  for side in campaign.sides() {
-    player = campaign.player(side) else continue
-    news = report_for(side)
-    state.reports.insert((id, player.member_id, news.day), Private(player.member_id, news))
+// Returns none if the campaign has no board.
+fn play_stored(state: State, id: Str, campaign: Campaign, number: Int) -> Day? {
+  claim if result is some(today) {
+    state.boards.row(id) == Private(id, today.dawn)
+      and today
+        == day.resolve(campaign.atlas, today.dawn, sealed_orders(state, id, campaign, number))
+  }
+
+  dawn = try (try state.boards.get(id)).read(private_rows.read_as(id))
+  day.resolve(campaign.atlas, dawn, sealed_orders(state, id, campaign, number))
+}
+
+fn sealed_orders(state: State, id: Str, campaign: Campaign, number: Int) -> Map<Side, List<Order>> {
+  // Each side has the orders that its player stored for that day, and otherwise has none.
+  claim every side: Side {
+    if campaign.seats.get(Int(side)) is some(some(player)) {
+      is_sealed(state.orders.row((id, player.member_id, number)), player, result.get(side))
+    } else {
+      not result.has(side)
+    }
+  }
+
+  var given = Map<Side, List<Order>>()
+  for at, seat in campaign.seats {
+    invariant every side: Side {
+      if Int(side) < at and campaign.seats.get(Int(side)) is some(some(earlier)) {
+        is_sealed(state.orders.row((id, earlier.member_id, number)), earlier, given.get(side))
+      } else {
+        not given.has(side)
+      }
+    }
+
+    player = seat else continue
+    sealed = state.orders.get((id, player.member_id, number)) else continue
+    given[Side.all[at]] = sealed.read(private_rows.read_as(player.member_id))
+      else panic("orders belong to their player")
+  }
+
+  given
+}
+
+spec fn is_sealed(row: Private<List<Order>>?, player: Player, given: List<Order>?) -> Bool {
+  if row is some(sealed) {
+    given is not none and sealed.read(private_rows.read_as(player.member_id)) == given
+  } else {
+    given is none
+  }
+}
+
+// Stores the night's board, and each player's report.
+fn record(edit state: State, id: Str, campaign: Campaign, number: Int, today: Day) {
+  claim state.boards.row(id) == Private(id, today.night)
+  claim every at, seat in campaign.seats {
+    if seat is some(player) {
+      report_for(campaign, number, today, at) is some(news)
+        and state.reports.row((id, player.member_id, number)) == news
+    }
+  }
+
+  for at in 0..campaign.seats.size {
+    invariant every earlier in 0..at {
+      if campaign.seats[earlier] is some(player) {
+        report_for(campaign, number, today, earlier) is some(sent)
+          and state.reports.row((id, player.member_id, number)) == sent
+      }
+    }
+
+    news = report_for(campaign, number, today, at) else continue
+    state.reports.insert((id, news.owner, number), news)
+  }
+
+  state.boards.put(id, Private(id, today.night))
+}
+
+// Returns none if the seat is empty.
+fn report_for(campaign: Campaign, number: Int, today: Day, seat: Size) -> Private<Report>? {
+  require seat < campaign.seats.size
+  claim result == campaign.seats[seat].map(
+    player => Private(player.member_id, report.write(campaign.atlas, today, number, Side.all[seat]))
+  )
+
+  player = try campaign.seats[seat]
+  Private(player.member_id, report.write(campaign.atlas, today, number, Side.all[seat]))
+}
+
+// A change that ends a day stores what the rules of play make of the board and the orders that
+// were stored before it, and gives every player their side's report of that. One that begins a
+// campaign does the same with the opening position.
+pub spec fn days_are_played_truly(before: State, after: State) -> Bool {
+  every id: Text {
+    if before.campaigns.row(id) is some(was)
+        and after.campaigns.row(id) is some(now)
+        and was.phase != now.phase {
+      (number, played) = match was.phase {
+        :marching(turn) => (turn.day, play_stored(before, id, was, turn.day))
+        else => (0, some(Day.before_play(Board.opening(was.atlas))))
+      }
+
+      played is some(today)
+        and after.boards.row(id) == Private(id, today.night)
+        and every at, seat in now.seats {
+          if seat is some(player) {
+            report_for(now, number, today, at) is some(news)
+              and after.reports.row((id, player.member_id, number)) == news
+          }
+        }
+    }
   }
 }

@@ -70,11 +70,6 @@ pub fn write(atlas: Atlas, day: Day, number: Int, side: Side) -> Report {
   }
 }
 
-// What a side sees before the first day, as the report of day 0.
-pub fn opening(atlas: Atlas, board: Board, side: Side) -> Report {
-  write(atlas, Day.before_play(board), 0, side)
-}
-
 // The men that the side can give orders to on the next day.
 pub fn Report.men_by_town(self, atlas: Atlas) -> List<Men> {
   var men = List.filled(atlas.towns.size, Men(0))

@@ -6,6 +6,7 @@ import server/store
 import ./board { Board }
 import ./campaign { Campaign, Phase, Turn }
 import ./orders { Order }
+import ./referee
 import ./report { Report }
 
 pub data CampaignIndexes {
@@ -73,6 +74,8 @@ fn day_played(before: State, after: State, campaign_id: Str) -> Int? {
 
 // Takes a member out of a campaign, if they're in it, and deletes what was kept for them.
 pub fn State.unseat(edit self, campaign_id: Str, member_id: Str) {
+  claim has_only_left(old self, self, member_id)
+
   // A new table won't compile until it's listed here.
   State { campaigns: _, boards: _, orders: _, reports: _ } = self
   var campaign = @campaigns.get(campaign_id) else return
@@ -89,7 +92,34 @@ pub fn State.unseat(edit self, campaign_id: Str, member_id: Str) {
 
 // Takes a removed member out of all their campaigns. The library calls it as that member.
 pub fn State.remove_member(edit self, edit tx: Tx, _member_id: Str) {
-  for id in @campaigns.all_with_key(it => it.member, tx.user_id).keys() { @unseat(id, tx.user_id) }
+  claim has_only_left(old self, self, tx.user_id)
+
+  for id in @campaigns.all_with_key(it => it.member, tx.user_id).keys() {
+    invariant has_only_left(old self, self, tx.user_id)
+
+    @unseat(id, tx.user_id)
+  }
+}
+
+// Nobody else's orders or reports are touched, and a campaign goes on as it was, apart from its
+// seats, or else is deleted with its board.
+spec fn has_only_left(before: State, after: State, member_id: Str) -> Bool {
+  (every key: PlayerDay {
+    after.orders.row(key) == before.orders.row(key)
+      or (after.orders.row(key) is none and key.1 == member_id)
+  })
+    and (every key: PlayerDay {
+      after.reports.row(key) == before.reports.row(key)
+        or (after.reports.row(key) is none and key.1 == member_id)
+    })
+    and every id: Text {
+      match after.campaigns.row(id) {
+        some(now) => before.campaigns.row(id) is some(was)
+          and now == Campaign { ..was, seats: now.seats }
+          and after.boards.row(id) == before.boards.row(id)
+        none => after.boards.row(id) is none or after.boards.row(id) == before.boards.row(id)
+      }
+    }
 }
 
 pub State is saved_state.Stored {
@@ -164,6 +194,12 @@ pub State is saved_state.Stored {
     kept_reports_follow_days =
       tx.keeps_rule("a report comes with its day, to a player with a seat", reports_follow_days)
     proved require kept_reports_follow_days
+
+    // This is proved and never run, since it would play each day a second time. The tests that
+    // break the rules above on purpose are the only changes that skip a proof.
+    if not tx.skips_proof {
+      proved require referee.days_are_played_truly(before, after)
+    }
 
     seat_count = campaigns.count_by(it => it.member, tx.user_id)
     tx.guard_rule(

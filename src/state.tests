@@ -2,7 +2,7 @@
 // would notice if a rule were weakened or removed.
 import ./calendar { Calendar }
 import ./campaign { Ending, Player }
-import ./referee
+import ./day { Day }
 
 // Returns whether the rules let `user_id` make this edit to `before`.
 fn is_allowed(before: State, user_id: Str, now: Moment, make_edit: fn(edit State)) -> Bool {
@@ -30,10 +30,9 @@ test "a member is in at most 50 campaigns" {
 
 // Ann and Bo's campaign "c", whose first deadline is a minute after the epoch.
 fn under_way() -> State {
-  var state = State {}, campaign = anns_campaign("code")
-  campaign.admit(player("bo"), Moment.epoch())
-  referee.begin(edit state, "c", campaign)
-  state.campaigns.insert("c", campaign)
+  var state = State {}
+  state.campaigns.insert("c", anns_campaign("code"))
+  referee.admit(edit state, "c", player("bo"), Moment.epoch())
   state
 }
 
@@ -132,7 +131,7 @@ test "a campaign keeps its map and its calendar" {
 
 fn news_for(owner: Str) -> Private<Report> {
   atlas = anns_campaign("").atlas
-  Private(owner, report.opening(atlas, Board.opening(atlas), :blue))
+  Private(owner, report.write(atlas, Day.before_play(Board.opening(atlas)), 0, :blue))
 }
 
 test "a report is written once, for its own player, and only they remove it" {
