@@ -26,6 +26,8 @@ pub fn writer_for(tx: Tx) -> Viewer {
   Viewer { reader: private_rows.read_as(tx.user_id) }
 }
 
+pub fn Viewer.member_id(self) -> Str { @reader.owner }
+
 // A campaign, and the side that the viewer plays in it.
 pub data Seat { campaign_id: Text, campaign: Campaign, side: Side }
 

@@ -4,12 +4,12 @@ import json { Json }
 import server/http { Created, Reply, Request, Response, SignedIn }
 import server/saved_state { Tx }
 import server/verbs { Verbs }
-import ./access
+import ./access { Viewer }
 import ./calendar { Calendar, DayCount, DaySeconds }
 import ./campaign { Campaign, Player, Seed, Title }
 import ./referee
 import ./side { SideCount }
-import ./state { database }
+import ./state { database, State }
 import ./views { CampaignView, MapView }
 
 pub fn add_routes(edit router: http.Router<Text>) {
@@ -72,21 +72,28 @@ fn player_for(tx: Tx) -> Player {
   Player { member_id: member.id, name: member.name }
 }
 
-data CampaignList is Json { campaigns: List<CampaignView> }
+pub data CampaignList is Json { campaigns: List<CampaignView> }
 
 fn list(caller: SignedIn<Text>, request: Request) -> CampaignList {
-  database.read(request, state => {
-    seats = access.viewer_for(caller).seats(state)
-    CampaignList { campaigns: seats.map(seat => views.campaign_view(seat)) }
-  })
+  database.read(request, state => list_reply(state, access.viewer_for(caller)))
+}
+
+pub fn list_reply(state: State, viewer: Viewer) -> CampaignList {
+  CampaignList { campaigns: viewer.seats(state).map(seat => views.campaign_view(seat)) }
 }
 
 fn show(caller: SignedIn<Text>, request: Request, id: Str) -> CampaignView {
-  database.read(request, state => views.campaign_view(access.viewer_for(caller).seat(state, id)))
+  database.read(request, state => campaign_reply(state, access.viewer_for(caller), id))
+}
+
+pub fn campaign_reply(state: State, viewer: Viewer, id: Str) -> CampaignView {
+  views.campaign_view(viewer.seat(state, id))
 }
 
 fn show_map(caller: SignedIn<Text>, request: Request, id: Str) -> MapView {
-  database.read(request, state => {
-    views.map_view(access.viewer_for(caller).seat(state, id).campaign.atlas)
-  })
+  database.read(request, state => map_reply(state, access.viewer_for(caller), id))
+}
+
+pub fn map_reply(state: State, viewer: Viewer, id: Str) -> MapView {
+  views.map_view(viewer.seat(state, id).campaign.atlas)
 }

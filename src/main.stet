@@ -15,6 +15,7 @@ import ./accounts
 import ./lobby
 import ./play
 import ./referee
+import ./secrecy
 import ./state { database }
 import ./submission
 

@@ -1,11 +1,12 @@
 // The routes for a player's evening.
 import error
 import json { Json }
+import markup
 import server/http { Request, Response, SignedIn }
 import server/private_rows { Private }
 import server/saved_state { Tx }
 import server/verbs { Verbs }
-import ./access
+import ./access { Viewer }
 import ./atlas { Atlas, TownId }
 import ./board { Men }
 import ./campaign { Phase }
@@ -23,20 +24,28 @@ pub fn add_routes(edit router: http.Router<Text>) {
 }
 
 fn show_picture(caller: SignedIn<Text>, request: Request, id: Str) -> Response {
-  svg = database.read(request, state => {
-    viewer = access.viewer_for(caller)
-    picture.draw(viewer.seat(state, id).campaign.atlas, viewer.reports(state, id))
-  })
-
+  svg = database.read(request, state => picture_reply(state, access.viewer_for(caller), id))
   http.user_file("image/svg+xml", copy svg.text().bytes)
 }
 
+pub fn picture_reply(state: State, viewer: Viewer, id: Str) -> Html {
+  picture.draw(viewer.seat(state, id).campaign.atlas, viewer.reports(state, id))
+}
+
 fn latest_report(caller: SignedIn<Text>, request: Request, id: Str) -> Report {
-  database.read(request, state => error.found(access.viewer_for(caller).latest_report(state, id)))
+  database.read(request, state => report_reply(state, access.viewer_for(caller), id, none))
 }
 
 fn report_of_day(caller: SignedIn<Text>, request: Request, id: Str, day: Int) -> Report {
-  database.read(request, state => error.found(access.viewer_for(caller).report(state, id, day)))
+  database.read(request, state => report_reply(state, access.viewer_for(caller), id, day))
+}
+
+// With no day, this is the latest report.
+pub fn report_reply(state: State, viewer: Viewer, id: Str, day: Int?) -> Report {
+  error.found(match day {
+    some(number) => viewer.report(state, id, number)
+    none => viewer.latest_report(state, id)
+  })
 }
 
 // Players write orders with the names of towns.
@@ -45,11 +54,12 @@ pub type WrittenOrders = List<WrittenOrder> where it.size <= 100, "can have at m
 pub data Dispatch is Json { orders: WrittenOrders }
 
 fn show_orders(caller: SignedIn<Text>, request: Request, id: Str, day: Int) -> Dispatch {
-  database.read(request, state => {
-    viewer = access.viewer_for(caller)
-    atlas = viewer.seat(state, id).campaign.atlas
-    written(atlas, error.found(viewer.orders(state, id, day)))
-  })
+  database.read(request, state => orders_reply(state, access.viewer_for(caller), id, day))
+}
+
+pub fn orders_reply(state: State, viewer: Viewer, id: Str, day: Int) -> Dispatch {
+  atlas = viewer.seat(state, id).campaign.atlas
+  written(atlas, error.found(viewer.orders(state, id, day)))
 }
 
 // Replaces the caller's orders for that day. The path names the day, so that orders which arrive
