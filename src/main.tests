@@ -1,5 +1,6 @@
 // These tests run the real server on a simulated network, disk and clock.
 import json
+import random
 import tasks
 import server/access_test { Customer }
 import server/request_search
@@ -7,6 +8,13 @@ import server/scenarios {
   Reply, TestClient, anonymous, as_user, becomes_true, day, kill, set_disk_fault, start, wait,
 }
 import server/two_worlds
+import ./atlas { Atlas }
+import ./board { Board }
+import ./day as rules { resolve }
+import ./fixtures { random_orders }
+import ./orders as marching { Order }
+import ./report as reports
+import ./side { Side }
 import ./survey
 
 fn with_server(scenario: fn()) { scenarios.run(main, scenario) }
@@ -293,6 +301,57 @@ test "whatever fails, accepted orders are carried out, and a day is played once"
       expect report.int_at("day") == 1 and report.int_at("roll.at_dawn") == 40
       if replies[i].end is :status(200) { expect report.text_at("columns.0.route.1") == "Jarby" }
     }
+  })
+}
+
+fn dispatch_of(atlas: Atlas, given: [Order]) -> Text {
+  json.encode(play.Dispatch {
+    orders: given.map(order => play.WrittenOrder {
+      from: atlas.name(order.from),
+      men: order.men,
+      route: order.route.map(town => atlas.name(town)),
+      wait_hours: order.wait_hours,
+    }),
+  })
+}
+
+test "six players send orders at once for a week, and each dawn has the last night's men" (
+  seed: Int,
+) with scenarios {
+  set_time_limit(2m)
+  with_server(() => {
+    players = ["ann", "bo", "cy", "di", "ed", "flo"].map(name => sign_up(name))
+    opened = open(players[0], 6, days: 7)
+    for guest in players[1..] { _ = take_seat(guest, opened) }
+    path = "/campaigns/{opened.text_at("id")}"
+    atlas = survey.draw_map(7, 6)
+    var rng = random.new(seed), board = Board.opening(atlas), present = List.filled(6, 40)
+    for number in 1..=7 {
+      given = Map.of(Side.all, side => (side, random_orders(edit rng, atlas, board, side)))
+      statuses = tasks.map_index(6, i => {
+        players[i].put("{path}/days/{number}/orders", dispatch_of(atlas, given[Side.all[i]]))
+          .status()
+      })
+
+      expect statuses == List.filled(6, 200)
+      if rng.chance(0.3) {
+        kill()
+        start([])
+      }
+
+      wait(day)
+      today = resolve(atlas, board, given)
+      for i, player in players {
+        sent = player.get("{path}/report")
+        expect sent.body == json.encode(reports.write(atlas, today, number, Side.all[i]))
+        expect sent.int_at("roll.at_dawn") == present[i]
+        present[i] = sent.int_at("roll.present")
+      }
+
+      board = today.night
+    }
+
+    expect players[0].get(path).text_at("status") == "over"
   })
 }
 
