@@ -4,6 +4,7 @@ import ./board { Post }
 import ./fixtures { board_of, held, random_board, random_orders, row_of, send }
 import ./march { Column }
 import ./orders { Spot }
+import ./plain_day { plain_night }
 import ./side { SideCount }
 import ./survey
 
@@ -43,6 +44,12 @@ fn play_randomly(seed: Int, sides: SideCount, look: fn(Atlas, Orders, Day)) {
     look(atlas, given, day)
     board = day.night
   }
+}
+
+test "a day comes out as the plain version of the rules says" (seed: Int, sides: SideCount) {
+  play_randomly(seed, sides, (atlas, given, day) => {
+    expect day.night == plain_night(atlas, day.dawn, given)
+  })
 }
 
 test "every marcher is accounted for, and the fallen fell in battles" (
