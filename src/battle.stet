@@ -49,9 +49,7 @@ pub fn Force.toll(self, forces: [Force]) -> Men {
 
   if not @wins(forces) { return @men.ceil_div(2) }
   var largest_rival: Men = 0
-  for at, other in forces {
-    invariant largest_rival == largest_enemy(@side, forces[..at])
-
+  for other in forces {
     if other.side != @side { largest_rival = max(largest_rival, other.men) }
   }
 

@@ -58,10 +58,10 @@ pub fn march(atlas: Atlas, board: Board, take columns: List<Column>) -> Field {
   // The order of a side's columns decides which of them loses the odd man in a battle.
   columns.sort_by(column => atlas.rank(column.side, column.order.from))
   var field = Field { holders: board.posts.map(post => post.holder), columns }
-  spec mustered = field.columns
   for tick in 1..ticks_per_day + 1 {
     invariant holders_follow(field, board) and fell_in_battles(field)
-    invariant keep_orders(mustered, field.columns)
+
+    // Every earlier meeting has been settled before anyone takes another step.
     invariant meetings_are_settled(atlas, field.columns, field.battles, tick - 1)
 
     field.advance(atlas, tick)
@@ -87,15 +87,9 @@ fn Field.advance(edit self, atlas: Atlas, tick: Tick) {
   claim if fell_in_battles(old self) { fell_in_battles(self) }
 
   @move_columns(atlas, tick)
-  prove every dawn: Board {
-    if holders_follow(old self, dawn) { holders_follow(self, dawn) }
-  }
 
   spec moved = self
   @fight_meetings(tick)
-  prove every dawn: Board {
-    if holders_follow(old self, dawn) { holders_follow(self, dawn) }
-  }
 
   proof tick_settles_meetings(atlas, old @columns, moved, self, tick)
   spec survivors = @columns
@@ -142,19 +136,15 @@ fn Field.fight_meetings(edit self, tick: Tick) {
 
   spots = @occupied_spots()
   for at, spot in spots {
-    invariant fought_where_they_stand(old self, self, tick)
     invariant every i in 0..at { is_settled(old @columns, self, spots[i], tick) }
     invariant every i, column in old @columns {
       @columns[i] == column or spots[..at].has(column.spot)
     }
 
-    invariant if fell_in_battles(old self) { fell_in_battles(self) }
-
     spec earlier = self
     forces = @forces_at(spot)
     if forces.size > 1 { @fight(Battle { tick, spot, forces }) }
     prove is_settled(earlier.columns, self, spot, tick)
-    prove fought_where_they_stand(earlier, self, tick)
     proof fighting_adds_up(old self, earlier, self, spot, tick)
   }
 }
@@ -185,13 +175,8 @@ fn Field.fight(edit self, take battle: Battle) {
   claim only_fought(old self, self)
 
   for at, force in battle.forces {
-    invariant @battles == old @battles and only_fought(old self, self)
     invariant every i, column in old @columns {
       have_fought(battle.forces[..at], battle, column, @columns[i])
-    }
-
-    invariant every later in at..battle.forces.size {
-      battle.forces[later].men == men_at(@columns, battle.spot, battle.forces[later].side)
     }
 
     invariant every side: Side {
@@ -263,10 +248,6 @@ fn Field.enter_towns(edit self) {
   }
 
   for edit column in @columns {
-    invariant every dawn: Board {
-      if holders_follow(old self, dawn) { holders_follow(self, dawn) }
-    }
-
     if column.is_in_play() and column.spot is :town(town) {
       column.last_town = town
       if @holders[town] != column.side {

@@ -129,26 +129,10 @@ proof fn tick_settles_meetings(atlas: Atlas, was: [Column], moved: Field, now: F
   require every spot: Spot { is_settled(moved.columns, now, spot, tick) }
   claim meetings_are_settled(atlas, now.columns, now.battles, tick)
 
-  prove every i, column in now.columns { follows_its_order(atlas, column, now.battles, tick) } by {
-    prove follows_its_order(atlas, was[i], moved.battles, tick - 1)
-  }
-
   prove every i, one in now.columns {
     every j, other in now.columns { never_slip_past(atlas, one, other, now.battles) }
   } by {
     prove never_slip_past(atlas, was[i], was[j], moved.battles)
-    prove never_slip_past(atlas, was[i], was[j], now.battles)
-    prove follows_its_order(atlas, was[i], moved.battles, tick - 1)
-    prove follows_its_order(atlas, was[j], moved.battles, tick - 1)
-    prove is_settled(moved.columns, now, one.spot, tick)
-  }
-
-  prove every i, battle in now.battles { took_place(atlas, battle, now.columns, tick) } by {
-    prove every j, column in was {
-      if was_at(atlas, column, battle) { was_at(atlas, now.columns[j], battle) }
-    }
-
-    cases i < moved.battles.size
   }
 }
 

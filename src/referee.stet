@@ -69,14 +69,6 @@ fn sealed_orders(state: State, id: Str, campaign: Campaign, number: Int) -> Map<
 
   var given = Map<Side, List<Order>>()
   for at, seat in campaign.seats {
-    invariant every side: Side {
-      if Int(side) < at and campaign.seats.get(Int(side)) is some(some(earlier)) {
-        is_sealed(state.orders.row((id, earlier.member_id, number)), earlier, given.get(side))
-      } else {
-        not given.has(side)
-      }
-    }
-
     player = seat else continue
     sealed = state.orders.get((id, player.member_id, number)) else continue
     given[Side.all[at]] = sealed.read(private_rows.read_as(player.member_id))
@@ -105,13 +97,6 @@ fn record(edit state: State, id: Str, campaign: Campaign, number: Int, today: Da
   }
 
   for at in 0..campaign.seats.size {
-    invariant every earlier in 0..at {
-      if campaign.seats[earlier] is some(player) {
-        report_for(campaign, number, today, earlier) is some(sent)
-          and state.reports.row((id, player.member_id, number)) == sent
-      }
-    }
-
     news = report_for(campaign, number, today, at) else continue
     state.reports.insert((id, news.owner, number), news)
   }

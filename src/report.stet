@@ -92,12 +92,7 @@ fn own_battles(atlas: Atlas, day: Day, side: Side) -> List<BattleNews> {
 
   var news = List<BattleNews>()
   for at, battle in day.battles {
-    invariant news.sum(each => fallen_in(each, side))
-      == march.battle_losses(day.battles[..at], side)
     invariant news.size == day.battles[..at].filter(each => each.has_side(side)).size
-    invariant every i, each in news {
-      tells_of_battle(each, atlas, day.battles[..at].filter(one => one.has_side(side))[i])
-    }
 
     if battle.forces.any(force => force.side == side) { news.push(battle_news(atlas, battle)) }
   }

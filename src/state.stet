@@ -94,11 +94,7 @@ pub fn State.unseat(edit self, campaign_id: Str, member_id: Str) {
 pub fn State.remove_member(edit self, edit tx: Tx, _member_id: Str) {
   claim has_only_left(old self, self, tx.user_id)
 
-  for id in @campaigns.all_with_key(it => it.member, tx.user_id).keys() {
-    invariant has_only_left(old self, self, tx.user_id)
-
-    @unseat(id, tx.user_id)
-  }
+  for id in @campaigns.all_with_key(it => it.member, tx.user_id).keys() { @unseat(id, tx.user_id) }
 }
 
 // Nobody else's orders or reports are touched, and a campaign goes on as it was, apart from its

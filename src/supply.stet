@@ -175,18 +175,12 @@ fn lines_from(atlas: Atlas, board: Board, granary: TownId) -> List<Line> {
   side = board.posts[granary].holder else return []
   var lines: List<Line> = [Line { granary, camp: granary, route: [granary] }], searched = 0
   while searched < lines.size {
-    invariant every known in lines {
-      known.granary == granary and is_unbroken(atlas, board, known)
-    }
-
-    invariant lines.size > 0 and lines[0].camp == granary and 0 <= searched <= lines.size
+    // So once every line has been searched, no friendly road leads out of what has been found.
     invariant every i in 0..searched { is_searched(atlas, board, lines, granary, lines[i].camp) }
 
     line = copy lines[searched]
-    spec earlier = lines
     neighbors = atlas.neighbors_for(side, line.camp)
     for at, camp in neighbors {
-      invariant earlier.is_prefix_of(lines)
       invariant every known in lines {
         known.granary == granary and is_unbroken(atlas, board, known)
       }
@@ -198,11 +192,6 @@ fn lines_from(atlas: Atlas, board: Board, granary: TownId) -> List<Line> {
       if board.is_held(camp, side) and not lines.any(known => known.camp == camp) {
         lines.push(Line { granary, camp, route: line.route + [camp] })
       }
-    }
-
-    prove is_searched(atlas, board, lines, granary, line.camp)
-    prove every town: TownId {
-      if has_line(earlier, granary, town) { has_line(lines, granary, town) }
     }
 
     searched += 1
@@ -280,13 +269,6 @@ pub fn feed(atlas: Atlas, board: Board) -> List<Mess> {
   }
 
   deliveries = deliver(atlas, board)
-  prove every each in deliveries {
-    if each.rations > 0 { reaches_grain(atlas, board, each.line.camp) }
-  }
-
-  prove every town in 0..board.posts.size {
-    if sent_to(deliveries, town) > 0 { reaches_grain(atlas, board, town) }
-  }
 
   var messes = List<Mess>()
   for town, post in board.posts {

@@ -43,7 +43,7 @@ pub proof fn nobody_passes_between_ticks(
     and is_behind(atlas, from, to, spot_of(atlas, other, tick + 1), spot_of(atlas, one, tick + 1)))
 
   nobody_leaps(atlas, one, tick)
-  nobody_leaps(atlas, other, tick)
+  nobody_leaps(atlas, other, tick)  // If both move, they set off an even number of miles apart.
 }
 
 spec fn is_behind(atlas: Atlas, from: TownId, to: TownId, one: Spot, other: Spot) -> Bool {
@@ -91,7 +91,6 @@ proof fn takes_a_step(atlas: Atlas, at: TownId, route: [TownId], miles: Int) {
   )
 
   if route.first() is some(next) and atlas.miles(at, next) is some(length) {
-    prove atlas.miles(next, at) == length
     if miles >= length { takes_a_step(atlas, next, route[1..], miles - length) }
   }
 }
