@@ -21,6 +21,7 @@ be wanted otherwise:
 6. Orders that were accepted before the deadline are carried out, once, even if the server crashes.
    Later ones are refused.
 7. The same men and orders come to the same end, whichever seat and color I have.
+8. Days are played once each, in turn, and each dawn finds my men where the last night left them.
 
 ## Other rules
 - A deadline is always at least half a day after the campaign begins or the last day is played. One
