@@ -283,6 +283,23 @@ test "a player who resigns or deletes their account loses their orders and the w
   })
 }
 
+test "a player who deletes their account can't win, even if the disk fills just after"
+    with scenarios {
+  with_server(() => {
+    Duel { ann, bo, path } = duel(days: 1)
+    expect ann.put("{path}/days/1/orders", red_to_jarby).status() == 200
+    wait(12h + 59m + 58s)
+    simulate(replay: "disk_full(write, 2)", () => {
+      expect ann.call("DELETE", "/me", `{"password":"ann password"}`).status() == 204
+      wait(3m)
+    })
+
+    expect becomes_true(15m, () => bo.get(path).text_at("status") == "over")
+    expect bo.get(path).json_at("standings")
+      == `[{"side":"red","towns":1,"won":false},{"side":"blue","towns":1,"won":true}]`
+  })
+}
+
 // This runs many times, with crashes, power losses, a full disk and failed syncs.
 test "whatever fails, accepted orders are carried out, and a day is played once" with scenarios {
   with_server(() => {
