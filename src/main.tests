@@ -300,6 +300,25 @@ test "a player who deletes their account can't win, even if the disk fills just 
   })
 }
 
+// Ann plays in one campaign, hosts a second that's still gathering, and is a guest in a third.
+test "whatever fails, a member has all of their seats until their account goes, and then none"
+    with scenarios {
+  with_server(() => {
+    Duel { ann, bo, .. } = duel()
+    _ = take_seat(bo, open(ann, 3))
+    _ = take_seat(ann, open(bo, 3))
+    simulate(() => {
+      deleted = ann.delete("/me")
+      (anns, bos) = (ann.get("/campaigns"), bo.get("/campaigns"))
+      if deleted.end is :status(204) { expect anns.end is not :status(200) }
+      if bos.end is not :status(200) { return }
+      seen = (bos.int_at("campaigns.size"), bos.body.count(`"name":"ann"`))
+      if anns.end is :status(200) { expect seen == (3, 3) }
+      if anns.end is :status(401) { expect seen == (2, 0) }
+    })
+  })
+}
+
 // This runs many times, with crashes, power losses, a full disk and failed syncs.
 test "whatever fails, accepted orders are carried out, and a day is played once" with scenarios {
   with_server(() => {
