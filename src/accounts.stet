@@ -15,6 +15,8 @@ pub fn add_routes(edit router: http.Router<Text>) {
     group.write("DELETE /me", leave)
   })
 
+  // `leave` gives up a member's seats itself. This deletes the replies that were kept for their
+  // idempotency keys, and the seats of anyone who is removed in another way.
   members.on_removed(edit router, database, State.remove_member)
 }
 
@@ -34,5 +36,13 @@ fn log_out(caller: SignedIn<Text>, request: Request) -> Response {
 // Ten minutes after logging in, a member has to send their password to do this.
 fn leave(caller: SignedIn<Text>, request: Request) -> Response {
   password = account.password_if_sent(request)
-  members.delete_account(request, caller, password, database, password_grace: 600s)
+  members.confirm_caller(request, caller, password, database, grace: 600s)
+
+  // This is one change, so that no day is played and no campaign begins with someone who is gone.
+  database.change(caller, (state, tx) => {
+    state.remove_member(edit tx, caller.id)
+    members.remove_account(edit tx, caller.id, members.as_self(), database)
+  })
+
+  http.empty(204)
 }

@@ -90,7 +90,7 @@ pub fn State.unseat(edit self, campaign_id: Str, member_id: Str) {
   }
 }
 
-// Takes a removed member out of all their campaigns. The library calls it as that member.
+// Takes the member whom the change is for out of all their campaigns.
 pub fn State.remove_member(edit self, edit tx: Tx, _member_id: Str) {
   claim has_only_left(old self, self, tx.user_id)
 
