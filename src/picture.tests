@@ -1,6 +1,7 @@
 import ./board { Post }
 import ./day
 import ./fixtures { board_of, held, row_of, send }
+import ./orders { Order }
 
 test "the picture remembers who held towns that are out of sight, but not their men" {
   atlas = row_of([0, 0, 0, 20, 9, 9])
@@ -28,4 +29,25 @@ test "a town that was lost in battle is remembered as the winner's" {
     report.write(atlas, today, 1, :red),
   ]
   expect recall(reports).get("A") == Memory { holder: :blue, men: none }
+}
+
+// Red and blue both make for B, which is nobody's. Red has no grain, so its last man starves.
+fn b_after(red: [Order], blue: Order) -> Memory? {
+  atlas = row_of([0, 0, 9])
+  board = board_of([held(:red, red.sum(order => order.men)), Post {}, held(:blue, blue.men)])
+  given = Map<Side, List<Order>>.of_pairs([(:red, red), (:blue, [blue])])
+  recall([
+    report.write(atlas, day.Day.before_play(board), 0, :red),
+    report.write(atlas, day.resolve(atlas, board, given), 1, :red),
+  ]).get("B")
+}
+
+test "a town that was lost in battle and taken later that day is remembered as one's own" {
+  expect b_after([send(1, 0, [1]), send(1, 0, [1], wait_hours: 1)], send(9, 2, [1, 2]))
+    == Memory { holder: :red, men: none }
+}
+
+test "after a tie, a town is remembered as theirs who held its walls" {
+  expect b_after([send(3, 0, [1], wait_hours: 1)], send(2, 2, [1]))
+    == Memory { holder: :blue, men: none }
 }
