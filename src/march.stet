@@ -20,8 +20,10 @@ pub data Column {
   marched_until: Tick = 0,  // The latest tick that it took part in.
   last_town: TownId,        // The last town that it stood in without being beaten.
   is_beaten: Bool = false,
-  captured: List<TownId> = [],
+  captured: List<Capture> = [],
 }
+
+pub data Capture { town: TownId, tick: Tick }
 
 pub data Battle { tick: Tick, spot: Spot, forces: List<Force> }
 
@@ -252,7 +254,7 @@ fn Field.enter_towns(edit self) {
       column.last_town = town
       if @holders[town] != column.side {
         @holders[town] = column.side
-        column.captured.push(town)
+        column.captured.push(Capture { town, tick: column.marched_until })
       }
     }
   }

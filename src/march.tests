@@ -21,7 +21,8 @@ test "a column takes each town that it passes, and those without orders stay" {
   field = day_on([held(:red, 10), Post {}, held(:blue), Post {}], [send(7, 0, [1, 2])], [])
   expect field.holders == [:red, :red, :red, none]
   expect field.columns.map(column => (column.men, column.last_town)) == [(7, 2), (3, 0)]
-  expect field.columns[0].captured == [1, 2] and field.battles.is_empty()
+  expect field.columns[0].captured == [Capture { town: 1, tick: 4 }, Capture { town: 2, tick: 8 }]
+  expect field.battles.is_empty()
 }
 
 test "columns meet partway along a road, and the winner marches on" {

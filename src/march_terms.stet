@@ -67,7 +67,7 @@ pub spec fn is_rightly_held(columns: [Column], town: Int, was: Side?, now: Side?
 }
 
 spec fn has_taken(column: Column, town: Int) -> Bool {
-  any taken in column.captured { taken == town }
+  any taken in column.captured { taken.town == town }
 }
 
 spec fn holders_follow(field: Field, board: Board) -> Bool {

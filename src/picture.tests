@@ -104,3 +104,12 @@ test "each town has the color that the side last saw there" (seed: Int, sides: S
     }
   }
 }
+
+test "a stored report that doesn't say when a town was taken still shows it" {
+  (atlas, board) = (row_of([0, 0]), board_of([held(:red, 1), Post {}]))
+  today = day.resolve(atlas, board, Map.of_pairs([(Side.red, [send(1, 0, [1])])]))
+  var stored = report.write(atlas, today, 1, :red)
+  expect stored.columns[0].captured_at == [120]
+  stored.columns[0].captured_at = []
+  expect recall([stored]).get("B") == Memory { holder: :red, men: none }
+}

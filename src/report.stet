@@ -6,8 +6,8 @@ import ./atlas { Atlas, TownId }
 import ./battle { Force, is_strongest, losses }
 import ./board { Board, Men, men_posted }
 import ./day { Day, Roll, adds_up }
-import ./march { Battle }
-import ./orders { Spot, ticks_per_hour }
+import ./march { Battle, Capture }
+import ./orders { Spot, Tick, ticks_per_hour }
 import ./retreat { Halted }
 import ./side { Side }
 import ./supply { Mess }
@@ -32,6 +32,8 @@ pub data ColumnNews {
   surrendered: Men,
   was_beaten: Bool,
   captured: List<Text>,
+  // When it took each of those, in minutes after dawn. The oldest stored reports don't say.
+  captured_at: List<Int> = [],
   camp: Text?,
 }
 
@@ -139,7 +141,8 @@ fn column_news(atlas: Atlas, halted: Halted) -> ColumnNews {
     fallen: column.fallen,
     surrendered: halted.surrendered_of(column.side),
     was_beaten: column.is_beaten,
-    captured: column.captured.map(town => atlas.name(town)),
+    captured: column.captured.map(capture => atlas.name(capture.town)),
+    captured_at: column.captured.map(capture => minutes_after_dawn(capture.tick)),
     camp: halted.camp.map(town => atlas.name(town)),
   }
 }
@@ -151,7 +154,7 @@ fn battle_news(atlas: Atlas, battle: Battle) -> BattleNews {
   }
 
   BattleNews {
-    minutes_after_dawn: battle.tick * 60 / ticks_per_hour,
+    minutes_after_dawn: minutes_after_dawn(battle.tick),
     place: place_of(atlas, battle.spot),
     forces: battle.forces.map(force => ForceNews {
       side: force.side,
@@ -162,6 +165,8 @@ fn battle_news(atlas: Atlas, battle: Battle) -> BattleNews {
     }),
   }
 }
+
+fn minutes_after_dawn(tick: Tick) -> Int { tick * 60 / ticks_per_hour }
 
 fn place_of(atlas: Atlas, spot: Spot) -> Place {
   match spot {

@@ -10,7 +10,7 @@ spec fn tells_of_column(news: ColumnNews, atlas: Atlas, halted: Halted) -> Bool 
   column = halted.column
   is_named(atlas, column.order.from, news.from)
     and are_named(atlas, column.order.route, news.route)
-    and are_named(atlas, column.captured, news.captured)
+    and tells_of_captures(news, atlas, column.captured)
     and news.men == column.order.men
     and news.fallen == column.fallen
     and news.was_beaten == column.is_beaten
@@ -18,6 +18,14 @@ spec fn tells_of_column(news: ColumnNews, atlas: Atlas, halted: Halted) -> Bool 
       some(town) =>
         news.surrendered == 0 and news.camp is some(name) and is_named(atlas, town, name)
       none => news.surrendered == column.men and news.camp is none
+    }
+}
+
+spec fn tells_of_captures(news: ColumnNews, atlas: Atlas, captures: [Capture]) -> Bool {
+  news.captured.size == captures.size
+    and news.captured_at.size == captures.size
+    and every i, capture in captures {
+      is_named(atlas, capture.town, news.captured[i]) and news.captured_at[i] == 30 * capture.tick
     }
 }
 
