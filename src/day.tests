@@ -52,6 +52,28 @@ test "a day comes out as the plain version of the rules says" (seed: Int, sides:
   })
 }
 
+// A day that panicked would never be played. These orders are drawn with no regard for the rules.
+test "any orders that are accepted can be played" (seed: Int, sides: SideCount) {
+  atlas = survey.draw_map(seed, sides)
+  var rng = random.new(seed), given = Orders()
+  dawn = random_board(edit rng, atlas, sides)
+  for side in Side.all {
+    men_by_town = dawn.posts.map(post => post.men_of(side))
+    var accepted = List<Order>()
+    for _ in 0..500 {
+      from = rng.below(atlas.towns.size)
+      nearby = atlas.neighbors(from) + [from, rng.below(atlas.towns.size)]
+      route = List.filled_by(rng.below(5), _ => nearby[rng.below(nearby.size)])
+      order = send(rng.below(12), from, route, rng.below(6))
+      if orders.refusal(atlas, men_by_town, accepted + [order]) is none { accepted.push(order) }
+    }
+
+    given[side] = accepted
+  }
+
+  expect resolve(atlas, dawn, given).night == plain_night(atlas, dawn, given)
+}
+
 test "every marcher is accounted for, and the fallen fell in battles" (
   seed: Int,
   sides: SideCount,

@@ -35,6 +35,21 @@ spec fn ends_by_dusk(atlas: Atlas, order: Order) -> Bool {
   order.route.last() is some(goal) and spot_of(atlas, order, ticks_per_day) == :town(goal)
 }
 
+// A road leads to each stop in turn, and together they come to no more than `miles`.
+spec fn is_within(atlas: Atlas, at: TownId, route: [TownId], miles: Int) -> Bool {
+  claim if result { miles >= 0 }
+
+  if route.is_empty() { return miles >= 0 }
+  atlas.miles(at, route[0]) is some(length)
+    and is_within(atlas, route[0], route[1..], miles - length)
+}
+
+spec fn can_be_marched(atlas: Atlas, order: Order) -> Bool {
+  order.men > 0
+    and not order.route.is_empty()
+    and is_within(atlas, order.from, order.route, 12 - 2 * order.wait_hours)
+}
+
 spec fn men_sent(orders: [Order], town: Int) -> Int {
   orders.sum(order => if order.from == town { order.men } else { 0 })
 }
@@ -43,12 +58,12 @@ spec fn men_sent(orders: [Order], town: Int) -> Int {
 // side's own men, so a refusal can't tell a player anything about the others.
 pub fn refusal(atlas: Atlas, men_by_town: [Men], orders: [Order]) -> Refusal? {
   claim if result is none {
-    every order in orders { order.men > 0 and ends_by_dusk(atlas, order) }
+    every order in orders { ends_by_dusk(atlas, order) }
   }
 
-  claim if result is none {
-    every town, men in men_by_town { men_sent(orders, town) <= men }
-  }
+  claim (result is none)
+    == ((every order in orders { can_be_marched(atlas, order) })
+      and every town, men in men_by_town { men_sent(orders, town) <= men })
 
   var unordered: List<Men> = copy men_by_town
   for order_index, order in orders {
@@ -65,7 +80,8 @@ pub fn refusal(atlas: Atlas, men_by_town: [Men], orders: [Order]) -> Refusal? {
 }
 
 fn Order.flaw(self, atlas: Atlas) -> Flaw? {
-  claim if result is none { @men > 0 and ends_by_dusk(atlas, self) }
+  claim (result is none) == can_be_marched(atlas, self)
+  claim if result is none { ends_by_dusk(atlas, self) }
 
   if @men == 0 or @route.is_empty() { return :no_march }
   var at = @from, arrival = @wait_hours * ticks_per_hour
@@ -73,6 +89,8 @@ fn Order.flaw(self, atlas: Atlas) -> Flaw? {
     invariant arrival <= ticks_per_day and (leg == 0 or at == @route[leg - 1])
     invariant spot_after(atlas, at, @route[leg..], ticks_per_day - arrival)
       == spot_of(atlas, self, ticks_per_day)
+    invariant is_within(atlas, at, @route[leg..], ticks_per_day - arrival)
+      == can_be_marched(atlas, self)
 
     arrival += atlas.miles(at, next) else return :no_road(leg)
     if arrival > ticks_per_day { return :too_far }
