@@ -49,7 +49,7 @@ spec fn is_after_supper(dusk: Board, messes: [Mess], night: Board) -> Bool {
 pub fn resolve(atlas: Atlas, dawn: Board, orders: Map<Side, List<Order>>) -> Day {
   claim result.dawn == dawn
 
-  // Each order for a side's own town makes one column, and no column marches without one.
+  // Each order for a side's own town makes one column, and the men without orders stay on guard.
   claim march.obey(result.halted.map(each => each.column), dawn, orders)
 
   // Enemies never slip past each other, and their meetings are fought in time order.

@@ -56,6 +56,8 @@ fn form_columns(board: Board, by_town: [List<Order>]) -> List<Column> {
           == men_posted(board.posts[..town], one) + post.men_of(one)
       }
 
+      invariant staying == post.men - by_town[town][..at].sum(each => each.men)
+
       staying = Men.of(staying - order.men) else panic("accepted orders have enough men")
       columns.push(Column(side, order))
     }
@@ -75,20 +77,28 @@ pub spec fn orders_from(board: Board, orders: Map<Side, List<Order>>, town: Int)
   given.filter(order => order.from == town)
 }
 
-// Each order that a side gave from one of its own towns has one column, and no other order has any.
+// Each order that a side gave from one of its own towns has one column, and so do the men who are
+// left there. No other order has any.
 pub spec fn obey(columns: [Column], board: Board, orders: Map<Side, List<Order>>) -> Bool {
   every side: Side {
     every order: Order {
-      if not order.route.is_empty() {
-        marching(columns, side, order)
-          == if board.posts.get(order.from)?.holder == side and orders.get(side) is some(given) {
-            given.count_of(order)
-          } else {
-            0
-          }
-      }
+      marching(columns, side, order)
+        == if board.posts.get(order.from) is some(post) and post.holder == side {
+          columns_due(post.men, orders_from(board, orders, order.from), order)
+        } else {
+          0
+        }
     }
   }
+}
+
+// How many columns have this order, in a town with that many men who were given these orders.
+spec fn columns_due(men: Int, given: [Order], order: Order) -> Int {
+  is_guard = order.route.is_empty()
+    and order.wait_hours == 0
+    and order.men > 0
+    and order.men == men - given.sum(each => each.men)
+  given.count_of(order) + if is_guard { 1 } else { 0 }
 }
 
 spec fn marching(columns: [Column], side: Side, order: Order) -> Int {
@@ -105,13 +115,11 @@ spec fn is_fresh(column: Column) -> Bool {
     and column.spot == :town(column.order.from)
 }
 
-// There's a column for each order from the first `count` towns.
+// The first `count` towns have their columns, and the others have none.
 spec fn are_formed(columns: [Column], board: Board, by_town: [List<Order>], count: Int) -> Bool {
   every side: Side {
     every order: Order {
-      if not order.route.is_empty() {
-        marching(columns, side, order) == times_given(board, by_town, count, side, order)
-      }
+      marching(columns, side, order) == times_given(board, by_town, count, side, order)
     }
   }
 }
@@ -124,9 +132,10 @@ spec fn times_given(
   order: Order,
 ) -> Int {
   if order.from < count
-      and board.posts.get(order.from)?.holder == side
+      and board.posts.get(order.from) is some(post)
+      and post.holder == side
       and by_town.get(order.from) is some(given) {
-    given.count_of(order)
+    columns_due(post.men, given, order)
   } else {
     0
   }
