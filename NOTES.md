@@ -22,6 +22,7 @@ be wanted otherwise:
    Later ones are refused.
 7. The same men and orders come to the same end, whichever seat and color I have.
 8. Days are played once each, in turn, and each dawn finds my men where the last night left them.
+9. Nobody else can take my seat, or put me out of a campaign that has begun.
 
 ## Other rules
 - A deadline is always at least half a day after the campaign begins or the last day is played. One

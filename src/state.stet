@@ -4,7 +4,7 @@ import server/private_rows { Private }
 import server/saved_state { Tx }
 import server/store
 import ./board { Board }
-import ./campaign { Campaign, Phase, Turn }
+import ./campaign { Campaign, Phase, Player, Turn }
 import ./orders { Order }
 import ./referee
 import ./report { Report }
@@ -65,6 +65,29 @@ fn may_follow(was: Phase, next: Phase, now: Moment) -> Bool {
   }
 }
 
+fn is_empty_or_own(seat: Player?, member_id: Str) -> Bool {
+  seat is none or seat?.member_id == member_id
+}
+
+// A member may give up their own seat, or take an empty one before the campaign begins.
+fn may_reseat(was: Campaign, next: Campaign, member_id: Str) -> Bool {
+  next.seats.size == was.seats.size and every i, seat in was.seats {
+    next.seats[i] == seat
+      or (is_empty_or_own(seat, member_id)
+        and is_empty_or_own(next.seats[i], member_id)
+        and (next.seats[i] is none or was.phase is :gathering))
+  }
+}
+
+// A campaign goes with its last player, or with its host before it begins.
+fn may_delete(campaign: Campaign, member_id: Str) -> Bool {
+  if campaign.phase is :gathering and campaign.seats.first() is some(host) {
+    is_empty_or_own(host, member_id)
+  } else {
+    campaign.seats.all(seat => is_empty_or_own(seat, member_id))
+  }
+}
+
 // The day that a change plays in a campaign, if any. Beginning it counts as playing day 0.
 fn day_played(before: State, after: State, campaign_id: Str) -> Int? {
   was = (try before.campaigns.get(campaign_id)).phase
@@ -97,8 +120,8 @@ pub fn State.remove_member(edit self, edit tx: Tx, _member_id: Str) {
   for id in @campaigns.all_with_key(it => it.member, tx.user_id).keys() { @unseat(id, tx.user_id) }
 }
 
-// Nobody else's orders or reports are touched, and a campaign goes on as it was, apart from its
-// seats, or else is deleted with its board.
+// Nobody else's orders, reports or seats are touched, and a campaign goes on as it was, or else is
+// deleted with its board.
 spec fn has_only_left(before: State, after: State, member_id: Str) -> Bool {
   (every key: PlayerDay {
     after.orders.row(key) == before.orders.row(key)
@@ -112,8 +135,13 @@ spec fn has_only_left(before: State, after: State, member_id: Str) -> Bool {
       match after.campaigns.row(id) {
         some(now) => before.campaigns.row(id) is some(was)
           and now == Campaign { ..was, seats: now.seats }
+          and now.seats.size == was.seats.size
+          and (every i, seat in was.seats {
+            now.seats[i] == seat or (now.seats[i] is none and is_empty_or_own(seat, member_id))
+          })
           and after.boards.row(id) == before.boards.row(id)
-        none => after.boards.row(id) is none or after.boards.row(id) == before.boards.row(id)
+        none => (after.boards.row(id) is none or after.boards.row(id) == before.boards.row(id))
+          and if before.campaigns.row(id) is some(was) { may_delete(was, member_id) }
       }
     }
 }
@@ -167,6 +195,16 @@ pub State is saved_state.Stored {
     kept_days_in_turn =
       tx.keeps_rule("days are played one at a time, each at its deadline", days_in_turn)
     proved require kept_days_in_turn
+
+    own_seats = campaigns.all_changes(before.campaigns, (_, was, now) => match (was, now) {
+      (some(earlier), some(later)) => may_reseat(earlier, later, tx.user_id)
+      (none, some(opened)) => opened.seats.all(seat => is_empty_or_own(seat, tx.user_id))
+      (some(earlier), none) => may_delete(earlier, tx.user_id)
+      (none, none) => true
+    })
+
+    kept_own_seats = tx.keeps_rule("a player takes or gives up only their own seat", own_seats)
+    proved require kept_own_seats
 
     terms_stand = campaigns.all_changes(before.campaigns, (_, was, now) => {
       was is none or now is none or (was?.atlas == now?.atlas and was?.calendar == now?.calendar)

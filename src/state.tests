@@ -113,6 +113,45 @@ test "a campaign begins on day 1, and stays over" {
   expect not is_allowed(State {}, "ann", deadline, state => state.campaigns.put("c", begun))
 }
 
+fn set_seats(edit state: State, names: [Text]) {
+  campaign = state.campaigns.get("c") else panic("there's no campaign")
+  seats = names.map(name => if name == "" { none } else { some(player(name)) })
+  state.campaigns.put("c", Campaign { ..campaign, seats })
+}
+
+fn may_set_seats(before: State, user_id: Str, names: [Text]) -> Bool {
+  is_allowed(before, user_id, Moment.epoch(), state => set_seats(edit state, names))
+}
+
+test "a player takes or gives up only their own seat" {
+  var gathering = State {}, deserted = under_way()
+  gathering.campaigns.put("c", anns_campaign("code"))
+  set_seats(edit deserted, ["ann", ""])
+  user_id = each("ann", "bo", "cy", "")
+  expect may_set_seats(gathering, user_id, ["ann", "bo"]) == (user_id == "bo")
+  expect may_set_seats(under_way(), user_id, ["ann", ""]) == (user_id == "bo")
+  expect not may_set_seats(under_way(), user_id, each(["ann", "cy"], ["bo", "ann"]))
+  expect not may_set_seats(under_way(), user_id, ["ann"])
+  expect not may_set_seats(deserted, user_id, ["ann", "bo"])
+  expect is_allowed(State {}, user_id, Moment.epoch(), state => open_campaigns(edit state, 1))
+    == (user_id == "ann")
+}
+
+fn may_remove(before: State, user_id: Str) -> Bool {
+  is_allowed(before, user_id, Moment.epoch(), state => state.campaigns.remove("c"))
+}
+
+test "a campaign is deleted only by its last player, or by its host before it begins" {
+  var gathering = State {}, deserted = under_way()
+  gathering.campaigns.put("c", anns_campaign("code"))
+  set_seats(edit gathering, ["ann", "bo", ""])
+  set_seats(edit deserted, ["", "bo"])
+  user_id = each("ann", "bo", "")
+  expect may_remove(gathering, user_id) == (user_id == "ann")
+  expect may_remove(deserted, user_id) == (user_id == "bo")
+  expect not may_remove(under_way(), user_id)
+}
+
 test "a campaign keeps its map and its calendar" {
   var campaign = under_way().campaigns.get("c") else panic("there's no campaign")
   if each(true, false) {
