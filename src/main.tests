@@ -283,6 +283,28 @@ test "a player who resigns or deletes their account loses their orders and the w
   })
 }
 
+// The generic access test can't tell whose a map or a report is, since neither has a player's name.
+test "a stranger, or a player who has left, can't reach any part of a campaign" with scenarios {
+  has_left = each(false, true)
+  with_server(() => {
+    Duel { ann, bo, path } = duel()
+    for player in [ann, bo] {
+      expect player.put("{path}/days/1/orders", `{"orders":[]}`).status() == 200
+    }
+
+    if has_left { expect bo.delete("{path}/seat").status() == 204 }
+    outsider = if has_left { bo } else { sign_up("cy") }
+    for part in ["", "/map", "/map.svg", "/report", "/days/0/report", "/days/1/orders"] {
+      expect ann.get("{path}{part}").status() == 200
+      expect outsider.get("{path}{part}").status() == 404
+      expect anonymous().get("{path}{part}").status() == 401
+    }
+
+    expect outsider.put("{path}/days/1/orders", blue_to_jarby).status() == 404
+    expect outsider.delete("{path}/seat").status() == 404
+  })
+}
+
 test "a player who deletes their account can't win, even if the disk fills just after"
     with scenarios {
   with_server(() => {
