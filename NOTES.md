@@ -1,6 +1,12 @@
 # Notes
 
 ## Open questions
+**Who may sign up, and how long are finished campaigns kept?** Anyone may, and they're kept in memory
+until their players leave. An account at every limit holds about 135 MB, so one person with a few
+accounts can fill the server in minutes. Orders then get 507, while days may still be played without
+them. Sign-up could be by invitation, old campaigns could expire, or orders and reports could move to
+the store's disk tables, which are experimental.
+
 SPEC.md is a short brief, so the rules of play were chosen here. These choices are the likeliest to
 be wanted otherwise:
 - **Can a column spend the night on a road?** No. An order has to fit in one day's march, so columns
@@ -9,6 +15,8 @@ be wanted otherwise:
   of it, so a large column that's cut off from its capital still withers.
 - **Where does a column retreat when two towns are equally near?** To the one that's first in its
   side's ranking of the towns (below), so its capital if that's one of them.
+- **Can a column retreat through a town that the enemy has taken?** Yes, to a friendly town one road
+  beyond it, and without a fight. It could be made to surrender instead.
 - **Does a day end early once everyone has sent orders?** No, only at the deadline.
 - **Does a town with no column in it report to its holder?** No. Only columns see.
 
@@ -17,7 +25,8 @@ be wanted otherwise:
 2. My column is fed only if an unbroken route of my towns reaches a town with grain to spare.
 3. Every one of my marchers is accounted for, as present, lost or newly recruited.
 4. I learn only what my own columns could see, and nobody else sees my orders or my reports.
-5. Enemy columns never slip past each other, and an earlier meeting is settled before a later one.
+5. Enemy columns never slip past each other on the march, and an earlier meeting is settled before a
+   later one.
 6. Orders that were accepted before the deadline are carried out, once, even if the server crashes.
    Later ones are refused.
 7. The same men and orders come to the same end, whichever seat and color I have.
@@ -33,6 +42,10 @@ be wanted otherwise:
 - If the host leaves before the campaign begins, it's called off. A guest who leaves frees a seat.
 - A player who leaves later can't return or win. Their name, orders and reports are deleted, and
   their columns stand guard where they are. Deleting an account leaves all of its campaigns.
+- A request that repeats an `idempotency-key` within a day gets the first reply, even if that has
+  the name or orders of a player who has since left.
+- A login lasts 30 days, however often it's used. Deleting an account needs its password, except in
+  the first ten minutes of a login.
 - A campaign is deleted when its last player leaves.
 - Whether a campaign is over is decided only at a deadline. Players who tie for the most towns share
   the victory, and the final standings show everyone's count of towns.
@@ -45,6 +58,8 @@ be wanted otherwise:
   player's orders, with those who stayed last. A report lists columns in that order.
 - A report lists battles at the same time in the order of the map's towns, with each road after the
   first of its two.
+- A report's `captured_at` says when a column took each town in `captured`, in minutes after dawn.
+  It's empty in reports that were stored before it was added.
 - Columns that end the day in the same town merge. Men who arrive can't be sent on until the next day.
 - Where supply lines have equally many roads, the granary that's earlier in the ranking goes first.
   Of two from one granary, it's the one with the shorter road where they fork, and then the ranking.
