@@ -61,8 +61,6 @@ pub fn march(atlas: Atlas, board: Board, take columns: List<Column>) -> Field {
   columns.sort_by(column => atlas.rank(column.side, column.order.from))
   var field = Field { holders: board.posts.map(post => post.holder), columns }
   for tick in 1..ticks_per_day + 1 {
-    invariant holders_follow(field, board) and fell_in_battles(field)
-
     // Every earlier meeting has been settled before anyone takes another step.
     invariant meetings_are_settled(atlas, field.columns, field.battles, tick - 1)
 

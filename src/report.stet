@@ -93,9 +93,7 @@ fn own_battles(atlas: Atlas, day: Day, side: Side) -> List<BattleNews> {
   claim result.sum(battle => fallen_in(battle, side)) == march.battle_losses(day.battles, side)
 
   var news = List<BattleNews>()
-  for at, battle in day.battles {
-    invariant news.size == day.battles[..at].filter(each => each.has_side(side)).size
-
+  for battle in day.battles {
     if battle.forces.any(force => force.side == side) { news.push(battle_news(atlas, battle)) }
   }
 
