@@ -528,3 +528,54 @@ test "an old session needs the password to delete the account" with scenarios {
     expect ann.call("DELETE", "/me", `{"password":"ann password"}`).status() == 204
   })
 }
+
+const barley = "barley-and-rye"
+
+fn with_join_code(code: Str, scenario: fn()) {
+  scenarios.run(main, settings: ["JOIN_CODE={code}"], scenario)
+}
+
+fn login_of(name: Str) -> Text {
+  json.object().put("name", name).put("password", "{name} password").finish()
+}
+
+fn join_with(name: Str, code: Str) -> Reply {
+  login = json.object().put("name", name).put("password", "{name} password")
+  anonymous().post("/join", login.put("join_code", code).finish())
+}
+
+fn has_account(name: Str) -> Bool { anonymous().post("/login", login_of(name)).status() == 200 }
+
+fn is_turned_away(reply: Reply) -> Bool {
+  reply.status() == 403 and reply.text_at("error") == "wrong_join_code"
+}
+
+// The members that `duel` gives, on a server that has a join code.
+fn duel_with(code: Str) -> Duel {
+  ann = as_user("ann").with_login(join_with("ann", code))
+  bo = as_user("bo").with_login(join_with("bo", code))
+  Duel { ann, bo, path: "/campaigns/{take_seat(bo, open(ann, 2)).text_at("id")}" }
+}
+
+test "friends sign up with the join code, and a stranger can't" with scenarios {
+  with_join_code(barley, () => {
+    Duel { ann, path, .. } = duel_with(barley)
+    expect ann.get(path).text_at("status") == "marching"
+
+    refused = anonymous().post("/join", login_of("cy"))
+    expect is_turned_away(refused)
+    invitation = open(ann, 2).text_at("invitation")
+    for code in ["", "barley-and-ry", "barley-and-rye ", "Barley-and-rye", invitation[..]] {
+      expect is_turned_away(join_with("cy", code))
+    }
+
+    expect not has_account("cy")
+    expect join_with("cy", barley).status() == 200
+
+    // Only those who have the code can learn that a name is taken.
+    as_ann = join_with("ann", "oats-and-millet")
+    expect as_ann.status() == 403 and as_ann.body == refused.body
+    taken = join_with("ann", barley)
+    expect taken.status() == 409 and taken.text_at("error") == "taken"
+  })
+}
