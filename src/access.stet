@@ -1,6 +1,9 @@
-// Who may see what. Handlers reach a campaign only through these functions, and don't test the
-// caller themselves.
+// Who may sign up, and who may see what. Handlers reach a campaign only through these functions,
+// and don't test the caller themselves.
 import error
+import settings
+import sha256
+import server/account
 import server/http
 import server/private_rows { Reader }
 import server/saved_state { Tx }
@@ -9,6 +12,33 @@ import ./orders { Order }
 import ./report { Report }
 import ./side { Side }
 import ./state { State }
+
+// Who may sign up. With no code, anyone may.
+pub type JoinPolicy { code: settings.Secret? }
+
+spec fn JoinPolicy.admits(self, sent: Text?) -> Bool {
+  code = @code else return true
+  sent is some(text) and text.bytes == code.expose().bytes
+}
+
+pub fn check_join_code(request: http.Request) {
+  claim if succeeds {
+    any settings.Given<JoinPolicy>.get() returned policy {
+      policy.code is none or any join_code_in(asked) returned sent {
+        identical(asked, request) and policy.admits(sent)
+      }
+    }
+  }
+
+  code = settings.Given<JoinPolicy>.get().code else return
+  if join_code_in(request) is some(sent) and sha256.constant_time_eq(code.expose(), sent) { return }
+  fail error.forbidden("Ask whoever runs this server for its join code.", code: "wrong_join_code")
+}
+
+// A code that can't be read as text counts as missing.
+fn join_code_in(request: http.Request) -> Text? {
+  account.text_if_sent(request, "join_code") catch error.Error { status: 400 | 415, .. } { none }
+}
 
 // Who is asking. The field is private, so that handlers can't read a row themselves.
 pub check Viewer { reader: Reader }

@@ -26,6 +26,12 @@ claim never uses private_rows.read_as except [
   referee.play_day,
 ]
 
+// Nobody gets an account unless their own request has passed the check of the join code.
+// package.stet rules out the library's other ways to make one.
+claim before members.sign_up_by_name(request, _) inside accounts.join {
+  access.check_join_code(request) returned _
+}
+
 fn add_routes(edit router: http.Router<Text>) {
   accounts.add_routes(edit router)
   lobby.add_routes(edit router)

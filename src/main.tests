@@ -579,3 +579,53 @@ test "friends sign up with the join code, and a stranger can't" with scenarios {
     expect taken.status() == 409 and taken.text_at("error") == "taken"
   })
 }
+
+type JoinCode = Text where 12 <= it.char_count() <= 100 and not it.has('\0')
+
+// Each guess is the code with some of its characters replaced, so it may be close, or even right.
+test "a sign-up makes an account exactly when it has the join code" (
+  code: JoinCode,
+  slips: List<(u8, u8, Text)>,
+) with scenarios {
+  with_join_code(code, () => {
+    for i, (kept, dropped, added) in slips.first_items(5) + [(0, 0, "")] {
+      guess = with_slip(code, kept, dropped, added)
+      reply = join_with("guest{i}", guess)
+      expect if guess == code { reply.status() == 200 } else { is_turned_away(reply) }
+      expect has_account("guest{i}") == (guess == code)
+    }
+  })
+}
+
+fn with_slip(code: Str, kept: Int, dropped: Int, added: Str) -> Text {
+  var guess = ""
+  at = kept % (code.char_count() + 1)
+  for i, each in code.char_list() {
+    if i == at { guess.add(added) }
+    if not (at <= i < at + dropped) { guess.push_char(each) }
+  }
+
+  if at == code.char_count() { guess.add(added) }
+  guess
+}
+
+test "a sign-up that's malformed, or has its code in the wrong place, is turned away"
+    with scenarios {
+  with_join_code(barley, () => {
+    login = `"name":"cy","password":"cy password"`
+    for code in ["null", "true", "5", `["barley-and-rye"]`, `"barley-and-rye\u0000"`] {
+      expect is_turned_away(anonymous().post("/join", "\{{login},\"join_code\":{code}}"))
+    }
+
+    for body in ["", "\{", "[]", `{"name":"","password":""}`] {
+      expect is_turned_away(anonymous().post("/join", body))
+    }
+
+    form = "name=cy&password=cy+password"
+    expect is_turned_away(anonymous().post("/join", form, :form))
+    expect is_turned_away(anonymous().post("/join", form, :text))
+    expect is_turned_away(anonymous().post("/join?join_code={barley}", form, :form))
+    expect not has_account("cy")
+    expect anonymous().post("/join", "{form}&join_code={barley}", :form).status() == 200
+  })
+}
