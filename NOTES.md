@@ -1,11 +1,9 @@
 # Notes
 
 ## Open questions
-**Who may sign up, and how long are finished campaigns kept?** Anyone may, and they're kept in memory
-until their players leave. An account at every limit holds about 135 MB, so one person with a few
-accounts can fill the server in minutes. Orders then get 507, while days may still be played without
-them. Sign-up could be by invitation, old campaigns could expire, or orders and reports could move to
-the store's disk tables, which are experimental.
+**Should wrong join codes be limited?** They aren't, since each has to get 403, and a limit by
+address could shut out a friend behind the same proxy. So a stranger can guess as fast as the server
+answers, and a code has to be hard to guess.
 
 SPEC.md is a short brief, so the rules of play were chosen here. These choices are the likeliest to
 be wanted otherwise:
@@ -32,8 +30,14 @@ be wanted otherwise:
 7. The same men and orders come to the same end, whichever seat and color I have.
 8. Days are played once each, in turn, and each dawn finds my men where the last night left them.
 9. Nobody else can take my seat, or put me out of a campaign that has begun.
+10. While a join code is set, nobody gets an account without it.
+11. Setting or changing the code never locks out a member, or changes a campaign.
+12. The join code appears in no reply, log or saved data.
 
 ## Other rules
+- The join code is checked before the name and the password, so a sign-up without it gets the same
+  403 whatever else is wrong with it. A code that isn't text, or isn't in the body, counts as missing.
+- A join code's length is counted in Unicode code points, and spaces at its ends are part of it.
 - A deadline is always at least half a day after the campaign begins or the last day is played. One
   that would come sooner is skipped.
 - After an outage, the day that was open is played with the orders that had come. Any later

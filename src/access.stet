@@ -1,6 +1,7 @@
 // Who may sign up, and who may see what. Handlers reach a campaign only through these functions,
 // and don't test the caller themselves.
 import error
+import logging
 import settings
 import sha256
 import server/account
@@ -15,6 +16,20 @@ import ./state { State }
 
 // Who may sign up. With no code, anyone may.
 pub type JoinPolicy { code: settings.Secret? }
+
+pub fn JoinPolicy.from_settings() -> JoinPolicy {
+  // The functions in `settings` take an empty value for none, which would leave sign-up open.
+  code = Env.get("JOIN_CODE") else {
+    logging.warn("JOIN_CODE isn't set, so anyone may sign up")
+    return JoinPolicy { code: none }
+  }
+
+  if not (12 <= code.char_count() <= 100) {
+    fail settings.invalid("JOIN_CODE", "has to have 12 to 100 characters")
+  }
+
+  JoinPolicy { code: settings.Secret.of(code) }
+}
 
 spec fn JoinPolicy.admits(self, sent: Text?) -> Bool {
   code = @code else return true

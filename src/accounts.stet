@@ -3,6 +3,7 @@ import server/account
 import server/http { Anyone, NoLimit, Request, Response, SignedIn }
 import server/members
 import server/verbs { Verbs }
+import ./access
 import ./state { database, State }
 
 pub fn add_routes(edit router: http.Router<Text>) {
@@ -20,8 +21,10 @@ pub fn add_routes(edit router: http.Router<Text>) {
   members.on_removed(edit router, database, State.remove_member)
 }
 
-// server/members limits these two itself. Any other route that lets anyone write needs a limit.
+// server/members limits these two itself, though it never sees a wrong join code. Any other route
+// that lets anyone write needs a limit.
 fn join(_: Anyone<NoLimit>, request: Request) -> Response {
+  access.check_join_code(request)
   members.sign_up_by_name(request, database)
 }
 
