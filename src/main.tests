@@ -5,7 +5,8 @@ import tasks
 import server/access_test { Customer }
 import server/request_search
 import server/scenarios {
-  Reply, TestClient, anonymous, as_user, becomes_true, day, kill, set_disk_fault, start, wait,
+  HostProcess, Reply, TestClient, anonymous, as_user, becomes_true, count_writes_containing, day,
+  kill, main_host, set_disk_fault, start, start_command, wait,
 }
 import server/two_worlds
 import ./atlas { Atlas }
@@ -627,5 +628,76 @@ test "a sign-up that's malformed, or has its code in the wrong place, is turned 
     expect is_turned_away(anonymous().post("/join?join_code={barley}", form, :form))
     expect not has_account("cy")
     expect anonymous().post("/join", "{form}&join_code={barley}", :form).status() == 200
+  })
+}
+
+// A scene's `start` can't unset a variable, so this gives each run its own.
+fn serve_with(code: Str?) -> HostProcess {
+  setting = if code is some(text) { "JOIN_CODE='{text}'" } else { "" }
+  server = start_command("PORT=8090 DATA=data {setting}")
+  expect becomes_true(5s, () => server.stdout().contains("ready") or server.exit_code() is not none)
+  server
+}
+
+// Returns the server's log.
+fn stop(server: HostProcess) -> Text {
+  server.signal(:term)
+  expect server.wait_for_exit(1m) == 0
+  server.stderr()
+}
+
+const open_warning = "anyone may sign up"
+
+test "changing, removing or setting the join code affects only new sign-ups" with scenarios {
+  scenarios.run(main, autostart: false, () => {
+    var server = serve_with(barley)
+    Duel { ann, path, .. } = duel_with(barley)
+    expect ann.put("{path}/days/1/orders", red_to_jarby).status() == 200
+    parts = ["", "/map", "/report", "/days/1/orders"]
+    campaign = parts.map(part => ann.get("{path}{part}").body)
+    var log = stop(server)
+
+    oats = "oats-and-millet"
+    server = serve_with(oats)
+    expect has_account("ann") and parts.map(part => ann.get("{path}{part}").body) == campaign
+    replies = [join_with("di", barley), join_with("di", oats), join_with("di", oats)]
+    expect is_turned_away(replies[0]) and replies[1].status() == 200 and replies[2].status() == 409
+    log.add(stop(server))
+    expect not log.contains(open_warning)
+
+    expect log.contains("POST /join") and count_writes_containing("War") > 0
+    for code in [barley, oats] {
+      expect not log.contains(code) and count_writes_containing(code) == 0
+      expect not replies.any(reply => reply.contains(code))
+    }
+
+    server = serve_with(none)
+    expect has_account("ann") and parts.map(part => ann.get("{path}{part}").body) == campaign
+    ed = as_user("ed").with_login(anonymous().post("/join", login_of("ed")))
+    expect join_with("flo", "anything").status() == 200
+    odd_code = `{"name":"gil","password":"gil password","join_code":5}`
+    expect anonymous().post("/join", odd_code).status() == 200
+    expect stop(server).count(open_warning) == 1
+
+    server = serve_with(barley)
+    expect has_account("ed") and ed.get("/campaigns").status() == 200
+    expect is_turned_away(anonymous().post("/join", login_of("hal")))
+    _ = stop(server)
+  })
+}
+
+test "the server starts only with a join code of 12 to 100 characters" with scenarios {
+  (letter, length) = (each("x", "é"), each(0, 11, 12, 100, 101))
+  scenarios.run(main, autostart: false, () => {
+    code = letter.repeat(length)
+    server = serve_with(code)
+    if length is 12 | 100 {
+      expect join_with("ann", code).status() == 200
+      _ = stop(server)
+    } else {
+      expect server.exit_code() == 2 and server.stderr().contains("JOIN_CODE")
+      expect length == 0 or not server.stderr().contains(code)
+      expect main_host().edit_disk(disk => not disk.files.any((path, _) => path.contains("data")))
+    }
   })
 }
