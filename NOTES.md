@@ -5,19 +5,6 @@
 address could shut out a friend behind the same proxy. So a stranger can guess as fast as the server
 answers, and a code has to be hard to guess.
 
-SPEC.md is a short brief, so the rules of play were chosen here. These choices are the likeliest to
-be wanted otherwise:
-- **Can a column spend the night on a road?** No. An order has to fit in one day's march, so columns
-  meet on roads by day, and all are in towns by dusk.
-- **Is "home" the capital, or any town with grain?** Any friendly town with grain. Capitals have most
-  of it, so a large column that's cut off from its capital still withers.
-- **Where does a column retreat when two towns are equally near?** To the one that's first in its
-  side's ranking of the towns (below), so its capital if that's one of them.
-- **Can a column retreat through a town that the enemy has taken?** Yes, to a friendly town one road
-  beyond it, and without a fight. It could be made to surrender instead.
-- **Does a day end early once everyone has sent orders?** No, only at the deadline.
-- **Does a town with no column in it report to its holder?** No. Only columns see.
-
 ## What must always hold
 1. It makes no difference who sends their orders first.
 2. My column is fed only if an unbroken route of my towns reaches a town with grain to spare.
@@ -50,7 +37,13 @@ be wanted otherwise:
   the name or orders of a player who has since left.
 - A login lasts 30 days, however often it's used. Deleting an account needs its password, except in
   the first ten minutes of a login.
-- A campaign is deleted when its last player leaves.
+- A campaign, even a finished one, is kept until its last player leaves, and is then deleted.
+- No column spends the night on a road.
+- "Home" is any friendly town with grain.
+- A beaten column may fall back past a town that the enemy has taken, without a fight. It has already
+  lost half its men.
+- A day ends only at its deadline, even if everyone has sent orders.
+- Only columns see. A town with no column in it reports nothing to its holder.
 - Whether a campaign is over is decided only at a deadline. Players who tie for the most towns share
   the victory, and the final standings show everyone's count of towns.
 - Nobody is told that a rival has sent orders or has been wiped out.

@@ -6,7 +6,7 @@ import server/access_test { Customer }
 import server/request_search
 import server/scenarios {
   HostProcess, Reply, TestClient, anonymous, as_user, becomes_true, count_writes_containing, day,
-  kill, main_host, set_disk_fault, start, start_command, wait,
+  kill, main_host, move_clock, set_disk_fault, start, start_command, wait,
 }
 import server/two_worlds
 import ./atlas { Atlas }
@@ -699,5 +699,47 @@ test "the server starts only with a join code of 12 to 100 characters" with scen
       expect length == 0 or not server.stderr().contains(code)
       expect main_host().edit_disk(disk => not disk.files.any((path, _) => path.contains("data")))
     }
+  })
+}
+
+test "a retreat passes a lost town, and the later of two equal columns bears an odd loss"
+    with scenarios {
+  with_server(() => {
+    Duel { ann, bo, path } = duel()
+    five_men = `{"from":"Jarby","men":5,"route":["Langton"]}`
+    for index, (red, blue) in [
+      (march("Gorbury", 10, ["Bargate", "Jarby"]), march("Hartcombe", 30, ["Langton"])),
+      ("\{\"orders\":[{five_men},{five_men}]}", march("Langton", 30, ["Jarby"])),
+    ] {
+      expect ann.put("{path}/days/{index + 1}/orders", red).status() == 200
+      expect bo.put("{path}/days/{index + 1}/orders", blue).status() == 200
+      wait(day)
+    }
+
+    blues = bo.get("{path}/report")
+    expect blues.int_at("battles.size") == 1 and blues.int_at("battles.0.minutes_after_dawn") == 90
+    expect blues.json_at("battles.0.place")
+      == `{"road":{"from":"Jarby","to":"Langton","miles_along":3}}`
+    expect blues.int_at("roll.fallen") == 3 and blues.int_at("roll.surrendered") == 0
+    expect blues.contains(`"was_beaten":false,"captured":["Jarby"],"captured_at":[180]`)
+
+    reds = json.decode<reports.Report>(ann.get("{path}/report").body)
+    beaten = reds.columns.filter(column => column.was_beaten)
+    expect beaten.map(column => column.fallen) == [2, 3]
+    expect beaten.all(column => column.camp == "Bargate") and reds.roll.surrendered == 0
+  })
+}
+
+test "a player has to log in again after 30 days, however often they play" with scenarios {
+  with_server(() => {
+    ann = sign_up("ann")
+    for _ in 0..30 {
+      move_clock(day - 1m)
+      expect ann.get("/campaigns").status() == 200
+    }
+
+    move_clock(1h)
+    expect ann.get("/campaigns").status() == 401
+    expect log_in("ann").get("/campaigns").status() == 200
   })
 }
