@@ -1,6 +1,7 @@
 // These tests run the real server on a simulated network, disk and clock.
 import json
 import random
+import shlex
 import tasks
 import server/access_test { Customer }
 import server/request_search
@@ -533,7 +534,11 @@ test "an old session needs the password to delete the account" with scenarios {
 const barley = "barley-and-rye"
 
 fn with_join_code(code: Str, scenario: fn()) {
-  scenarios.run(main, settings: ["JOIN_CODE={code}"], scenario)
+  scenarios.run(main, autostart: false, () => {
+    server = serve_with(code)
+    scenario()
+    _ = stop(server)
+  })
 }
 
 fn login_of(name: Str) -> Text {
@@ -598,6 +603,14 @@ test "a sign-up makes an account exactly when it has the join code" (
   })
 }
 
+test "quotes and spaces around a join code are part of it" with scenarios {
+  code = each(`"aaaaaaaaaaaa"`, "'aaaaaaaaaaaa'", " aaaaaaaaaaaa ")
+  with_join_code(code, () => {
+    expect is_turned_away(join_with("ann", "aaaaaaaaaaaa"))
+    expect join_with("ann", code).status() == 200
+  })
+}
+
 fn with_slip(code: Str, kept: Int, dropped: Int, added: Str) -> Text {
   var guess = ""
   at = kept % (code.char_count() + 1)
@@ -631,9 +644,10 @@ test "a sign-up that's malformed, or has its code in the wrong place, is turned 
   })
 }
 
-// A scene's `start` can't unset a variable, so this gives each run its own.
+// A scene's `start` can't unset a variable, and drops quotes around a value, so this is used
+// instead.
 fn serve_with(code: Str?) -> HostProcess {
-  setting = if code is some(text) { "JOIN_CODE='{text}'" } else { "" }
+  setting = if code is some(text) { "JOIN_CODE={shlex.join([text])}" } else { "" }
   server = start_command("PORT=8090 DATA=data {setting}")
   expect becomes_true(5s, () => server.stdout().contains("ready") or server.exit_code() is not none)
   server
