@@ -1,9 +1,7 @@
 # Notes
 
 ## Open questions
-**Should wrong join codes be limited?** They aren't, since each has to get 403, and a limit by
-address could shut out a friend behind the same proxy. So a stranger can guess as fast as the server
-answers, and a code has to be hard to guess.
+None.
 
 ## What must always hold
 1. It makes no difference who sends their orders first.
@@ -20,19 +18,26 @@ answers, and a code has to be hard to guess.
 10. While a join code is set, nobody gets an account without it.
 11. Setting or changing the code never locks out a member, or changes a campaign.
 12. The join code appears in no reply, log or saved data.
+13. A day goes exactly as if I had sent the columns of my plan, as it stood at the deadline, as
+    ordinary orders. No other column of mine marches, and no town sends more men than I have there.
+14. Nobody else learns my plan, and neither it nor a refusal tells me anything that my columns didn't
+    see.
+15. Each day's part of a march is made once, even through a crash or an outage.
 
 ## Other rules
 - The join code is checked before the name and the password, so a sign-up without it gets the same
   403 whatever else is wrong with it. A code that isn't text, or isn't in the body, counts as missing.
+- Wrong join codes aren't limited, and each gets 403. So a code has to be hard to guess.
 - A join code's length is counted in Unicode code points, and spaces at its ends are part of it.
 - A deadline is always at least half a day after the campaign begins or the last day is played. One
   that would come sooner is skipped.
-- After an outage, the day that was open is played with the orders that had come. Any later
-  deadlines that were missed are skipped, and don't count toward the campaign's length.
+- After an outage, the day that was open is played by the plans as they stood. Any later deadlines
+  that were missed are skipped. They move no march, and don't count toward the campaign's length.
 - An invitation stops working when the campaign begins, and seats go by color in the order of joining.
 - If the host leaves before the campaign begins, it's called off. A guest who leaves frees a seat.
-- A player who leaves later can't return or win. Their name, orders and reports are deleted, and
-  their columns stand guard where they are. Deleting an account leaves all of its campaigns.
+- A player who leaves later can't return or win. Their name, orders, marches, standing orders and
+  reports are deleted, and their columns stand guard where they are. Deleting an account leaves all
+  of its campaigns.
 - A request that repeats an `idempotency-key` within a day gets the first reply, even if that has
   the name or orders of a player who has since left.
 - A login lasts 30 days, however often it's used. Deleting an account needs its password, except in
@@ -52,13 +57,26 @@ answers, and a code has to be hard to guess.
 - A column that retreats goes to the first in that ranking of the towns that are equally near.
 - A side's losses in a battle are shared among its columns there by their size. Fractions carry over
   to the later column, by the ranking of the towns that they left and then by the order of the
-  player's orders, with those who stayed last. A report lists columns in that order.
+  player's plan, with those who stayed last. A report lists columns in that order.
 - A report lists battles at the same time in the order of the map's towns, with each road after the
   first of its two.
 - A report's `captured_at` says when a column took each town in `captured`, in minutes after dawn.
   It's empty in reports that were stored before it was added.
-- Columns that end the day in the same town merge. Men who arrive can't be sent on until the next day.
+- Columns that end the day in the same town merge, though each march keeps its own count of men. Men
+  who arrive can't be sent on until the next day.
+- Hunger and the day's orders shrink a march only when too few men are left in its town, so they fall
+  on the others there first, and then on the marches that come last in the plan.
+- A march that's beaten ends, even if it had already reached that day's camp. One that passes through
+  its last town on the way goes on until it has made every stop.
+- A long march of over 20 stops is `too_far` even if it also lacks a road.
+- A standing order's route is checked when it's set. Its `wait_hours` applies to each day's new
+  column, and with `long_march` each of those is a march of its own.
+- A standing order outlasts the loss of its town, and sends men again once the player has some there.
+- A halt doesn't stop that day's own orders from the town, or a march that arrives or passes through.
+- Orders are read back with every default filled in, including `long_march` and `halt`.
+- A plan lists no column without men. If a day is played late, its plan is shown until then.
 - Where supply lines have equally many roads, the granary that's earlier in the ranking goes first.
   Of two from one granary, it's the one with the shorter road where they fork, and then the ranking.
 - A town's name may be written in any case.
-- A member can be in 50 campaigns, counting finished ones, and send 100 orders for a day.
+- A member can be in 50 campaigns, counting finished ones, and send 100 orders for a day. Marches
+  and standing orders don't count toward those, so a plan can have more columns.
