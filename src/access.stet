@@ -10,6 +10,7 @@ import server/private_rows { Reader }
 import server/saved_state { Tx }
 import ./campaign { Campaign }
 import ./orders { Order }
+import ./plan { Departure }
 import ./report { Report }
 import ./side { Side }
 import ./state { State }
@@ -71,6 +72,9 @@ pub fn writer_for(tx: Tx) -> Viewer {
   Viewer { reader: private_rows.read_as(tx.user_id) }
 }
 
+// Lets the referee see a plan just as its player does.
+pub fn viewer_with(take reader: Reader) -> Viewer { Viewer { reader } }
+
 pub fn Viewer.member_id(self) -> Str { @reader.owner }
 
 // A campaign, and the side that the viewer plays in it.
@@ -114,7 +118,12 @@ pub fn Viewer.latest_report(self, state: State, campaign_id: Str) -> Report? {
 
 pub fn Viewer.orders(self, state: State, campaign_id: Str, day: Int) -> List<Order>? {
   stored = try state.orders.get((campaign_id, @reader.owner, day))
-  stored.read(@reader)
+  stored.read(@reader) else panic("orders belong to their player")
+}
+
+// `day` has to be the one that's open.
+pub fn Viewer.plan(self, state: State, campaign_id: Str, day: Int) -> List<Departure> {
+  plan.draw_up(@orders(state, campaign_id, day) else [])
 }
 
 // These go from oldest to newest.

@@ -296,7 +296,7 @@ test "a stranger, or a player who has left, can't reach any part of a campaign" 
 
     if has_left { expect bo.delete("{path}/seat").status() == 204 }
     outsider = if has_left { bo } else { sign_up("cy") }
-    for part in ["", "/map", "/map.svg", "/report", "/days/0/report", "/days/1/orders"] {
+    for part in ["", "/map", "/map.svg", "/report", "/days/0/report", "/days/1/orders", "/plan"] {
       expect ann.get("{path}{part}").status() == 200
       expect outsider.get("{path}{part}").status() == 404
       expect anonymous().get("{path}{part}").status() == 401
@@ -755,5 +755,33 @@ test "a player has to log in again after 30 days, however often they play" with 
     move_clock(1h)
     expect ann.get("/campaigns").status() == 401
     expect log_in("ann").get("/campaigns").status() == 200
+  })
+}
+
+// Each column of the player's plan, as in "order: 30 Gorbury > Bargate Jarby, then Langton".
+fn planned(player: TestClient, path: Str) -> List<Text> {
+  json.decode<play.PlanView>(player.get("{path}/plan").body).columns.map(column => {
+    var line = "{column.source.name}: {column.men} {column.from} > {column.route.join(" ")}"
+    if column.wait_hours > 0 { line.add(" after {column.wait_hours}h") }
+    if not column.onward.is_empty() { line.add(", then {column.onward.join(" ")}") }
+    line
+  })
+}
+
+fn is_refused(reply: Reply, status: Int, code: Str) -> Bool {
+  reply.status() == status and reply.text_at("error") == code
+}
+
+test "a plan has the player's own columns for the open day, while play lasts" with scenarios {
+  with_server(() => {
+    Duel { ann, bo, path } = duel(days: 2)
+    expect is_refused(ann.get("/campaigns/{open(ann, 2).text_at("id")}/plan"), 409, "too_early")
+    expect ann.put("{path}/days/1/orders", red_to_jarby).status() == 200
+    expect planned(ann, path) == ["order: 30 Gorbury > Bargate Jarby"]
+    expect planned(bo, path).is_empty()
+    wait(day)
+    expect ann.get("{path}/plan").int_at("day") == 2 and planned(ann, path).is_empty()
+    wait(day)
+    expect is_refused(ann.get("{path}/plan"), 409, "too_late")
   })
 }

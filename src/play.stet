@@ -14,6 +14,7 @@ import ./orders { Order, Refusal, WaitHours, ticks_per_day }
 import ./picture
 import ./report { Report }
 import ./state { database, State }
+import ./views { ColumnView }
 
 pub fn add_routes(edit router: http.Router<Text>) {
   router.read("GET /campaigns/:id/map.svg", show_picture)
@@ -21,6 +22,7 @@ pub fn add_routes(edit router: http.Router<Text>) {
   router.read("GET /campaigns/:id/days/:day/report", report_of_day)
   router.read("GET /campaigns/:id/days/:day/orders", show_orders)
   router.write("PUT /campaigns/:id/days/:day/orders", send_orders)
+  router.read("GET /campaigns/:id/plan", show_plan)
 }
 
 fn show_picture(caller: SignedIn<Text>, request: Request, id: Str) -> Response {
@@ -46,6 +48,24 @@ pub fn report_reply(state: State, viewer: Viewer, id: Str, day: Int?) -> Report 
     some(number) => viewer.report(state, id, number)
     none => viewer.latest_report(state, id)
   })
+}
+
+pub data PlanView is Json { day: Int, columns: List<ColumnView> }
+
+fn show_plan(caller: SignedIn<Text>, request: Request, id: Str) -> PlanView {
+  database.read(request, state => plan_reply(state, access.viewer_for(caller), id))
+}
+
+pub fn plan_reply(state: State, viewer: Viewer, id: Str) -> PlanView {
+  campaign = viewer.seat(state, id).campaign
+  day = match campaign.phase {
+    :gathering => fail not_begun()
+    :marching(turn) => turn.day
+    :over(_) => fail already_over()
+  }
+
+  columns = viewer.plan(state, id, day)
+  PlanView { day, columns: columns.map(column => views.column_view(campaign.atlas, column)) }
 }
 
 // Players write orders with the names of towns.
@@ -100,13 +120,19 @@ fn checked_orders(atlas: Atlas, known: Report, dispatch: Dispatch) -> List<Order
 
 fn why_closed(phase: Phase, day: Int) -> error.Error {
   match phase {
-    :gathering => error.conflict("The campaign is still waiting for players.", code: "too_early")
+    :gathering => not_begun()
     :marching(turn) if day > turn.day =>
       error.conflict("It's only day {turn.day}.", code: "too_early")
     :marching(_) => error.conflict("That day's deadline has passed.", code: "too_late")
-    :over(_) => error.conflict("The campaign is over.", code: "too_late")
+    :over(_) => already_over()
   }
 }
+
+fn not_begun() -> error.Error {
+  error.conflict("The campaign is still waiting for players.", code: "too_early")
+}
+
+fn already_over() -> error.Error { error.conflict("The campaign is over.", code: "too_late") }
 
 fn read_orders(atlas: Atlas, dispatch: Dispatch) -> List<Order> {
   var given = List<Order>()

@@ -3,10 +3,12 @@ import server/http
 import server/jobs
 import server/private_rows { Private }
 import server/saved_state { Tx }
+import ./access
 import ./board { Board }
 import ./campaign { Campaign, Player }
 import ./day { Day }
 import ./orders { Order }
+import ./plan { Departure }
 import ./report { Report }
 import ./side { Side }
 import ./state { database, State }
@@ -58,10 +60,10 @@ fn play_stored(state: State, id: Str, campaign: Campaign, number: Int) -> Day? {
 }
 
 fn sealed_orders(state: State, id: Str, campaign: Campaign, number: Int) -> Map<Side, List<Order>> {
-  // Each side has the orders that its player stored for that day, and otherwise has none.
+  // Each side's orders are the columns of its player's plan, and a side with no player has none.
   claim every side: Side {
     if campaign.seats.get(Int(side)) is some(some(player)) {
-      is_sealed(state.orders.row((id, player.member_id, number)), player, result.get(side))
+      result.get(side) == plan.as_orders(plan_of(state, id, number, player))
     } else {
       not result.has(side)
     }
@@ -70,20 +72,14 @@ fn sealed_orders(state: State, id: Str, campaign: Campaign, number: Int) -> Map<
   var given = Map<Side, List<Order>>()
   for at, seat in campaign.seats {
     player = seat else continue
-    sealed = state.orders.get((id, player.member_id, number)) else continue
-    given[Side.all[at]] = sealed.read(private_rows.read_as(player.member_id))
-      else panic("orders belong to their player")
+    given[Side.all[at]] = plan.as_orders(plan_of(state, id, number, player))
   }
 
   given
 }
 
-spec fn is_sealed(row: Private<List<Order>>?, player: Player, given: List<Order>?) -> Bool {
-  if row is some(sealed) {
-    given is not none and sealed.read(private_rows.read_as(player.member_id)) == given
-  } else {
-    given is none
-  }
+fn plan_of(state: State, id: Str, number: Int, player: Player) -> List<Departure> {
+  access.viewer_with(private_rows.read_as(player.member_id)).plan(state, id, number)
 }
 
 // Stores the night's board, and each player's report.

@@ -8,7 +8,7 @@ import ./access { Viewer }
 import ./board { Board }
 import ./lobby { CampaignList }
 import ./orders { Order }
-import ./play { Dispatch }
+import ./play { Dispatch, PlanView }
 import ./report { Report }
 import ./state { PlayerDay, State }
 import ./submission { Sending }
@@ -22,6 +22,7 @@ pub type Get =
   | picture(id: Text)
   | report(id: Text, day: Int?)
   | orders(id: Text, day: Int)
+  | plan(id: Text)
 
 type Reply =
   | campaigns(CampaignList)
@@ -30,6 +31,7 @@ type Reply =
   | picture(Html)
   | report(Report)
   | orders(Dispatch)
+  | plan(PlanView)
   | refused(error.Error)
 
 fn reply_to(state: State, viewer: Viewer, get: Get) -> Reply {
@@ -40,6 +42,7 @@ fn reply_to(state: State, viewer: Viewer, get: Get) -> Reply {
     :picture(id) => :picture(play.picture_reply(state, viewer, id))
     :report(id, day) => :report(play.report_reply(state, viewer, id, day))
     :orders(id, day) => :orders(play.orders_reply(state, viewer, id, day))
+    :plan(id) => :plan(play.plan_reply(state, viewer, id))
   } catch refusal {
     :refused(refusal)
   }

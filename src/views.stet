@@ -1,8 +1,9 @@
-// Campaigns and maps as players are sent them. These have their own types, so that a field that's
-// added to a stored row isn't sent by accident.
+// Campaigns, maps and plans as players are sent them. These have their own types, so that a field
+// that's added to a stored row isn't sent by accident.
 import json { Json }
 import ./access { Seat }
 import ./atlas { Atlas }
+import ./plan { Departure, Source }
 import ./side { Side }
 import ./victory { Standing }
 
@@ -90,4 +91,24 @@ pub fn map_view(atlas: Atlas) -> MapView {
   }
 
   MapView { towns }
+}
+
+pub data ColumnView {
+  from: Text,
+  men: Int,
+  route: List<Text>,
+  wait_hours: Int,
+  onward: List<Text>,
+  source: Source,
+}
+
+pub fn column_view(atlas: Atlas, column: Departure) -> ColumnView {
+  ColumnView {
+    from: atlas.name(column.order.from),
+    men: column.order.men,
+    route: column.order.route.map(town => atlas.name(town)),
+    wait_hours: column.order.wait_hours,
+    onward: column.onward.map(town => atlas.name(town)),
+    source: column.source,
+  }
 }
