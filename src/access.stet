@@ -8,6 +8,7 @@ import server/account
 import server/http
 import server/private_rows { Reader }
 import server/saved_state { Tx }
+import ./atlas { Atlas }
 import ./campaign { Campaign }
 import ./orders { Order }
 import ./plan { Departure }
@@ -121,9 +122,23 @@ pub fn Viewer.orders(self, state: State, campaign_id: Str, day: Int) -> List<Ord
   stored.read(@reader) else panic("orders belong to their player")
 }
 
-// `day` has to be the one that's open.
-pub fn Viewer.plan(self, state: State, campaign_id: Str, day: Int) -> List<Departure> {
-  plan.draw_up(@orders(state, campaign_id, day) else [])
+// `day` has to be the one that's open. This reads only the viewer's own rows, and counts the men in
+// their report, so it gives nothing else away.
+pub fn Viewer.plan(
+  self,
+  state: State,
+  campaign_id: Str,
+  atlas: Atlas,
+  day: Int,
+) -> List<Departure> {
+  known = @report(state, campaign_id, day - 1) else panic("a player has a report of last night")
+  sent = @orders(state, campaign_id, day) else []
+  plan.draw_up(atlas, known.men_by_town(atlas), sent, @marches(state, campaign_id))
+}
+
+fn Viewer.marches(self, state: State, campaign_id: Str) -> List<Order> {
+  stored = state.marches.get((campaign_id, @reader.owner)) else return []
+  stored.read(@reader) else panic("marches belong to their player")
 }
 
 // These go from oldest to newest.

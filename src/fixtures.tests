@@ -24,6 +24,10 @@ pub fn send(men: Men, from: TownId, route: [TownId], wait_hours: WaitHours = 0) 
   Order { from, men, route, wait_hours }
 }
 
+pub fn send_far(men: Men, from: TownId, route: [TownId], wait_hours: WaitHours = 0) -> Order {
+  Order { from, men, route, wait_hours, long_march: true }
+}
+
 // Gives most towns to a side at random, and leaves some of those empty.
 pub fn random_board(edit rng: Rng, atlas: Atlas, sides: SideCount) -> Board {
   var posts = List<Post>()

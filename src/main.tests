@@ -177,7 +177,7 @@ test "an outage costs the players one day, however long it is" with scenarios {
 
 fn march(from: Str, men: Int, route: List<Text>, wait_hours: Int = 0) -> Text {
   order = json.object().put("from", from).put("men", men).put("route", route)
-  "\{\"orders\":[{order.put("wait_hours", wait_hours).finish()}]}"
+  "\{\"orders\":[{order.put("wait_hours", wait_hours).put("long_march", false).finish()}]}"
 }
 
 // On the map of seed 7, red starts in Gorbury and blue in Hartcombe. One way between them is
@@ -371,6 +371,7 @@ fn dispatch_of(atlas: Atlas, given: [Order]) -> Text {
       men: order.men,
       route: order.route.map(town => atlas.name(town)),
       wait_hours: order.wait_hours,
+      long_march: order.long_march,
     }),
   })
 }
@@ -783,5 +784,110 @@ test "a plan has the player's own columns for the open day, while play lasts" wi
     expect ann.get("{path}/plan").int_at("day") == 2 and planned(ann, path).is_empty()
     wait(day)
     expect is_refused(ann.get("{path}/plan"), 409, "too_late")
+  })
+}
+
+// Its roads have 4, 4, 6 and 8 miles.
+const to_ludworth = play.WrittenOrder {
+  from: "Gorbury",
+  men: 30,
+  route: ["Bargate", "Jarby", "Langton", "Ludworth"],
+  long_march: true,
+}
+
+fn just(order: play.WrittenOrder) -> Text { json.encode(play.Dispatch { orders: [order] }) }
+
+// A duel in which red has sent this order on day 1.
+fn duel_after(order: play.WrittenOrder) -> Duel {
+  begun = duel()
+  expect begun.ann.put("{begun.path}/days/1/orders", just(order)).body == just(order)
+  begun
+}
+
+// The men in a town, by the player's latest report.
+fn men_seen(player: TestClient, path: Str, town: Str) -> Int? {
+  news = json.decode<reports.Report>(player.get("{path}/report").body)
+  (try news.towns.first_where(seen => seen.town == town)).men
+}
+
+test "a long march makes each day's part once, even through an outage" with scenarios {
+  with_server(() => {
+    Duel { ann, bo, path } = duel_after(to_ludworth)
+    expect ann.get("{path}/plan").body
+      == `{"day":1,"columns":[{"from":"Gorbury","men":30,`
+        + `"route":["Bargate","Jarby"],"wait_hours":0,"onward":["Langton","Ludworth"],`
+        + `"source":"order"}]}`
+    expect planned(bo, path).is_empty() and sign_up("cy").get("{path}/plan").status() == 404
+    wait(day)
+    expect planned(ann, path) == ["march: 30 Jarby > Langton, then Ludworth"]
+
+    kill()
+    wait(3 * day)
+    start([])
+    expect becomes_true(15m, () => ann.get("{path}/plan").int_at("day") == 3)
+    expect ann.get("{path}/report").contains(`"from":"Jarby","route":["Langton"],"men":30`)
+    expect planned(ann, path) == ["march: 30 Langton > Ludworth"]
+    wait(day)
+    expect ann.get("{path}/plan").int_at("day") == 4 and planned(ann, path).is_empty()
+    expect men_seen(ann, path, "Ludworth") == 30 and men_seen(ann, path, "Gorbury") == 39
+  })
+}
+
+test "a long march waits on its first day only" with scenarios {
+  with_server(() => {
+    Duel { ann, path, .. } = duel_after(play.WrittenOrder { ..to_ludworth, wait_hours: 3 })
+    for column in [
+      "order: 30 Gorbury > Bargate after 3h, then Jarby Langton Ludworth",
+      "march: 30 Bargate > Jarby Langton, then Ludworth",
+      "march: 30 Langton > Ludworth",
+    ] {
+      expect planned(ann, path) == [column]
+      wait(day)
+    }
+
+    expect men_seen(ann, path, "Ludworth") == 30
+  })
+}
+
+test "a long march goes on without its fallen, unless it's beaten" with scenarios {
+  blues = each(6, 30)
+  with_server(() => {
+    Duel { ann, bo, path } = duel_after(to_ludworth)
+    expect bo.put("{path}/days/1/orders", march("Hartcombe", blues, ["Langton"])).status() == 200
+    wait(2 * day)
+    report = ann.get("{path}/report")
+    if blues == 6 {
+      expect report.int_at("battles.0.minutes_after_dawn") == 180
+      expect report.int_at("battles.0.forces.1.men") == 7 and report.int_at("roll.fallen") == 2
+      expect planned(ann, path) == ["march: 28 Langton > Ludworth"]
+    } else {
+      expect report.int_at("roll.fallen") == 15 and men_seen(ann, path, "Jarby") == 15
+      expect planned(ann, path).is_empty()
+    }
+  })
+}
+
+test "a long march that's cut off goes on without those who starved" with scenarios {
+  with_server(() => {
+    route = to_ludworth.route + ["Elmstead"]
+    Duel { ann, bo, path } = duel_after(play.WrittenOrder { ..to_ludworth, route })
+    wait(2 * day)
+    expect bo.put("{path}/days/3/orders", march("Hartcombe", 20, ["Langton"])).status() == 200
+    wait(day)
+    expect ann.get("{path}/report").int_at("roll.starved") == 10
+    expect planned(ann, path) == ["march: 20 Ludworth > Elmstead"]
+  })
+}
+
+test "the march of a player who leaves stands guard where it camped" with scenarios {
+  with_server(() => {
+    Duel { ann, bo, path } = duel_after(to_ludworth)
+    expect bo.put("{path}/days/1/orders", march("Hartcombe", 10, ["Langton"])).status() == 200
+    wait(day)
+    expect ann.delete("{path}/seat").status() == 204
+    wait(day)
+    expect bo.get("{path}/days/2/report").int_at("battles.size") == 0
+    expect men_seen(bo, path, "Jarby") == 30 and bo.get(path).text_at("status") == "over"
+    expect is_refused(bo.get("{path}/plan"), 409, "too_late")
   })
 }

@@ -96,6 +96,7 @@ pub spec fn obey(columns: [Column], board: Board, orders: Map<Side, List<Order>>
 spec fn columns_due(men: Int, given: [Order], order: Order) -> Int {
   is_guard = order.route.is_empty()
     and order.wait_hours == 0
+    and not order.long_march
     and order.men > 0
     and order.men == men - given.sum(each => each.men)
   given.count_of(order) + if is_guard { 1 } else { 0 }

@@ -10,8 +10,16 @@ pub const ticks_per_day = 12
 pub type Tick = Int where 0 <= it <= ticks_per_day
 pub type WaitHours = Int where 0 <= it <= 5
 
+pub const max_stops = 20
+
 // Sends some of the men in `from` through each town of `route` in turn.
-pub data Order { from: TownId, men: Men, route: List<TownId>, wait_hours: WaitHours = 0 }
+pub data Order {
+  from: TownId,
+  men: Men,
+  route: List<TownId>,
+  wait_hours: WaitHours = 0,
+  long_march: Bool = false,  // It may take several days. A plan cuts it into an order for each.
+}
 
 pub data Milestone { from: TownId, to: TownId, miles_along: Int }
 
@@ -27,7 +35,7 @@ pub fn Spot.map_order(self) -> (TownId, TownId, Int) {
   }
 }
 
-pub type Flaw = no_march | no_road(leg: Size) | too_far | too_few_men
+pub type Flaw = no_march | no_road(leg: Size) | too_far | too_many_stops | too_few_men
 
 pub data Refusal { order_index: Int, flaw: Flaw }
 
@@ -84,6 +92,7 @@ fn Order.flaw(self, atlas: Atlas) -> Flaw? {
   claim if result is none { ends_by_dusk(atlas, self) }
 
   if @men == 0 or @route.is_empty() { return :no_march }
+  if @long_march and @route.size > max_stops { return :too_many_stops }
   var at = @from, arrival = @wait_hours * ticks_per_hour
   for leg, next in @route {
     invariant arrival <= ticks_per_day and (leg == 0 or at == @route[leg - 1])
@@ -93,11 +102,23 @@ fn Order.flaw(self, atlas: Atlas) -> Flaw? {
       == can_be_marched(atlas, self)
 
     arrival += atlas.miles(at, next) else return :no_road(leg)
-    if arrival > ticks_per_day { return :too_far }
+    if arrival > ticks_per_day and (leg == 0 or not @long_march) { return :too_far }
     at = next
   }
 
   none
+}
+
+// How many of its stops the column can reach today.
+pub fn Order.stops_by_dusk(self, atlas: Atlas) -> Size {
+  var at = @from, arrival = @wait_hours * ticks_per_hour
+  for leg, next in @route {
+    arrival += atlas.miles(at, next) else panic("an accepted order follows roads")
+    if arrival > ticks_per_day { return leg }
+    at = next
+  }
+
+  @route.size
 }
 
 // Where the column is at that time, unless it has been beaten. A victory doesn't delay it.

@@ -1,4 +1,4 @@
-import ./fixtures { row_of, send }
+import ./fixtures { row_of, send, send_far }
 
 fn flaw_in(orders: [Order]) -> Flaw? {
   refusal(row_of([0, 0, 0, 0, 0]), [10, 5, 0, 0, 0], orders)?.flaw
@@ -14,6 +14,15 @@ test "an order has to follow roads, and end by dusk" {
   expect flaw_in([send(10, 0, [0])]) == :no_road(0)
   expect flaw_in([send(10, 0, [])]) == :no_march
   expect flaw_in([send(0, 0, [1])]) == :no_march
+}
+
+test "a long march has to follow roads all the way, and finish its first by dusk" {
+  expect flaw_in([send_far(10, 0, [1, 2, 3, 4], wait_hours: 4)]) is none
+  expect flaw_in([send_far(10, 0, [1, 2, 3, 4], wait_hours: 5)]) == :too_far
+  expect flaw_in([send_far(10, 0, [1, 2, 3, 4, 2])]) == :no_road(4)
+  expect flaw_in([send_far(10, 0, [])]) == :no_march
+  expect flaw_in([send_far(10, 0, List.filled_by(20, stop => 1 - stop % 2))]) is none
+  expect flaw_in([send_far(10, 0, List.filled_by(21, stop => 1 - stop % 2))]) == :too_many_stops
 }
 
 test "no man is given two orders" {

@@ -10,7 +10,7 @@ import ./access { Viewer }
 import ./atlas { Atlas, TownId }
 import ./board { Men }
 import ./campaign { Phase }
-import ./orders { Order, Refusal, WaitHours, ticks_per_day }
+import ./orders { Order, Refusal, WaitHours, max_stops, ticks_per_day }
 import ./picture
 import ./report { Report }
 import ./state { database, State }
@@ -64,12 +64,19 @@ pub fn plan_reply(state: State, viewer: Viewer, id: Str) -> PlanView {
     :over(_) => fail already_over()
   }
 
-  columns = viewer.plan(state, id, day)
+  columns = viewer.plan(state, id, campaign.atlas, day)
   PlanView { day, columns: columns.map(column => views.column_view(campaign.atlas, column)) }
 }
 
 // Players write orders with the names of towns.
-pub data WrittenOrder { from: Text, men: Men, route: List<Text>, wait_hours: WaitHours = 0 }
+pub data WrittenOrder {
+  from: Text,
+  men: Men,
+  route: List<Text>,
+  wait_hours: WaitHours = 0,
+  long_march: Bool = false,
+}
+
 pub type WrittenOrders = List<WrittenOrder> where it.size <= 100, "can have at most 100 orders"
 pub data Dispatch is Json { orders: WrittenOrders }
 
@@ -139,7 +146,13 @@ fn read_orders(atlas: Atlas, dispatch: Dispatch) -> List<Order> {
   for index, order in dispatch.orders {
     from = town_named(atlas, order.from, index)
     route = order.route.map(name => town_named(atlas, name, index))
-    given.push(Order { from, men: order.men, route, wait_hours: order.wait_hours })
+    given.push(Order {
+      from,
+      men: order.men,
+      route,
+      wait_hours: order.wait_hours,
+      long_march: order.long_march,
+    })
   }
 
   given
@@ -165,6 +178,8 @@ fn explain(refusal: Refusal) -> error.Error {
       "Order {number} can't be marched by dusk. A day is {ticks_per_day} miles, less 2 for each hour of waiting.",
       code: "too_far",
     )
+    :too_many_stops =>
+      error.bad_request("Order {number} has over {max_stops} stops.", code: "too_far")
     :too_few_men => error.bad_request(
       "Order {number} needs more men than you have left in that town.",
       code: "too_few_men",
@@ -179,6 +194,7 @@ fn written(atlas: Atlas, given: [Order]) -> Dispatch {
       men: order.men,
       route: order.route.map(town => atlas.name(town)),
       wait_hours: order.wait_hours,
+      long_march: order.long_march,
     }),
   }
 }

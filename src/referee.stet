@@ -4,6 +4,7 @@ import server/jobs
 import server/private_rows { Private }
 import server/saved_state { Tx }
 import ./access
+import ./atlas { Atlas }
 import ./board { Board }
 import ./campaign { Campaign, Player }
 import ./day { Day }
@@ -42,6 +43,11 @@ fn play_day(edit state: State, edit tx: Tx, id: Str) {
   if tx.now < turn.deadline { panic("a campaign isn't due before its deadline") }
   today = play_stored(state, id, campaign, turn.day)
     else panic("a campaign that has begun has its own board")
+  going_on = List.filled_by(
+    campaign.seats.size,
+    seat => marches_for(state, id, campaign, turn.day, today, seat),
+  )
+  store_marches(edit state, id, going_on)
   record(edit state, id, campaign, turn.day, today)
   campaign.end_day(turn.day, today.night, tx.now)
   state.campaigns.put(id, campaign)
@@ -63,7 +69,7 @@ fn sealed_orders(state: State, id: Str, campaign: Campaign, number: Int) -> Map<
   // Each side's orders are the columns of its player's plan, and a side with no player has none.
   claim every side: Side {
     if campaign.seats.get(Int(side)) is some(some(player)) {
-      result.get(side) == plan.as_orders(plan_of(state, id, number, player))
+      result.get(side) == plan.as_orders(plan_of(state, id, campaign.atlas, number, player))
     } else {
       not result.has(side)
     }
@@ -72,14 +78,35 @@ fn sealed_orders(state: State, id: Str, campaign: Campaign, number: Int) -> Map<
   var given = Map<Side, List<Order>>()
   for at, seat in campaign.seats {
     player = seat else continue
-    given[Side.all[at]] = plan.as_orders(plan_of(state, id, number, player))
+    given[Side.all[at]] = plan.as_orders(plan_of(state, id, campaign.atlas, number, player))
   }
 
   given
 }
 
-fn plan_of(state: State, id: Str, number: Int, player: Player) -> List<Departure> {
-  access.viewer_with(private_rows.read_as(player.member_id)).plan(state, id, number)
+fn plan_of(state: State, id: Str, atlas: Atlas, number: Int, player: Player) -> List<Departure> {
+  access.viewer_with(private_rows.read_as(player.member_id)).plan(state, id, atlas, number)
+}
+
+// The player's marches that go on after that day. Returns none if the seat is empty.
+fn marches_for(
+  state: State,
+  id: Str,
+  campaign: Campaign,
+  number: Int,
+  today: Day,
+  seat: Size,
+) -> Private<List<Order>>? {
+  player = try campaign.seats[seat]
+  columns = plan_of(state, id, campaign.atlas, number, player)
+  news = report.write(campaign.atlas, today, number, Side.all[seat])
+  Private(player.member_id, plan.marches_after(campaign.atlas, columns, news))
+}
+
+fn store_marches(edit state: State, id: Str, by_seat: [Private<List<Order>>?]) {
+  for row in by_seat {
+    if row is some(marches) { state.marches.put((id, marches.owner), marches) }
+  }
 }
 
 // Stores the night's board, and each player's report.

@@ -10,7 +10,7 @@ import ./lobby { CampaignList }
 import ./orders { Order }
 import ./play { Dispatch, PlanView }
 import ./report { Report }
-import ./state { PlayerDay, State }
+import ./state { PlayerDay, PlayerKey, State }
 import ./submission { Sending }
 import ./views { CampaignView, MapView }
 
@@ -53,6 +53,7 @@ fn reply_to(state: State, viewer: Viewer, get: Get) -> Reply {
 pub type Secret =
   | board(id: Text, row: Private<Board>?)
   | orders(key: PlayerDay, row: Private<List<Order>>?)
+  | marches(key: PlayerKey, row: Private<List<Order>>?)
 
 // Leaves the state alone if the row is that member's own.
 fn change_unseen(edit state: State, member_id: Str, secret: Secret) {
@@ -62,6 +63,9 @@ fn change_unseen(edit state: State, member_id: Str, secret: Secret) {
     :orders(key, _) if key.1 == member_id => {}
     :orders(key, some(row)) => state.orders.put(key, row)
     :orders(key, none) => state.orders.remove(key)
+    :marches(key, _) if key.1 == member_id => {}
+    :marches(key, some(row)) => state.marches.put(key, row)
+    :marches(key, none) => state.marches.remove(key)
   }
 }
 

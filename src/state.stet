@@ -29,6 +29,9 @@ pub CampaignIndexes is store.Indexes<Text, Campaign> {
   }
 }
 
+// A campaign's id and a member's id.
+pub type PlayerKey = (Text, Text)
+
 // A campaign's id, a member's id and a day.
 pub type PlayerDay = (Text, Text, Int)
 
@@ -38,6 +41,8 @@ pub type State {
   pub boards: store.Table<Text, Private<Board>> = store.Table(),
   pub orders: store.Table<PlayerDay, Private<List<Order>>> = store.Table(),
   pub reports: store.Table<PlayerDay, Private<Report>> = store.Table(),
+  // What's left of each long march at dawn on the open day, in the order of the last day's plan.
+  pub marches: store.Table<PlayerKey, Private<List<Order>>> = store.Table(),
 }
 
 pub State is store.Tables
@@ -100,11 +105,12 @@ pub fn State.unseat(edit self, campaign_id: Str, member_id: Str) {
   claim has_only_left(old self, self, member_id)
 
   // A new table won't compile until it's listed here.
-  State { campaigns: _, boards: _, orders: _, reports: _ } = self
+  State { campaigns: _, boards: _, orders: _, reports: _, marches: _ } = self
   var campaign = @campaigns.get(campaign_id) else return
   side = campaign.side_of(member_id) else return
   _ = @orders.remove_range(:under((campaign_id, member_id)))
   _ = @reports.remove_range(:under((campaign_id, member_id)))
+  @marches.remove((campaign_id, member_id))
   if campaign.vacate(side) {
     @campaigns.put(campaign_id, campaign)
   } else {
@@ -120,8 +126,8 @@ pub fn State.remove_member(edit self, edit tx: Tx, _member_id: Str) {
   for id in @campaigns.all_with_key(it => it.member, tx.user_id).keys() { @unseat(id, tx.user_id) }
 }
 
-// Nobody else's orders, reports or seats are touched, and a campaign goes on as it was, or else is
-// deleted with its board.
+// Nobody else's rows or seats are touched, and a campaign goes on as it was, or else is deleted
+// with its board.
 spec fn has_only_left(before: State, after: State, member_id: Str) -> Bool {
   (every key: PlayerDay {
     after.orders.row(key) == before.orders.row(key)
@@ -130,6 +136,10 @@ spec fn has_only_left(before: State, after: State, member_id: Str) -> Bool {
     and (every key: PlayerDay {
       after.reports.row(key) == before.reports.row(key)
         or (after.reports.row(key) is none and key.1 == member_id)
+    })
+    and (every key: PlayerKey {
+      after.marches.row(key) == before.marches.row(key)
+        or (after.marches.row(key) is none and key.1 == member_id)
     })
     and every id: Text {
       match after.campaigns.row(id) {
@@ -153,7 +163,7 @@ pub State is saved_state.Stored {
   // saved.
   fn rules(before: State, after: State, edit tx: Tx) {
     // A new table won't compile until it's listed here.
-    State { campaigns, boards, orders, reports } = after
+    State { campaigns, boards, orders, reports, marches } = after
 
     own_orders = orders.all_changes(before.orders, ((_, member_id, _), _, now) => {
       member_id == tx.user_id and (now is none or now?.owner == member_id)
@@ -228,6 +238,22 @@ pub State is saved_state.Stored {
     kept_reports_follow_days =
       tx.keeps_rule("a report comes with its day, to a player with a seat", reports_follow_days)
     proved require kept_reports_follow_days
+
+    marches_follow_days = marches.all_changes(before.marches, ((id, member_id), _, now) => {
+      if now is none {
+        member_id == tx.user_id
+      } else {
+        now?.owner == member_id
+          and day_played(before, after, id) is not none
+          and after.is_seated(id, member_id)
+      }
+    })
+
+    kept_marches_follow_days = tx.keeps_rule(
+      "a seated player's marches move on only with the day, and only they remove them",
+      marches_follow_days,
+    )
+    proved require kept_marches_follow_days
 
     // This is proved and never run, since it would play each day a second time. The tests that
     // break the rules above on purpose are the only changes that skip a proof.

@@ -193,11 +193,28 @@ test "a report comes with its day, to a player with a seat" {
   expect not is_allowed_with_day(state => state.reports.put(("c", "cy", 1), news_for("cy")))
 }
 
+fn camp(edit state: State, member_id: Str, owner: Str) {
+  state.marches.put(("c", member_id), Private(owner, List<Order>()))
+}
+
+test "a seated player's marches move on only with the day, and only they remove them" {
+  expect is_allowed_with_day(state => camp(edit state, "ann", "ann"))
+  expect not is_allowed_with_day(state => camp(edit state, "ann", "bo"))
+  expect not is_allowed_with_day(state => camp(edit state, "cy", "cy"))
+  user_id = each("ann", "bo", "")
+  expect not is_allowed(under_way(), user_id, deadline, state => camp(edit state, "ann", "ann"))
+  var camped = under_way()
+  camp(edit camped, "ann", "ann")
+  expect is_allowed(camped, user_id, deadline, state => state.marches.remove(("c", "ann")))
+    == (user_id == "ann")
+}
+
 test "nothing is kept of a removed member, or of a campaign that everyone has left" {
   var state = under_way(), tx = saved_state.fake_tx("ann", Moment.epoch())
   order_nothing(edit state, "ann", 1, "ann")
+  camp(edit state, "ann", "ann")
   state.remove_member(edit tx, "ann")
-  expect state.orders.size() == 0
+  expect state.orders.size() + state.marches.size() == 0
   expect state.reports.all().keys() == [("c", "bo", 0)]
   expect state.campaigns.get("c")?.seats == [none, player("bo")]
   state.unseat("c", "bo")
