@@ -10,7 +10,7 @@ import server/private_rows { Reader }
 import server/saved_state { Tx }
 import ./atlas { Atlas }
 import ./campaign { Campaign }
-import ./orders { Order }
+import ./orders { DayOrders, Order }
 import ./plan { Departure }
 import ./report { Report }
 import ./side { Side }
@@ -117,7 +117,7 @@ pub fn Viewer.latest_report(self, state: State, campaign_id: Str) -> Report? {
   (try newest.first()).read(@reader)
 }
 
-pub fn Viewer.orders(self, state: State, campaign_id: Str, day: Int) -> List<Order>? {
+pub fn Viewer.orders(self, state: State, campaign_id: Str, day: Int) -> DayOrders? {
   stored = try state.orders.get((campaign_id, @reader.owner, day))
   stored.read(@reader) else panic("orders belong to their player")
 }
@@ -132,7 +132,7 @@ pub fn Viewer.plan(
   day: Int,
 ) -> List<Departure> {
   known = @report(state, campaign_id, day - 1) else panic("a player has a report of last night")
-  sent = @orders(state, campaign_id, day) else []
+  sent = @orders(state, campaign_id, day) else DayOrders {}
   plan.draw_up(atlas, known.men_by_town(atlas), sent, @marches(state, campaign_id))
 }
 

@@ -177,7 +177,7 @@ test "an outage costs the players one day, however long it is" with scenarios {
 
 fn march(from: Str, men: Int, route: List<Text>, wait_hours: Int = 0) -> Text {
   order = json.object().put("from", from).put("men", men).put("route", route)
-  "\{\"orders\":[{order.put("wait_hours", wait_hours).put("long_march", false).finish()}]}"
+  "\{\"orders\":[{order.put("wait_hours", wait_hours).put("long_march", false).finish()}],\"halt\":[]}"
 }
 
 // On the map of seed 7, red starts in Gorbury and blue in Hartcombe. One way between them is
@@ -889,5 +889,34 @@ test "the march of a player who leaves stands guard where it camped" with scenar
     expect bo.get("{path}/days/2/report").int_at("battles.size") == 0
     expect men_seen(bo, path, "Jarby") == 30 and bo.get(path).text_at("status") == "over"
     expect is_refused(bo.get("{path}/plan"), 409, "too_late")
+  })
+}
+
+const halt_jarby = `{"orders":[],"halt":["jarby"]}`
+
+test "a halt ends a march for good" with scenarios {
+  with_server(() => {
+    Duel { ann, path, .. } = duel_after(to_ludworth)
+    wait(day)
+    expect ann.put("{path}/days/2/orders", halt_jarby).json_at("halt") == `["Jarby"]`
+    expect ann.get("{path}/days/2/orders").body == `{"orders":[],"halt":["Jarby"]}`
+    for _ in 2..=3 {
+      expect planned(ann, path).is_empty()
+      wait(day)
+      expect men_seen(ann, path, "Jarby") == 30
+    }
+  })
+}
+
+test "a halt can be taken back, and a march that gives up men never grows back" with scenarios {
+  with_server(() => {
+    Duel { ann, path, .. } = duel_after(to_ludworth)
+    wait(day)
+    expect ann.put("{path}/days/2/orders", halt_jarby).status() == 200
+    expect ann.put("{path}/days/2/orders", march("Jarby", 12, ["Bargate"])).status() == 200
+    expect planned(ann, path)
+      == ["order: 12 Jarby > Bargate", "march: 18 Jarby > Langton, then Ludworth"]
+    wait(day)
+    expect planned(ann, path) == ["march: 18 Langton > Ludworth"]
   })
 }

@@ -1,4 +1,5 @@
 // Marching orders, and where they take a column.
+import server/store
 import ./atlas { Atlas, TownId }
 import ./board { Men }
 import ./trail { spot_after, spot_of }
@@ -19,6 +20,14 @@ pub data Order {
   route: List<TownId>,
   wait_hours: WaitHours = 0,
   long_march: Bool = false,  // It may take several days. A plan cuts it into an order for each.
+}
+
+// What a player sends for one day. In the towns of `halt`, marches end and standing orders rest.
+pub data DayOrders { orders: List<Order> = [], halt: List<TownId> = [] }
+
+pub DayOrders is store.Row {
+  version = 2
+  fn upgrade(take old: List<Order>) -> DayOrders { DayOrders { orders: old } }
 }
 
 pub data Milestone { from: TownId, to: TownId, miles_along: Int }

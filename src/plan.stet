@@ -2,7 +2,7 @@
 // same plan is shown to them and played at the deadline.
 import ./atlas { Atlas, TownId }
 import ./board { Men }
-import ./orders { Order }
+import ./orders { DayOrders, Order }
 import ./report { ColumnNews, Report }
 
 pub type Source = order | march | standing
@@ -14,11 +14,12 @@ pub data Departure { order: Order, onward: List<TownId>, source: Source }
 pub fn draw_up(
   atlas: Atlas,
   men_by_town: [Men],
-  sent: [Order],
+  sent: DayOrders,
   marches: [Order],
 ) -> List<Departure> {
-  var columns = sent.map(order => set_out(atlas, order, :order))
+  var columns = sent.orders.map(order => set_out(atlas, order, :order))
   for march in marches {
+    if sent.halt.has(march.from) { continue }
     men = min(march.men, men_by_town[march.from] - men_leaving(columns, march.from))
     if men > 0 {
       columns.push(set_out(atlas, Order { ..copy march, men }, :march))

@@ -10,7 +10,7 @@ import ./access { Viewer }
 import ./atlas { Atlas, TownId }
 import ./board { Men }
 import ./campaign { Phase }
-import ./orders { Order, Refusal, WaitHours, max_stops, ticks_per_day }
+import ./orders { DayOrders, Order, Refusal, WaitHours, max_stops, ticks_per_day }
 import ./picture
 import ./report { Report }
 import ./state { database, State }
@@ -78,7 +78,7 @@ pub data WrittenOrder {
 }
 
 pub type WrittenOrders = List<WrittenOrder> where it.size <= 100, "can have at most 100 orders"
-pub data Dispatch is Json { orders: WrittenOrders }
+pub data Dispatch is Json { orders: WrittenOrders, halt: List<Text> = [] }
 
 fn show_orders(caller: SignedIn<Text>, request: Request, id: Str, day: Int) -> Dispatch {
   database.read(request, state => orders_reply(state, access.viewer_for(caller), id, day))
@@ -116,14 +116,29 @@ pub fn accept_orders(edit state: State, tx: Tx, id: Str, day: Int, dispatch: Dis
 }
 
 // Orders are checked against the player's own report, so a refusal gives nothing else away.
-fn checked_orders(atlas: Atlas, known: Report, dispatch: Dispatch) -> List<Order> {
+fn checked_orders(atlas: Atlas, known: Report, dispatch: Dispatch) -> DayOrders {
   given = read_orders(atlas, dispatch)
   if orders.refusal(atlas, known.men_by_town(atlas), given) is some(refusal) {
     fail explain(refusal)
   }
 
-  given
+  DayOrders { orders: given, halt: checked_halt(atlas, dispatch.halt) }
 }
+
+fn checked_halt(atlas: Atlas, names: [Text]) -> List<TownId> {
+  towns = names.map(name => {
+    atlas.find(name)
+      else fail error.bad_request("A town to halt isn't on the map.", code: "no_town")
+  })
+
+  if has_repeats(towns) {
+    fail error.bad_request("A town is halted twice.", code: "repeated_town")
+  }
+
+  towns
+}
+
+fn has_repeats(towns: [TownId]) -> Bool { Set.of(towns).size < towns.size }
 
 fn why_closed(phase: Phase, day: Int) -> error.Error {
   match phase {
@@ -187,14 +202,15 @@ fn explain(refusal: Refusal) -> error.Error {
   }
 }
 
-fn written(atlas: Atlas, given: [Order]) -> Dispatch {
+fn written(atlas: Atlas, given: DayOrders) -> Dispatch {
   Dispatch {
-    orders: given.map(order => WrittenOrder {
+    orders: given.orders.map(order => WrittenOrder {
       from: atlas.name(order.from),
       men: order.men,
       route: order.route.map(town => atlas.name(town)),
       wait_hours: order.wait_hours,
       long_march: order.long_march,
     }),
+    halt: given.halt.map(town => atlas.name(town)),
   }
 }

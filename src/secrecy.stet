@@ -7,7 +7,7 @@ import server/saved_state { Tx }
 import ./access { Viewer }
 import ./board { Board }
 import ./lobby { CampaignList }
-import ./orders { Order }
+import ./orders { DayOrders, Order }
 import ./play { Dispatch, PlanView }
 import ./report { Report }
 import ./state { PlayerDay, PlayerKey, State }
@@ -52,7 +52,7 @@ fn reply_to(state: State, viewer: Viewer, get: Get) -> Reply {
 // tell that a walk finds the same rows in a table that has changed.
 pub type Secret =
   | board(id: Text, row: Private<Board>?)
-  | orders(key: PlayerDay, row: Private<List<Order>>?)
+  | orders(key: PlayerDay, row: Private<DayOrders>?)
   | marches(key: PlayerKey, row: Private<List<Order>>?)
 
 // Leaves the state alone if the row is that member's own.

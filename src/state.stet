@@ -5,7 +5,7 @@ import server/saved_state { Tx }
 import server/store
 import ./board { Board }
 import ./campaign { Campaign, Phase, Player, Turn }
-import ./orders { Order }
+import ./orders { DayOrders, Order }
 import ./referee
 import ./report { Report }
 
@@ -39,7 +39,7 @@ pub type State {
   pub campaigns: store.Table<Text, Campaign, store.InMemory, CampaignIndexes> = store.Table(),
   // A board's owner is its campaign, so no member can read it.
   pub boards: store.Table<Text, Private<Board>> = store.Table(),
-  pub orders: store.Table<PlayerDay, Private<List<Order>>> = store.Table(),
+  pub orders: store.Table<PlayerDay, Private<DayOrders>> = store.Table(),
   pub reports: store.Table<PlayerDay, Private<Report>> = store.Table(),
   // What's left of each long march at dawn on the open day, in the order of the last day's plan.
   pub marches: store.Table<PlayerKey, Private<List<Order>>> = store.Table(),

@@ -39,7 +39,7 @@ fn under_way() -> State {
 const deadline = Moment.epoch() + 60s
 
 fn order_nothing(edit state: State, member_id: Str, day: Int, owner: Str) {
-  state.orders.put(("c", member_id, day), Private(owner, List<Order>()))
+  state.orders.put(("c", member_id, day), Private(owner, DayOrders {}))
 }
 
 test "a player can change only their own orders" {
