@@ -10,7 +10,7 @@ import server/private_rows { Reader }
 import server/saved_state { Tx }
 import ./atlas { Atlas }
 import ./campaign { Campaign }
-import ./orders { DayOrders, Order }
+import ./orders { DayOrders, Order, StandingOrder }
 import ./plan { Departure }
 import ./report { Report }
 import ./side { Side }
@@ -133,7 +133,13 @@ pub fn Viewer.plan(
 ) -> List<Departure> {
   known = @report(state, campaign_id, day - 1) else panic("a player has a report of last night")
   sent = @orders(state, campaign_id, day) else DayOrders {}
-  plan.draw_up(atlas, known.men_by_town(atlas), sent, @marches(state, campaign_id))
+  standing = @standing_orders(state, campaign_id)
+  plan.draw_up(atlas, known.men_by_town(atlas), sent, @marches(state, campaign_id), standing)
+}
+
+pub fn Viewer.standing_orders(self, state: State, campaign_id: Str) -> List<StandingOrder> {
+  stored = state.standing_orders.get((campaign_id, @reader.owner)) else return []
+  stored.read(@reader) else panic("standing orders belong to their player")
 }
 
 fn Viewer.marches(self, state: State, campaign_id: Str) -> List<Order> {

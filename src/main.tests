@@ -255,6 +255,7 @@ test "orders are taken only for the open day, until its deadline" with scenarios
     wait(1h)
     set_disk_fault(:ok)
     expect ann.put("{path}/days/1/orders", red_to_jarby).text_at("error") == "too_late"
+    expect is_refused(ann.put("{path}/days/1/standing-orders", no_orders), 409, "too_late")
     expect becomes_true(15m, () => ann.get(path).int_at("day") == 2)
     expect ann.put("{path}/days/1/orders", red_to_jarby).text_at("error") == "too_late"
   })
@@ -303,6 +304,7 @@ test "a stranger, or a player who has left, can't reach any part of a campaign" 
     }
 
     expect outsider.put("{path}/days/1/orders", blue_to_jarby).status() == 404
+    expect outsider.put("{path}/days/1/standing-orders", no_orders).status() == 404
     expect outsider.delete("{path}/seat").status() == 404
   })
 }
@@ -814,7 +816,7 @@ test "a long march makes each day's part once, even through an outage" with scen
   with_server(() => {
     Duel { ann, bo, path } = duel_after(to_ludworth)
     expect ann.get("{path}/plan").body
-      == `{"day":1,"columns":[{"from":"Gorbury","men":30,`
+      == `{"day":1,"standing_orders":[],"columns":[{"from":"Gorbury","men":30,`
         + `"route":["Bargate","Jarby"],"wait_hours":0,"onward":["Langton","Ludworth"],`
         + `"source":"order"}]}`
     expect planned(bo, path).is_empty() and sign_up("cy").get("{path}/plan").status() == 404
@@ -918,5 +920,102 @@ test "a halt can be taken back, and a march that gives up men never grows back" 
       == ["order: 12 Jarby > Bargate", "march: 18 Jarby > Langton, then Ludworth"]
     wait(day)
     expect planned(ann, path) == ["march: 18 Langton > Ludworth"]
+  })
+}
+
+const no_orders = `{"orders":[]}`
+
+const recruits_to_langton = `{"orders":[{"from":"Gorbury","keep":30,`
+  + `"route":["Bargate","Jarby","Langton"],"long_march":true}]}`
+
+test "a standing order sends men each day, and its marches outlast it" with scenarios {
+  with_server(() => {
+    Duel { ann, path, .. } = duel()
+    understood = ann.put("{path}/days/1/standing-orders", recruits_to_langton).json_at("orders")
+    expect understood
+      == `[{"from":"Gorbury","keep":30,"route":["Bargate","Jarby","Langton"],`
+        + `"wait_hours":0,"long_march":true}]`
+    expect planned(ann, path) == ["standing: 10 Gorbury > Bargate Jarby, then Langton"]
+    wait(day)
+    expect ann.get("{path}/plan").json_at("standing_orders") == understood
+    expect planned(ann, path)
+      == ["march: 10 Jarby > Langton", "standing: 8 Gorbury > Bargate Jarby, then Langton"]
+    wait(day)
+    expect ann.put("{path}/days/3/standing-orders", no_orders).body == no_orders
+    expect planned(ann, path) == ["march: 8 Jarby > Langton"]
+    wait(day)
+    for (town, men) in [("Gorbury", 44), ("Bargate", 6), ("Langton", 18)] {
+      expect men_seen(ann, path, town) == men
+    }
+  })
+}
+
+test "a standing order takes only the men who are left, and a halt rests it for a day"
+    with scenarios {
+  with_server(() => {
+    Duel { ann, path, .. } = duel_after(to_ludworth)
+    three = `{"orders":[{"from":"Gorbury","keep":4,"route":["Thornmere"]},`
+      + `{"from":"Jarby","route":["Bargate"]},{"from":"Hartcombe","route":["Ashdale"]}]}`
+    expect ann.put("{path}/days/1/standing-orders", three).status() == 200
+    expect planned(ann, path) == [
+      "order: 30 Gorbury > Bargate Jarby, then Langton Ludworth",
+      "standing: 6 Gorbury > Thornmere",
+    ]
+    wait(day)
+    expect planned(ann, path)
+      == ["march: 30 Jarby > Langton, then Ludworth", "standing: 12 Gorbury > Thornmere"]
+    expect ann.put("{path}/days/2/orders", halt_jarby).status() == 200
+    expect planned(ann, path) == ["standing: 12 Gorbury > Thornmere"]
+    wait(day)
+    expect planned(ann, path)
+      == ["standing: 10 Gorbury > Thornmere", "standing: 30 Jarby > Bargate"]
+  })
+}
+
+fn to_and_fro(stops: Int) -> Text {
+  route = List.filled_by(stops, stop => Text(if stop % 2 == 0 { "Bargate" } else { "Gorbury" }))
+  just(play.WrittenOrder { ..to_ludworth, route })
+}
+
+test "a refused march, halt or standing order leaves the plan as it was" with scenarios {
+  with_server(() => {
+    Duel { ann, path, .. } = duel_after(to_ludworth)
+    (orders, standing) = ("{path}/days/1/orders", "{path}/days/1/standing-orders")
+    expect ann.put(standing, recruits_to_langton).status() == 200
+    var before = ann.get("{path}/plan").body
+    for (body, code) in [
+      (just(play.WrittenOrder { ..to_ludworth, long_march: false }), "too_far"),
+      (just(play.WrittenOrder { ..to_ludworth, wait_hours: 5 }), "too_far"),
+      (to_and_fro(21), "too_far"),
+      (just(to_ludworth).replace("Langton", "Hartcombe"), "no_road"),
+      (`{"orders":[],"halt":["Nowhere"]}`, "no_town"),
+      (`{"orders":[],"halt":["Jarby","JARBY"]}`, "repeated_town"),
+    ] {
+      expect is_refused(ann.put(orders, body), 400, code) and ann.get("{path}/plan").body == before
+    }
+
+    for (list, code) in [
+      (
+        `{"from":"Gorbury","route":["Bargate"]},{"from":"GORBURY","route":["Thornmere"]}`,
+        "repeated_town",
+      ),
+      (`{"from":"Gorbury","keep":-1,"route":["Bargate"]}`, "bad_request"),
+      (`{"from":"Nowhere","route":["Bargate"]}`, "no_town"),
+      (`{"from":"Gorbury","route":["Nowhere"]}`, "no_town"),
+      (`{"from":"Gorbury","route":[]}`, "no_march"),
+      (`{"from":"Hartcombe","route":["Jarby"]}`, "no_road"),
+      (`{"from":"Gorbury","route":["Bargate","Jarby","Langton"]}`, "too_far"),
+    ] {
+      expect is_refused(ann.put(standing, "\{\"orders\":[{list}]}"), 400, code)
+      expect ann.get("{path}/plan").body == before
+    }
+
+    expect is_refused(ann.put("{path}/days/2/standing-orders", no_orders), 409, "too_early")
+    expect ann.get("{path}/plan").body == before
+    expect ann.put(orders, to_and_fro(20)).status() == 200
+    wait(day)
+    before = ann.get("{path}/plan").body
+    expect is_refused(ann.put(standing, no_orders), 409, "too_late")
+    expect ann.get("{path}/plan").body == before
   })
 }

@@ -30,6 +30,21 @@ pub DayOrders is store.Row {
   fn upgrade(take old: List<Order>) -> DayOrders { DayOrders { orders: old } }
 }
 
+pub type Keep = Int where it >= 0
+
+// Each day, this sends all but `keep` of the men who are left in `from`.
+pub data StandingOrder {
+  from: TownId,
+  keep: Keep = 0,
+  route: List<TownId>,
+  wait_hours: WaitHours = 0,
+  long_march: Bool = false,
+}
+
+pub fn StandingOrder.order_for(self, men: Men) -> Order {
+  Order { from: @from, men, route: @route, wait_hours: @wait_hours, long_march: @long_march }
+}
+
 pub data Milestone { from: TownId, to: TownId, miles_along: Int }
 
 // A milestone is counted from the road's town with the lower id, so that it's equal for columns
@@ -91,6 +106,15 @@ pub fn refusal(atlas: Atlas, men_by_town: [Men], orders: [Order]) -> Refusal? {
     if order.flaw(atlas) is some(flaw) { return Refusal { order_index, flaw } }
     if order.men > unordered[order.from] { return Refusal { order_index, flaw: :too_few_men } }
     unordered[order.from] -= order.men
+  }
+
+  none
+}
+
+// A standing order waits for its men, so only its route can be wrong.
+pub fn standing_refusal(atlas: Atlas, standing: [StandingOrder]) -> Refusal? {
+  for order_index, each in standing {
+    if each.order_for(1).flaw(atlas) is some(flaw) { return Refusal { order_index, flaw } }
   }
 
   none

@@ -2,7 +2,7 @@
 // same plan is shown to them and played at the deadline.
 import ./atlas { Atlas, TownId }
 import ./board { Men }
-import ./orders { DayOrders, Order }
+import ./orders { DayOrders, Order, StandingOrder }
 import ./report { ColumnNews, Report }
 
 pub type Source = order | march | standing
@@ -10,12 +10,14 @@ pub type Source = order | march | standing
 // `order` is the column's march for today, and `onward` is the stops after that.
 pub data Departure { order: Order, onward: List<TownId>, source: Source }
 
-// A town's men go first to the day's orders, and then to the marches that are camped there.
+// A town's men go first to the day's orders, then to the marches that are camped there, and then to
+// its standing order.
 pub fn draw_up(
   atlas: Atlas,
   men_by_town: [Men],
   sent: DayOrders,
   marches: [Order],
+  standing: [StandingOrder],
 ) -> List<Departure> {
   var columns = sent.orders.map(order => set_out(atlas, order, :order))
   for march in marches {
@@ -24,6 +26,12 @@ pub fn draw_up(
     if men > 0 {
       columns.push(set_out(atlas, Order { ..copy march, men }, :march))
     }
+  }
+
+  for each in standing {
+    if sent.halt.has(each.from) { continue }
+    men = men_by_town[each.from] - men_leaving(columns, each.from) - each.keep
+    if men > 0 { columns.push(set_out(atlas, each.order_for(men), :standing)) }
   }
 
   columns

@@ -10,7 +10,9 @@ import ./access { Viewer }
 import ./atlas { Atlas, TownId }
 import ./board { Men }
 import ./campaign { Phase }
-import ./orders { DayOrders, Order, Refusal, WaitHours, max_stops, ticks_per_day }
+import ./orders {
+  DayOrders, Keep, Order, Refusal, StandingOrder, WaitHours, max_stops, ticks_per_day,
+}
 import ./picture
 import ./report { Report }
 import ./state { database, State }
@@ -22,6 +24,7 @@ pub fn add_routes(edit router: http.Router<Text>) {
   router.read("GET /campaigns/:id/days/:day/report", report_of_day)
   router.read("GET /campaigns/:id/days/:day/orders", show_orders)
   router.write("PUT /campaigns/:id/days/:day/orders", send_orders)
+  router.write("PUT /campaigns/:id/days/:day/standing-orders", set_standing_orders)
   router.read("GET /campaigns/:id/plan", show_plan)
 }
 
@@ -50,7 +53,11 @@ pub fn report_reply(state: State, viewer: Viewer, id: Str, day: Int?) -> Report 
   })
 }
 
-pub data PlanView is Json { day: Int, columns: List<ColumnView> }
+pub data PlanView is Json {
+  day: Int,
+  standing_orders: List<WrittenStandingOrder>,
+  columns: List<ColumnView>,
+}
 
 fn show_plan(caller: SignedIn<Text>, request: Request, id: Str) -> PlanView {
   database.read(request, state => plan_reply(state, access.viewer_for(caller), id))
@@ -65,7 +72,11 @@ pub fn plan_reply(state: State, viewer: Viewer, id: Str) -> PlanView {
   }
 
   columns = viewer.plan(state, id, campaign.atlas, day)
-  PlanView { day, columns: columns.map(column => views.column_view(campaign.atlas, column)) }
+  PlanView {
+    day,
+    standing_orders: written_standing(campaign.atlas, viewer.standing_orders(state, id)),
+    columns: columns.map(column => views.column_view(campaign.atlas, column)),
+  }
 }
 
 // Players write orders with the names of towns.
@@ -213,4 +224,74 @@ fn written(atlas: Atlas, given: DayOrders) -> Dispatch {
     }),
     halt: given.halt.map(town => atlas.name(town)),
   }
+}
+
+pub data WrittenStandingOrder {
+  from: Text,
+  keep: Keep = 0,
+  route: List<Text>,
+  wait_hours: WaitHours = 0,
+  long_march: Bool = false,
+}
+
+pub data StandingDispatch is Json { orders: List<WrittenStandingOrder> }
+
+// Replaces all of the caller's standing orders, from that day on.
+fn set_standing_orders(
+  caller: SignedIn<Text>,
+  request: Request,
+  id: Str,
+  day: Int,
+  dispatch: StandingDispatch,
+) -> Response {
+  database.write(request, caller, (state, tx) => {
+    http.json_of(200, accept_standing_orders(edit state, tx, id, day, dispatch))
+  })
+}
+
+// Stores the standing orders, and returns them as they were understood.
+pub fn accept_standing_orders(
+  edit state: State,
+  tx: Tx,
+  id: Str,
+  day: Int,
+  dispatch: StandingDispatch,
+) -> StandingDispatch {
+  campaign = access.writer_for(tx).seat(state, id).campaign
+  if not campaign.takes_orders(day, tx.now) { fail why_closed(campaign.phase, day) }
+
+  given = checked_standing(campaign.atlas, dispatch)
+  state.standing_orders.put((id, tx.user_id), Private(tx.user_id, given))
+  StandingDispatch { orders: written_standing(campaign.atlas, given) }
+}
+
+// These are checked against the map alone, so a refusal can't say who holds a town.
+fn checked_standing(atlas: Atlas, dispatch: StandingDispatch) -> List<StandingOrder> {
+  var given = List<StandingOrder>()
+  for index, order in dispatch.orders {
+    given.push(StandingOrder {
+      from: town_named(atlas, order.from, index),
+      keep: order.keep,
+      route: order.route.map(name => town_named(atlas, name, index)),
+      wait_hours: order.wait_hours,
+      long_march: order.long_march,
+    })
+  }
+
+  if has_repeats(given.map(order => order.from)) {
+    fail error.bad_request("A town has two standing orders.", code: "repeated_town")
+  }
+
+  if orders.standing_refusal(atlas, given) is some(refusal) { fail explain(refusal) }
+  given
+}
+
+fn written_standing(atlas: Atlas, given: [StandingOrder]) -> List<WrittenStandingOrder> {
+  given.map(order => WrittenStandingOrder {
+    from: atlas.name(order.from),
+    keep: order.keep,
+    route: order.route.map(town => atlas.name(town)),
+    wait_hours: order.wait_hours,
+    long_march: order.long_march,
+  })
 }

@@ -1,5 +1,5 @@
-// Proves that no reply about a campaign depends on a stored board, or on anyone else's orders.
-// Nothing calls this code.
+// Proves that no reply about a campaign depends on a stored board, or on anyone else's orders,
+// marches or standing orders. Nothing calls this code.
 import error
 import markup
 import server/private_rows { Private }
@@ -7,7 +7,7 @@ import server/saved_state { Tx }
 import ./access { Viewer }
 import ./board { Board }
 import ./lobby { CampaignList }
-import ./orders { DayOrders, Order }
+import ./orders { DayOrders, Order, StandingOrder }
 import ./play { Dispatch, PlanView }
 import ./report { Report }
 import ./state { PlayerDay, PlayerKey, State }
@@ -54,6 +54,7 @@ pub type Secret =
   | board(id: Text, row: Private<Board>?)
   | orders(key: PlayerDay, row: Private<DayOrders>?)
   | marches(key: PlayerKey, row: Private<List<Order>>?)
+  | standing_orders(key: PlayerKey, row: Private<List<StandingOrder>>?)
 
 // Leaves the state alone if the row is that member's own.
 fn change_unseen(edit state: State, member_id: Str, secret: Secret) {
@@ -66,6 +67,9 @@ fn change_unseen(edit state: State, member_id: Str, secret: Secret) {
     :marches(key, _) if key.1 == member_id => {}
     :marches(key, some(row)) => state.marches.put(key, row)
     :marches(key, none) => state.marches.remove(key)
+    :standing_orders(key, _) if key.1 == member_id => {}
+    :standing_orders(key, some(row)) => state.standing_orders.put(key, row)
+    :standing_orders(key, none) => state.standing_orders.remove(key)
   }
 }
 

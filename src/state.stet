@@ -5,7 +5,7 @@ import server/saved_state { Tx }
 import server/store
 import ./board { Board }
 import ./campaign { Campaign, Phase, Player, Turn }
-import ./orders { DayOrders, Order }
+import ./orders { DayOrders, Order, StandingOrder }
 import ./referee
 import ./report { Report }
 
@@ -43,6 +43,7 @@ pub type State {
   pub reports: store.Table<PlayerDay, Private<Report>> = store.Table(),
   // What's left of each long march at dawn on the open day, in the order of the last day's plan.
   pub marches: store.Table<PlayerKey, Private<List<Order>>> = store.Table(),
+  pub standing_orders: store.Table<PlayerKey, Private<List<StandingOrder>>> = store.Table(),
 }
 
 pub State is store.Tables
@@ -105,12 +106,13 @@ pub fn State.unseat(edit self, campaign_id: Str, member_id: Str) {
   claim has_only_left(old self, self, member_id)
 
   // A new table won't compile until it's listed here.
-  State { campaigns: _, boards: _, orders: _, reports: _, marches: _ } = self
+  State { campaigns: _, boards: _, orders: _, reports: _, marches: _, standing_orders: _ } = self
   var campaign = @campaigns.get(campaign_id) else return
   side = campaign.side_of(member_id) else return
   _ = @orders.remove_range(:under((campaign_id, member_id)))
   _ = @reports.remove_range(:under((campaign_id, member_id)))
   @marches.remove((campaign_id, member_id))
+  @standing_orders.remove((campaign_id, member_id))
   if campaign.vacate(side) {
     @campaigns.put(campaign_id, campaign)
   } else {
@@ -141,6 +143,10 @@ spec fn has_only_left(before: State, after: State, member_id: Str) -> Bool {
       after.marches.row(key) == before.marches.row(key)
         or (after.marches.row(key) is none and key.1 == member_id)
     })
+    and (every key: PlayerKey {
+      after.standing_orders.row(key) == before.standing_orders.row(key)
+        or (after.standing_orders.row(key) is none and key.1 == member_id)
+    })
     and every id: Text {
       match after.campaigns.row(id) {
         some(now) => before.campaigns.row(id) is some(was)
@@ -163,7 +169,7 @@ pub State is saved_state.Stored {
   // saved.
   fn rules(before: State, after: State, edit tx: Tx) {
     // A new table won't compile until it's listed here.
-    State { campaigns, boards, orders, reports, marches } = after
+    State { campaigns, boards, orders, reports, marches, standing_orders } = after
 
     own_orders = orders.all_changes(before.orders, ((_, member_id, _), _, now) => {
       member_id == tx.user_id and (now is none or now?.owner == member_id)
@@ -178,6 +184,21 @@ pub State is saved_state.Stored {
 
     kept_sent_in_time = tx.keeps_rule("orders are sent before their day's deadline", sent_in_time)
     proved require kept_sent_in_time
+
+    own_standing = standing_orders.all_changes(before.standing_orders, ((_, member_id), _, now) => {
+      member_id == tx.user_id and (now is none or now?.owner == member_id)
+    })
+
+    kept_own_standing =
+      tx.keeps_rule("a player can change only their own standing orders", own_standing)
+    proved require kept_own_standing
+
+    set_in_time = standing_orders.all_changes(before.standing_orders, ((id, _), _, now) => {
+      now is none or (before.turn(id) is some(turn) and tx.now < turn.deadline)
+    })
+
+    kept_set_in_time = tx.keeps_rule("standing orders are set before the deadline", set_in_time)
+    proved require kept_set_in_time
 
     moves_on_time = boards.all_changes(before.boards, (id, was, now) => {
       was is none or now is none or (before.turn(id) is some(turn) and tx.now >= turn.deadline)

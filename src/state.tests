@@ -55,6 +55,16 @@ test "orders are sent before their day's deadline" {
     == (now < deadline and day == 1)
 }
 
+fn stand(edit state: State, member_id: Str, owner: Str) {
+  state.standing_orders.put(("c", member_id), Private(owner, List<StandingOrder>()))
+}
+
+test "a player sets only their own standing orders, and only before the deadline" {
+  (user_id, owner, now) = (each("ann", "bo", ""), each("ann", "bo"), each(deadline - 1ms, deadline))
+  expect is_allowed(under_way(), user_id, now, state => stand(edit state, "ann", owner))
+    == (user_id == "ann" and owner == "ann" and now < deadline)
+}
+
 fn set_phase(edit state: State, phase: Phase) {
   campaign = state.campaigns.get("c") else panic("there's no campaign")
   state.campaigns.put("c", Campaign { ..campaign, phase })
@@ -213,8 +223,9 @@ test "nothing is kept of a removed member, or of a campaign that everyone has le
   var state = under_way(), tx = saved_state.fake_tx("ann", Moment.epoch())
   order_nothing(edit state, "ann", 1, "ann")
   camp(edit state, "ann", "ann")
+  stand(edit state, "ann", "ann")
   state.remove_member(edit tx, "ann")
-  expect state.orders.size() + state.marches.size() == 0
+  expect state.orders.size() + state.marches.size() + state.standing_orders.size() == 0
   expect state.reports.all().keys() == [("c", "bo", 0)]
   expect state.campaigns.get("c")?.seats == [none, player("bo")]
   state.unseat("c", "bo")

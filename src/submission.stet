@@ -6,23 +6,25 @@ import ./board { Board }
 import ./day
 import ./march
 import ./orders { Order }
-import ./play { Dispatch }
+import ./play { Dispatch, StandingDispatch }
 import ./side { Side }
 import ./state { State }
 
-// One request to send orders.
-pub data Sending { campaign_id: Text, day: Int, dispatch: Dispatch }
+pub type Body = orders(Dispatch) | standing_orders(StandingDispatch)
 
-pub type Answer = accepted(Dispatch) | refused(error.Error)
+// One request to send orders of either kind.
+pub data Sending { campaign_id: Text, day: Int, body: Body }
+
+pub type Answer = accepted(Body) | refused(error.Error)
 
 pub fn send(edit state: State, tx: Tx, sending: Sending) -> Answer {
-  accepted = play.accept_orders(
-    edit state,
-    tx,
-    sending.campaign_id,
-    sending.day,
-    sending.dispatch,
-  ) catch refusal {
+  accepted = match sending.body {
+    :orders(sent) =>
+      Body.orders(play.accept_orders(edit state, tx, sending.campaign_id, sending.day, sent))
+    :standing_orders(sent) => :standing_orders(
+      play.accept_standing_orders(edit state, tx, sending.campaign_id, sending.day, sent)
+    )
+  } catch refusal {
     return :refused(refusal)
   }
 
@@ -58,7 +60,12 @@ pub fn either_may_send_first(
     identical(ann_first, ann_second)
       and identical(bo_first, bo_second)
       and one.orders.contents() == other.orders.contents()
-      and identical(one, State { ..other, orders: one.orders }),
+      and one.standing_orders.contents() == other.standing_orders.contents()
+      and identical(one, State {
+        ..other,
+        orders: one.orders,
+        standing_orders: one.standing_orders,
+      }),
   )
 }
 
