@@ -2,7 +2,7 @@
 import random { Rng }
 import ./atlas { Atlas, Road, RoadLength, Town, TownId }
 import ./board { Board, Men, Post }
-import ./orders { Order, WaitHours }
+import ./orders { DayOrders, Order, StandingOrder, WaitHours }
 import ./side { Side, SideCount }
 
 // Towns named A, B, C and so on in a row, with that much grain and roads of one length.
@@ -64,4 +64,42 @@ pub fn random_orders(edit rng: Rng, atlas: Atlas, board: Board, side: Side) -> L
   }
 
   orders
+}
+
+// Turns about half of the orders into long marches, most of them with more stops.
+fn lengthened(edit rng: Rng, atlas: Atlas, take orders: List<Order>) -> List<Order> {
+  for edit order in orders {
+    order.long_march = rng.chance(0.5)
+    while order.long_march and order.route.size < 20 and rng.chance(0.8) {
+      next = rng.choice(atlas.neighbors(order.route[order.route.size - 1])) else break
+      order.route.push(next)
+    }
+  }
+
+  orders
+}
+
+pub fn random_day_orders(edit rng: Rng, atlas: Atlas, board: Board, side: Side) -> DayOrders {
+  if rng.chance(0.4) { return DayOrders {} }
+  orders = random_orders(edit rng, atlas, board, side)
+  var halt = List<TownId>()
+  for town in 0..atlas.towns.size {
+    if rng.chance(0.15) { halt.push(town) }
+  }
+
+  DayOrders { orders: lengthened(edit rng, atlas, orders), halt }
+}
+
+// Standing orders for some of the map's towns, whoever holds them.
+pub fn random_standing(edit rng: Rng, atlas: Atlas) -> List<StandingOrder> {
+  one_in_each = Board { posts: List.filled(atlas.towns.size, held(:red, 1)) }
+  var orders = random_orders(edit rng, atlas, one_in_each, :red)
+  rng.shuffle(edit orders)
+  lengthened(edit rng, atlas, orders).map(order => StandingOrder {
+    from: order.from,
+    keep: rng.below(3) * rng.below(8),
+    route: order.route,
+    wait_hours: order.wait_hours,
+    long_march: order.long_march,
+  })
 }
