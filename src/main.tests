@@ -10,11 +10,11 @@ import server/scenarios {
   kill, main_host, move_clock, set_disk_fault, start, start_command, wait,
 }
 import server/two_worlds
-import ./atlas { Atlas }
+import ./atlas { Atlas, TownId }
 import ./board { Board }
 import ./day as rules { resolve }
-import ./fixtures { random_orders }
-import ./orders as marching { Order }
+import ./fixtures { random_day_orders, random_orders, random_standing }
+import ./orders as marching { Order, StandingOrder }
 import ./report as reports
 import ./side { Side }
 import ./survey
@@ -366,7 +366,7 @@ test "whatever fails, accepted orders are carried out, and a day is played once"
   })
 }
 
-fn dispatch_of(atlas: Atlas, given: [Order]) -> Text {
+fn dispatch_of(atlas: Atlas, given: [Order], halt: [TownId] = []) -> Text {
   json.encode(play.Dispatch {
     orders: given.map(order => play.WrittenOrder {
       from: atlas.name(order.from),
@@ -375,6 +375,7 @@ fn dispatch_of(atlas: Atlas, given: [Order]) -> Text {
       wait_hours: order.wait_hours,
       long_march: order.long_march,
     }),
+    halt: halt.map(town => atlas.name(town)),
   })
 }
 
@@ -429,8 +430,9 @@ test "nobody else can tell what Ann ordered, or see a march that's out of sight"
       outsiders: [bo, anonymous()],
       () => ann.put("{path}/days/1/orders", red_to_jarby),
     )
+    _ = bo.put("{path}/days/1/standing-orders", two_standing_orders)
     if is_played { wait(day) }
-    worlds.also_get(["{path}/days/1/orders", "{path}/days/1/report"])
+    worlds.also_get(["{path}/plan", "{path}/days/1/orders", "{path}/days/1/report"])
   })
 }
 
@@ -507,7 +509,9 @@ fn set_up_customer(name: Str) -> Customer {
   (owner, spare, guest) = (sign_up(name), log_in(name), sign_up("{name}2"))
   settings = json.object().put("title", "War of {name}").put("seed", 7).put("players", 2).finish()
   id = take_seat(guest, owner.post("/campaigns", settings)).text_at("id")
-  _ = owner.put("/campaigns/{id}/days/1/orders", red_to_jarby)
+  with_halts = red_to_jarby.replace(`"halt":[]`, `"halt":["Jarby","Bargate"]`)
+  _ = owner.put("/campaigns/{id}/days/1/orders", with_halts)
+  _ = owner.put("/campaigns/{id}/days/1/standing-orders", two_standing_orders)
   _ = owner.post("/campaigns", settings)
   Customer { people: [owner, guest], leavers: [(spare, spare.new_request("POST", "/logout", ""))] }
 }
@@ -1017,5 +1021,125 @@ test "a refused march, halt or standing order leaves the plan as it was" with sc
     before = ann.get("{path}/plan").body
     expect is_refused(ann.put(standing, no_orders), 409, "too_late")
     expect ann.get("{path}/plan").body == before
+  })
+}
+
+fn standing_dispatch_of(atlas: Atlas, given: [StandingOrder]) -> Text {
+  json.encode(play.StandingDispatch {
+    orders: given.map(order => play.WrittenStandingOrder {
+      from: atlas.name(order.from),
+      keep: order.keep,
+      route: order.route.map(town => atlas.name(town)),
+      wait_hours: order.wait_hours,
+      long_march: order.long_march,
+    }),
+  })
+}
+
+fn plan_as_orders(atlas: Atlas, player: TestClient, path: Str) -> List<Order> {
+  json.decode<play.PlanView>(player.get("{path}/plan").body).columns.map(column => Order {
+    from: atlas.id_of(column.from),
+    men: column.men,
+    route: column.route.map(name => atlas.id_of(name)),
+    wait_hours: column.wait_hours,
+  })
+}
+
+fn begin_week(players: [TestClient]) -> Text {
+  opened = open(players[0], players.size, days: 7)
+  for guest in players[1..] { _ = take_seat(guest, opened) }
+  "/campaigns/{opened.text_at("id")}"
+}
+
+test "six players' plans go exactly as they would as ordinary orders in a twin campaign" (seed: Int)
+    with scenarios {
+  set_time_limit(2m)
+  with_server(() => {
+    players = ["ann", "bo", "cy", "di", "ed", "flo"].map(name => sign_up(name))
+    (path, twin) = (begin_week(players), begin_week(players))
+    atlas = survey.draw_map(7, 6)
+    var rng = random.new(seed), board = Board.opening(atlas)
+    for number in 1..=7 {
+      var puts = List<(Int, Text, Text)>()
+      for seat, side in Side.all {
+        sent = random_day_orders(edit rng, atlas, board, side)
+        if rng.chance(0.8) {
+          puts.push((seat, "orders", dispatch_of(atlas, sent.orders, sent.halt)))
+        }
+
+        if rng.chance(0.3) {
+          puts.push(
+            (seat, "standing-orders", standing_dispatch_of(atlas, random_standing(edit rng, atlas)))
+          )
+        }
+      }
+
+      statuses = tasks.map_index(puts.size, i => {
+        players[puts[i].0].put("{path}/days/{number}/{puts[i].1}", puts[i].2).status()
+      })
+
+      expect statuses.all(status => status == 200)
+      given = Map.of(Side.all, side => (side, plan_as_orders(atlas, players[Int(side)], path)))
+      for side, own in given {
+        expect players[Int(side)].put("{twin}/days/{number}/orders", dispatch_of(atlas, own))
+            .status()
+          == 200
+      }
+
+      if rng.chance(0.3) {
+        kill()
+        start([])
+      }
+
+      wait(day)
+      for player in players {
+        news = player.get("{path}/report")
+        expect news.int_at("day") == number and news.body == player.get("{twin}/report").body
+      }
+
+      board = resolve(atlas, board, given).night
+    }
+  })
+}
+
+test "whatever fails at a deadline, each march moves on by one day" with scenarios {
+  with_server(() => {
+    Duel { ann, path, .. } = duel_after(to_ludworth)
+    wait(day + 12h + 58m)
+    reply = simulate(() => {
+      sent = ann.put("{path}/days/2/standing-orders", two_standing_orders)
+      wait(3m)
+      sent
+    })
+
+    expect becomes_true(15m, () => ann.get(path).int_at("day") == 3)
+    expect men_seen(ann, path, "Langton") == 30
+    is_set = ann.get("{path}/plan").int_at("standing_orders.size") > 0
+    if reply.end is :status(200) { expect is_set }
+    expect ann.get("{path}/report").contains(`"captured":["Thornmere"]`) == is_set
+    columns = planned(ann, path)
+    expect columns[0] == "march: 30 Langton > Ludworth"
+      and columns.size == if is_set { 2 } else { 1 }
+  })
+}
+
+const two_standing_orders =
+  `{"orders":[{"from":"Gorbury","route":["Thornmere"]},{"from":"Jarby","route":["Bargate"]}]}`
+
+// Bo names the towns where Ann's men are, to see whether his answers or his plan give them away.
+test "nobody else can tell that Ann has a march or standing orders" with scenarios {
+  set_time_limit(5m)
+  two_worlds.run(with_server, worlds => {
+    Duel { ann, bo, path } = duel()
+    _ = worlds.secretly(owner: ann, outsiders: [bo, anonymous()], () => {
+      expect ann.put("{path}/days/1/orders", just(to_ludworth)).status() == 200
+      ann.put("{path}/days/1/standing-orders", recruits_to_langton)
+    })
+
+    wait(day)
+    expect bo.put("{path}/days/2/standing-orders", two_standing_orders).status() == 200
+    expect bo.put("{path}/days/2/orders", halt_jarby).status() == 200
+    expect planned(bo, path).is_empty()
+    worlds.also_get(["{path}/plan", "{path}/days/2/orders", "{path}/days/1/report"])
   })
 }
