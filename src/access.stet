@@ -131,6 +131,12 @@ pub fn Viewer.plan(
   atlas: Atlas,
   day: Int,
 ) -> List<Departure> {
+  claim match state.orders.row((campaign_id, @reader.owner, day)) {
+    some(sealed) =>
+      sealed.read(@reader) is some(given) and plan.begins_with(atlas, result, given.orders)
+    none => plan.begins_with(atlas, result, [])
+  }
+
   known = @report(state, campaign_id, day - 1) else panic("a player has a report of last night")
   sent = @orders(state, campaign_id, day) else DayOrders {}
   standing = @standing_orders(state, campaign_id)

@@ -76,13 +76,31 @@ spec fn is_within(atlas: Atlas, at: TownId, route: [TownId], miles: Int) -> Bool
     and is_within(atlas, route[0], route[1..], miles - length)
 }
 
+// The column can make that many of its stops today.
+pub spec fn can_reach(atlas: Atlas, order: Order, stops: Int) -> Bool {
+  0 <= stops <= order.route.size
+    and is_within(atlas, order.from, order.route[..stops], 12 - 2 * order.wait_hours)
+}
+
+spec fn has_road_to(atlas: Atlas, order: Order, stop: Int) -> Bool {
+  0 <= stop < order.route.size
+    and atlas.miles(if stop == 0 { order.from } else { order.route[stop - 1] }, order.route[stop])
+      is not none
+}
+
 spec fn can_be_marched(atlas: Atlas, order: Order) -> Bool {
   order.men > 0
     and not order.route.is_empty()
-    and is_within(atlas, order.from, order.route, 12 - 2 * order.wait_hours)
+    and if order.long_march {
+      order.route.size <= 20
+        and can_reach(atlas, order, 1)
+        and every stop in 0..order.route.size { has_road_to(atlas, order, stop) }
+    } else {
+      is_within(atlas, order.from, order.route, 12 - 2 * order.wait_hours)
+    }
 }
 
-spec fn men_sent(orders: [Order], town: Int) -> Int {
+pub spec fn men_sent(orders: [Order], town: Int) -> Int {
   orders.sum(order => if order.from == town { order.men } else { 0 })
 }
 
@@ -90,7 +108,7 @@ spec fn men_sent(orders: [Order], town: Int) -> Int {
 // side's own men, so a refusal can't tell a player anything about the others.
 pub fn refusal(atlas: Atlas, men_by_town: [Men], orders: [Order]) -> Refusal? {
   claim if result is none {
-    every order in orders { ends_by_dusk(atlas, order) }
+    every order in orders { order.long_march or ends_by_dusk(atlas, order) }
   }
 
   claim (result is none)
@@ -113,6 +131,8 @@ pub fn refusal(atlas: Atlas, men_by_town: [Men], orders: [Order]) -> Refusal? {
 
 // A standing order waits for its men, so only its route can be wrong.
 pub fn standing_refusal(atlas: Atlas, standing: [StandingOrder]) -> Refusal? {
+  claim (result is none) == every each in standing { can_be_marched(atlas, each.order_for(1)) }
+
   for order_index, each in standing {
     if each.order_for(1).flaw(atlas) is some(flaw) { return Refusal { order_index, flaw } }
   }
@@ -122,17 +142,21 @@ pub fn standing_refusal(atlas: Atlas, standing: [StandingOrder]) -> Refusal? {
 
 fn Order.flaw(self, atlas: Atlas) -> Flaw? {
   claim (result is none) == can_be_marched(atlas, self)
-  claim if result is none { ends_by_dusk(atlas, self) }
+  claim if result is none { @long_march or ends_by_dusk(atlas, self) }
 
   if @men == 0 or @route.is_empty() { return :no_march }
   if @long_march and @route.size > max_stops { return :too_many_stops }
   var at = @from, arrival = @wait_hours * ticks_per_hour
   for leg, next in @route {
-    invariant arrival <= ticks_per_day and (leg == 0 or at == @route[leg - 1])
-    invariant spot_after(atlas, at, @route[leg..], ticks_per_day - arrival)
-      == spot_of(atlas, self, ticks_per_day)
-    invariant is_within(atlas, at, @route[leg..], ticks_per_day - arrival)
-      == can_be_marched(atlas, self)
+    invariant at == if leg == 0 { @from } else { @route[leg - 1] }
+    invariant if leg == 0 { arrival == 2 * @wait_hours } else { can_reach(atlas, self, 1) }
+    invariant every stop in 0..leg { has_road_to(atlas, self, stop) }
+    invariant @long_march or arrival <= ticks_per_day
+    invariant @long_march
+      or spot_after(atlas, at, @route[leg..], ticks_per_day - arrival)
+        == spot_of(atlas, self, ticks_per_day)
+    invariant @long_march
+      or is_within(atlas, at, @route[leg..], ticks_per_day - arrival) == can_be_marched(atlas, self)
 
     arrival += atlas.miles(at, next) else return :no_road(leg)
     if arrival > ticks_per_day and (leg == 0 or not @long_march) { return :too_far }
@@ -144,8 +168,16 @@ fn Order.flaw(self, atlas: Atlas) -> Flaw? {
 
 // How many of its stops the column can reach today.
 pub fn Order.stops_by_dusk(self, atlas: Atlas) -> Size {
+  claim every stops in 0..=@route.size { can_reach(atlas, self, stops) == (stops <= result) }
+
   var at = @from, arrival = @wait_hours * ticks_per_hour
   for leg, next in @route {
+    invariant arrival <= ticks_per_day
+    invariant every stops in 0..=@route.size {
+      can_reach(atlas, self, stops)
+        == (stops <= leg or is_within(atlas, at, @route[leg..stops], ticks_per_day - arrival))
+    }
+
     arrival += atlas.miles(at, next) else panic("an accepted order follows roads")
     if arrival > ticks_per_day { return leg }
     at = next

@@ -49,6 +49,17 @@ fn play_day(edit state: State, edit tx: Tx, id: Str) {
   )
   store_marches(edit state, id, going_on)
   record(edit state, id, campaign, turn.day, today)
+
+  // Nobody has two seats, so no seat's marches were stored over another's.
+  prove every at, seat in campaign.seats {
+    going_on[at] == marches_for(old state, id, campaign, turn.day, today, at)
+      and going_on[at]?.owner == seat?.member_id
+  }
+
+  prove every at, seat in campaign.seats {
+    if seat is some(player) { state.marches.row((id, player.member_id)) == going_on[at] }
+  }
+
   campaign.end_day(turn.day, today.night, tx.now)
   state.campaigns.put(id, campaign)
 }
@@ -97,6 +108,9 @@ fn marches_for(
   today: Day,
   seat: Size,
 ) -> Private<List<Order>>? {
+  require seat < campaign.seats.size
+  claim result?.owner == campaign.seats[seat]?.member_id
+
   player = try campaign.seats[seat]
   columns = plan_of(state, id, campaign.atlas, number, player)
   news = report.write(campaign.atlas, today, number, Side.all[seat])
@@ -104,6 +118,14 @@ fn marches_for(
 }
 
 fn store_marches(edit state: State, id: Str, by_seat: [Private<List<Order>>?]) {
+  claim every row in by_seat {
+    if row is some(marches) {
+      any stored in by_seat {
+        stored?.owner == marches.owner and state.marches.row((id, marches.owner)) == stored
+      }
+    }
+  }
+
   for row in by_seat {
     if row is some(marches) { state.marches.put((id, marches.owner), marches) }
   }
@@ -116,6 +138,12 @@ fn record(edit state: State, id: Str, campaign: Campaign, number: Int, today: Da
     if seat is some(player) {
       report_for(campaign, number, today, at) is some(news)
         and state.reports.row((id, player.member_id, number)) == news
+    }
+  }
+
+  claim every at, seat in campaign.seats {
+    every other in 0..at {
+      seat is none or campaign.seats[other]?.member_id != seat?.member_id
     }
   }
 
@@ -138,9 +166,9 @@ fn report_for(campaign: Campaign, number: Int, today: Day, seat: Size) -> Privat
   Private(player.member_id, report.write(campaign.atlas, today, number, Side.all[seat]))
 }
 
-// A change that ends a day stores what the rules of play make of the board and the orders that
-// were stored before it, and gives every player their side's report of that. One that begins a
-// campaign does the same with the opening position.
+// A change that ends a day stores what the rules of play make of the board and the plans as they
+// stood before it, gives every player their side's report of that, and moves their marches on. One
+// that begins a campaign stores and reports the opening position.
 pub spec fn days_are_played_truly(before: State, after: State) -> Bool {
   every id: Text {
     if before.campaigns.row(id) is some(was)
@@ -157,6 +185,10 @@ pub spec fn days_are_played_truly(before: State, after: State) -> Bool {
           if seat is some(player) {
             report_for(now, number, today, at) is some(news)
               and after.reports.row((id, player.member_id, number)) == news
+              and if was.phase is :marching(_) {
+                after.marches.row((id, player.member_id))
+                  == marches_for(before, id, was, number, today, at)
+              }
           }
         }
     }
