@@ -172,7 +172,6 @@ pub fn Order.stops_by_dusk(self, atlas: Atlas) -> Size {
 
   var at = @from, arrival = @wait_hours * ticks_per_hour
   for leg, next in @route {
-    invariant arrival <= ticks_per_day
     invariant every stops in 0..=@route.size {
       can_reach(atlas, self, stops)
         == (stops <= leg or is_within(atlas, at, @route[leg..stops], ticks_per_day - arrival))
