@@ -1,5 +1,5 @@
-// Plays a short campaign on the built server, with real sockets, files and time. Six players give
-// every man an order of his own, and the server is killed before the first deadline.
+// Plays two short campaigns on the built server, with real sockets, files and time. Six players
+// give every man an order of his own, and the server is killed before the first deadline.
 //
 // It runs in an empty folder, with the program's path in PROGRAM, a free port in PORT, and its
 // address in URL.
@@ -17,8 +17,12 @@ data Campaign is Json { id: Text, you: Text, status: Text, invitation: Text = ""
 data Road { to: Text }
 data Town { name: Text, capital_of: Text = "", roads: List<Road> }
 data Atlas is Json { towns: List<Town> }
-data Order { from: Text, men: Int, route: List<Text> }
+data Order { from: Text, men: Int, route: List<Text>, long_march: Bool = false }
 data Dispatch is Json { orders: List<Order> }
+data StandingOrder { from: Text, route: List<Text>, long_march: Bool = true }
+data Standing is Json { orders: List<StandingOrder> }
+data Departure { route: List<Text> }
+data Departures is Json { columns: List<Departure> }
 data Column { men: Int, camp: Text }
 data Report is Json { columns: List<Column> }
 
@@ -40,6 +44,10 @@ fn sign_up(name: Str) -> web.Client {
   api
 }
 
+fn put(player: web.Client, path: Url, take body: Text) {
+  _ = player.request(path, web.Request { method: "PUT", body: :json(body) })
+}
+
 // Returns the town that the player's men were sent to.
 fn send_everyone(player: web.Client, id: Str) -> Text {
   side = player.get_json<Campaign>("/campaigns/{id}").you
@@ -47,37 +55,71 @@ fn send_everyone(player: web.Client, id: Str) -> Text {
   capital = atlas.towns.first_where(town => town.capital_of == side) else panic("no capital")
   order = Order { from: capital.name, men: 1, route: [capital.roads[0].to] }
   body = json.encode(Dispatch { orders: List.filled(40, order) })
-  _ = player.request("/campaigns/{id}/days/1/orders", web.Request {
-    method: "PUT",
-    body: :json(body),
-  })
-
+  put(player, "/campaigns/{id}/days/1/orders", body)
   capital.roads[0].to
+}
+
+fn to_and_fro(town: Town) -> List<Text> {
+  List.filled_by(20, stop => if stop % 2 == 0 { copy town.roads[0].to } else { copy town.name })
+}
+
+// Sends each man on a march of 20 stops, and gives every town on the map a standing order.
+fn send_everyone_far(player: web.Client, id: Str, seat: Int) {
+  towns = player.get_json<Atlas>("/campaigns/{id}/map").towns
+  capital = towns.filter(town => town.capital_of != "")[seat]
+  order = Order { from: capital.name, men: 1, route: to_and_fro(capital), long_march: true }
+  put(player, "/campaigns/{id}/days/1/orders", json.encode(Dispatch {
+    orders: List.filled(40, order),
+  }))
+
+  standing = towns.map(town => StandingOrder { from: town.name, route: to_and_fro(town) })
+  put(player, "/campaigns/{id}/days/1/standing-orders", json.encode(Standing { orders: standing }))
+  if player.get_json<Departures>("/campaigns/{id}/plan").columns.size != 40 {
+    panic("the plan lacks some marches")
+  }
+}
+
+// Returns the campaign's id.
+fn begin(players: [web.Client], days: Int) -> Text {
+  terms = json.object().put("title", "War").put("seed", 7).put("days", days).put("day_seconds", 10)
+  opened = players[0].post_json<Campaign>("/campaigns", terms.finish())
+  invited = json.encode(Invited { invitation: opened.invitation })
+  for guest in players[1..] { _ = guest.post_json<Campaign>("/seats", copy invited) }
+  opened.id
+}
+
+fn wait_until_over(player: web.Client, id: Str) {
+  give_up = Clock.now() + 40s
+  while player.get_json<Campaign>("/campaigns/{id}").status != "over" {
+    if Clock.now() > give_up { panic("the day wasn't played") }
+    _ = tasks.sleep(200ms)
+  }
 }
 
 fn main() {
   var server = start()
   players = ["ann", "bo", "cy", "di", "ed", "flo"].map(name => sign_up(name))
-  opened = players[0].post_json<Campaign>(
-    "/campaigns",
-    `{"title":"War","seed":7,"days":1,"day_seconds":10}`,
-  )
-  invited = json.encode(Invited { invitation: opened.invitation })
-  for guest in players[1..] { _ = guest.post_json<Campaign>("/seats", copy invited) }
-  targets = players.map(player => send_everyone(player, opened.id))
+  short = begin(players, days: 1)
+  targets = players.map(player => send_everyone(player, short))
+  long = begin(players, days: 2)
+  for seat, player in players { send_everyone_far(player, long, seat) }
 
   _ = exec.stop(server, :kill, 0s)
   server = start()
-  give_up = Clock.now() + 40s
-  while players[0].get_json<Campaign>("/campaigns/{opened.id}").status != "over" {
-    if Clock.now() > give_up { panic("the day wasn't played") }
-    _ = tasks.sleep(200ms)
-  }
-
+  wait_until_over(players[0], short)
   for i, player in players {
-    report = player.get_json<Report>("/campaigns/{opened.id}/report")
+    report = player.get_json<Report>("/campaigns/{short}/report")
     if report.columns != List.filled(40, Column { men: 1, camp: targets[i] }) {
       panic("the orders weren't carried out")
+    }
+  }
+
+  // Nobody sends anything on day 2, and yet no man stays where he is.
+  wait_until_over(players[0], long)
+  for player in players {
+    columns = player.get_json<Departures>("/campaigns/{long}/days/2/report").columns
+    if columns.size <= 40 or columns.any(column => column.route.is_empty()) {
+      panic("the marches and standing orders weren't carried out")
     }
   }
 
