@@ -1,7 +1,11 @@
 # Notes
 
 ## Open questions
-None.
+- **Should a plan give away a loss that no column saw?** The ticket drops a standing order at the
+  deadline when its town is lost. But an empty town can fall out of sight, and `lapsed` would then
+  break rules 4 and 14: a standing order in each town would be a free lookout. So those rules are
+  kept, and such an order is dropped on the day that a report first shows the loss. It sends nobody
+  meanwhile, since retaking the town shows the loss. To drop it at once, rules 4 and 14 have to change.
 
 ## What must always hold
 1. It makes no difference who sends their orders first.
@@ -23,6 +27,8 @@ None.
 14. Nobody else learns my plan, and neither it nor a refusal tells me anything that my columns didn't
     see.
 15. Each day's part of a march is made once, even through a crash or an outage.
+16. A dropped standing order never sends another man unless I set it again, even through a crash.
+17. A standing order for a town that I've never lost stays until I replace it or leave.
 
 ## Other rules
 - The join code is checked before the name and the password, so a sign-up without it gets the same
@@ -35,9 +41,9 @@ None.
   that were missed are skipped. They move no march, and don't count toward the campaign's length.
 - An invitation stops working when the campaign begins, and seats go by color in the order of joining.
 - If the host leaves before the campaign begins, it's called off. A guest who leaves frees a seat.
-- A player who leaves later can't return or win. Their name, orders, marches, standing orders and
-  reports are deleted, and their columns stand guard where they are. Deleting an account leaves all
-  of its campaigns.
+- A player who leaves later can't return or win. Their name, orders, marches, standing orders, lapsed
+  towns and reports are deleted, and their columns stand guard where they are. Deleting an account
+  leaves all of its campaigns.
 - A request that repeats an `idempotency-key` within a day gets the first reply, even if that has
   the name or orders of a player who has since left.
 - A login lasts 30 days, however often it's used. Deleting an account needs its password, except in
@@ -71,7 +77,14 @@ None.
 - A long march of over 20 stops is `too_far` even if it also lacks a road.
 - A standing order's route is checked when it's set. Its `wait_hours` applies to each day's new
   column, and with `long_march` each of those is a march of its own.
-- A standing order outlasts the loss of its town, and sends men again once the player has some there.
+- A standing order is dropped when its player's report shows that its town was lost: by a battle
+  there, by the night's sightings, or because they took it again. A surrender or hunger that only
+  implies the loss doesn't count.
+- A town that's taken and lost on the same day is lost, even if its order was still waiting for it.
+- An order that's set after a loss that the player hasn't yet seen is dropped when they do see it.
+  Keeping it would tell them when the town fell.
+- In a campaign that was saved before orders were dropped, a loss that a report has already shown
+  drops nothing. One that's first shown later does.
 - A halt doesn't stop that day's own orders from the town, or a march that arrives or passes through.
 - Orders are read back with every default filled in, including `long_march` and `halt`.
 - A plan lists no column without men. If a day is played late, its plan is shown until then.
