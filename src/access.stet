@@ -8,8 +8,9 @@ import server/account
 import server/http
 import server/private_rows { Reader }
 import server/saved_state { Tx }
-import ./atlas { Atlas }
+import ./atlas { Atlas, TownId }
 import ./campaign { Campaign }
+import ./lapse { Sifted }
 import ./orders { DayOrders, Order, StandingOrder }
 import ./plan { Departure }
 import ./report { Report }
@@ -146,6 +147,16 @@ pub fn Viewer.plan(
 pub fn Viewer.standing_orders(self, state: State, campaign_id: Str) -> List<StandingOrder> {
   stored = state.standing_orders.get((campaign_id, @reader.owner)) else return []
   stored.read(@reader) else panic("standing orders belong to their player")
+}
+
+// What the day that `news` tells of leaves of the viewer's standing orders. It isn't stored yet.
+pub fn Viewer.sift(self, state: State, campaign_id: Str, atlas: Atlas, news: Report) -> Sifted {
+  lapse.sift(atlas, @standing_orders(state, campaign_id), @reports(state, campaign_id), news)
+}
+
+pub fn Viewer.lapsed(self, state: State, campaign_id: Str) -> List<TownId> {
+  stored = state.lapsed.get((campaign_id, @reader.owner)) else return []
+  stored.read(@reader) else panic("lapsed towns belong to their player")
 }
 
 fn Viewer.marches(self, state: State, campaign_id: Str) -> List<Order> {

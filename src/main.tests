@@ -820,7 +820,7 @@ test "a long march makes each day's part once, even through an outage" with scen
   with_server(() => {
     Duel { ann, bo, path } = duel_after(to_ludworth)
     expect ann.get("{path}/plan").body
-      == `{"day":1,"standing_orders":[],"columns":[{"from":"Gorbury","men":30,`
+      == `{"day":1,"standing_orders":[],"lapsed":[],"columns":[{"from":"Gorbury","men":30,`
         + `"route":["Bargate","Jarby"],"wait_hours":0,"onward":["Langton","Ludworth"],`
         + `"source":"order"}]}`
     expect planned(bo, path).is_empty() and sign_up("cy").get("{path}/plan").status() == 404
@@ -1141,5 +1141,73 @@ test "nobody else can tell that Ann has a march or standing orders" with scenari
     expect bo.put("{path}/days/2/orders", halt_jarby).status() == 200
     expect planned(bo, path).is_empty()
     worlds.also_get(["{path}/plan", "{path}/days/2/orders", "{path}/days/1/report"])
+  })
+}
+
+const jarby_stands = play.WrittenStandingOrder { from: "Jarby", keep: 4, route: ["Bargate"] }
+const gorbury_stands = play.WrittenStandingOrder { from: "Gorbury", keep: 40, route: ["Thornmere"] }
+const the_attack = march("Langton", 10, ["Jarby"])
+
+fn send_for(player: TestClient, path: Str, number: Int, orders: Str) {
+  expect player.put("{path}/days/{number}/orders", orders).status() == 200
+}
+
+fn set_for(player: TestClient, path: Str, number: Int, orders: [play.WrittenStandingOrder]) {
+  body = json.encode(play.StandingDispatch { orders })
+  expect player.put("{path}/days/{number}/standing-orders", body).status() == 200
+}
+
+// The towns that have standing orders in the player's plan, and those that have lapsed.
+fn standing_and_lapsed(player: TestClient, path: Str) -> (List<Text>, List<Text>) {
+  shown = json.decode<play.PlanView>(player.get("{path}/plan").body)
+  (shown.standing_orders.map(order => order.from), shown.lapsed)
+}
+
+// A duel on day 2, with blue in Langton, and red in Jarby with these standing orders.
+fn front_at_jarby(
+  standing: List<play.WrittenStandingOrder> = [jarby_stands, gorbury_stands],
+  men: Int = 4,
+) -> Duel {
+  Duel { ann, bo, path } = duel()
+  send_for(bo, path, 1, march("Hartcombe", 30, ["Langton"]))
+  send_for(ann, path, 1, march("Gorbury", men, ["Bargate", "Jarby"]))
+  set_for(ann, path, 1, standing)
+  towns = standing.map(order => order.from)
+  expect standing_and_lapsed(ann, path) == (towns, [])
+  wait(day)
+  expect standing_and_lapsed(ann, path) == (towns, [])
+  Duel { ann, bo, path }
+}
+
+test "a lost town's standing order is dropped, and sends nobody when it's won back" with scenarios {
+  with_server(() => {
+    Duel { ann, bo, path } = front_at_jarby()
+    send_for(bo, path, 2, the_attack)
+    wait(day)
+    expect standing_and_lapsed(ann, path) == (["Gorbury"], ["Jarby"])
+    expect standing_and_lapsed(bo, path) == ([], [])
+    kill()
+    start([])
+    expect standing_and_lapsed(ann, path) == (["Gorbury"], ["Jarby"])
+    send_for(ann, path, 3, red_to_jarby)
+    expect standing_and_lapsed(ann, path) == (["Gorbury"], ["Jarby"])
+    wait(day)
+    expect standing_and_lapsed(ann, path) == (["Gorbury"], []) and planned(ann, path).is_empty()
+    wait(day)
+    expect men_seen(ann, path, "Jarby") == 27
+  })
+}
+
+test "a dropped order can be set again, and then waits for its town" with scenarios {
+  with_server(() => {
+    Duel { ann, bo, path } = front_at_jarby()
+    send_for(bo, path, 2, the_attack)
+    wait(day)
+    send_for(ann, path, 3, red_to_jarby)
+    set_for(ann, path, 3, [jarby_stands, gorbury_stands])
+    expect standing_and_lapsed(ann, path) == (["Jarby", "Gorbury"], ["Jarby"])
+    wait(day)
+    expect standing_and_lapsed(ann, path) == (["Jarby", "Gorbury"], [])
+    expect planned(ann, path) == ["standing: 23 Jarby > Bargate"]
   })
 }

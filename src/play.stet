@@ -56,6 +56,7 @@ pub fn report_reply(state: State, viewer: Viewer, id: Str, day: Int?) -> Report 
 pub data PlanView is Json {
   day: Int,
   standing_orders: List<WrittenStandingOrder>,
+  lapsed: List<Text>,
   columns: List<ColumnView>,
 }
 
@@ -75,6 +76,7 @@ pub fn plan_reply(state: State, viewer: Viewer, id: Str) -> PlanView {
   PlanView {
     day,
     standing_orders: written_standing(campaign.atlas, viewer.standing_orders(state, id)),
+    lapsed: viewer.lapsed(state, id).map(town => campaign.atlas.name(town)),
     columns: columns.map(column => views.column_view(campaign.atlas, column)),
   }
 }

@@ -3,12 +3,12 @@ import server/http
 import server/jobs
 import server/private_rows { Private }
 import server/saved_state { Tx }
-import ./access
-import ./atlas { Atlas }
+import ./access { Viewer }
+import ./atlas { Atlas, TownId }
 import ./board { Board }
 import ./campaign { Campaign, Player }
 import ./day { Day }
-import ./orders { Order }
+import ./orders { Order, StandingOrder }
 import ./plan { Departure }
 import ./report { Report }
 import ./side { Side }
@@ -45,19 +45,19 @@ fn play_day(edit state: State, edit tx: Tx, id: Str) {
     else panic("a campaign that has begun has its own board")
   going_on = List.filled_by(
     campaign.seats.size,
-    seat => marches_for(state, id, campaign, turn.day, today, seat),
+    seat => carried_for(state, id, campaign, turn.day, today, seat),
   )
-  store_marches(edit state, id, going_on)
+  store_carried(edit state, id, going_on)
   record(edit state, id, campaign, turn.day, today)
 
-  // Nobody has two seats, so no seat's marches were stored over another's.
+  // Nobody has two seats, so no seat's rows were stored over another's.
   prove every at, seat in campaign.seats {
-    going_on[at] == marches_for(old state, id, campaign, turn.day, today, at)
-      and going_on[at]?.owner == seat?.member_id
+    going_on[at] == carried_for(old state, id, campaign, turn.day, today, at)
+      and going_on[at]?.member_id == seat?.member_id
   }
 
-  prove every at, seat in campaign.seats {
-    if seat is some(player) { state.marches.row((id, player.member_id)) == going_on[at] }
+  prove every row in going_on {
+    if row is some(carried) { is_stored(state, id, carried) }
   }
 
   campaign.end_day(turn.day, today.night, tx.now)
@@ -95,39 +95,70 @@ fn sealed_orders(state: State, id: Str, campaign: Campaign, number: Int) -> Map<
   given
 }
 
-fn plan_of(state: State, id: Str, atlas: Atlas, number: Int, player: Player) -> List<Departure> {
-  access.viewer_with(private_rows.read_as(player.member_id)).plan(state, id, atlas, number)
+fn viewer_of(player: Player) -> Viewer {
+  access.viewer_with(private_rows.read_as(player.member_id))
 }
 
-// The player's marches that go on after that day. Returns none if the seat is empty.
-fn marches_for(
+fn plan_of(state: State, id: Str, atlas: Atlas, number: Int, player: Player) -> List<Departure> {
+  viewer_of(player).plan(state, id, atlas, number)
+}
+
+// What's left of a player's plan after a day.
+data Carried {
+  member_id: Text,
+  marches: List<Order>,
+  standing_orders: List<StandingOrder>,
+  lapsed: List<TownId>,
+}
+
+// Returns none if the seat is empty.
+fn carried_for(
   state: State,
   id: Str,
   campaign: Campaign,
   number: Int,
   today: Day,
   seat: Size,
-) -> Private<List<Order>>? {
+) -> Carried? {
   require seat < campaign.seats.size
-  claim result?.owner == campaign.seats[seat]?.member_id
+  claim result?.member_id == campaign.seats[seat]?.member_id
 
   player = try campaign.seats[seat]
   columns = plan_of(state, id, campaign.atlas, number, player)
   news = report.write(campaign.atlas, today, number, Side.all[seat])
-  Private(player.member_id, plan.marches_after(campaign.atlas, columns, news))
+  sifted = viewer_of(player).sift(state, id, campaign.atlas, news)
+  Carried {
+    member_id: player.member_id,
+    marches: plan.marches_after(campaign.atlas, columns, news),
+    standing_orders: sifted.kept,
+    lapsed: sifted.lapsed,
+  }
 }
 
-fn store_marches(edit state: State, id: Str, by_seat: [Private<List<Order>>?]) {
+spec fn is_stored(state: State, id: Str, carried: Carried) -> Bool {
+  owner = carried.member_id
+  state.marches.row((id, owner)) == Private(owner, carried.marches)
+    and state.standing_orders.row((id, owner)) == Private(owner, carried.standing_orders)
+    and state.lapsed.row((id, owner)) == Private(owner, carried.lapsed)
+}
+
+fn store_carried(edit state: State, id: Str, by_seat: [Carried?]) {
   claim every row in by_seat {
-    if row is some(marches) {
-      any stored in by_seat {
-        stored?.owner == marches.owner and state.marches.row((id, marches.owner)) == stored
+    if row is some(carried) {
+      any other in by_seat {
+        other is some(stored)
+          and stored.member_id == carried.member_id
+          and is_stored(state, id, stored)
       }
     }
   }
 
   for row in by_seat {
-    if row is some(marches) { state.marches.put((id, marches.owner), marches) }
+    carried = row else continue
+    owner = carried.member_id
+    state.marches.put((id, owner), Private(owner, carried.marches))
+    state.standing_orders.put((id, owner), Private(owner, carried.standing_orders))
+    state.lapsed.put((id, owner), Private(owner, carried.lapsed))
   }
 }
 
@@ -167,8 +198,9 @@ fn report_for(campaign: Campaign, number: Int, today: Day, seat: Size) -> Privat
 }
 
 // A change that ends a day stores what the rules of play make of the board and the plans as they
-// stood before it, gives every player their side's report of that, and moves their marches on. One
-// that begins a campaign stores and reports the opening position.
+// stood before it, gives every player their side's report of that, moves their marches on and drops
+// the standing orders that have lapsed. One that begins a campaign stores and reports the opening
+// position.
 pub spec fn days_are_played_truly(before: State, after: State) -> Bool {
   every id: Text {
     if before.campaigns.row(id) is some(was)
@@ -186,8 +218,9 @@ pub spec fn days_are_played_truly(before: State, after: State) -> Bool {
             report_for(now, number, today, at) is some(news)
               and after.reports.row((id, player.member_id, number)) == news
               and if was.phase is :marching(_) {
-                after.marches.row((id, player.member_id))
-                  == marches_for(before, id, was, number, today, at)
+                carried_for(before, id, was, number, today, at) is some(carried)
+                  and carried.member_id == player.member_id
+                  and is_stored(after, id, carried)
               }
           }
         }

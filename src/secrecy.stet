@@ -1,10 +1,11 @@
 // Proves that no reply about a campaign depends on a stored board, or on anyone else's orders,
-// marches or standing orders. Nothing calls this code.
+// marches, standing orders or lapsed towns. Nothing calls this code.
 import error
 import markup
 import server/private_rows { Private }
 import server/saved_state { Tx }
 import ./access { Viewer }
+import ./atlas { TownId }
 import ./board { Board }
 import ./lobby { CampaignList }
 import ./orders { DayOrders, Order, StandingOrder }
@@ -55,6 +56,7 @@ pub type Secret =
   | orders(key: PlayerDay, row: Private<DayOrders>?)
   | marches(key: PlayerKey, row: Private<List<Order>>?)
   | standing_orders(key: PlayerKey, row: Private<List<StandingOrder>>?)
+  | lapsed(key: PlayerKey, row: Private<List<TownId>>?)
 
 // Leaves the state alone if the row is that member's own.
 fn change_unseen(edit state: State, member_id: Str, secret: Secret) {
@@ -70,6 +72,9 @@ fn change_unseen(edit state: State, member_id: Str, secret: Secret) {
     :standing_orders(key, _) if key.1 == member_id => {}
     :standing_orders(key, some(row)) => state.standing_orders.put(key, row)
     :standing_orders(key, none) => state.standing_orders.remove(key)
+    :lapsed(key, _) if key.1 == member_id => {}
+    :lapsed(key, some(row)) => state.lapsed.put(key, row)
+    :lapsed(key, none) => state.lapsed.remove(key)
   }
 }
 

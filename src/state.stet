@@ -3,6 +3,7 @@
 import server/private_rows { Private }
 import server/saved_state { Tx }
 import server/store
+import ./atlas { TownId }
 import ./board { Board }
 import ./campaign { Campaign, Phase, Player, Turn }
 import ./orders { DayOrders, Order, StandingOrder }
@@ -44,6 +45,8 @@ pub type State {
   // What's left of each long march at dawn on the open day, in the order of the last day's plan.
   pub marches: store.Table<PlayerKey, Private<List<Order>>> = store.Table(),
   pub standing_orders: store.Table<PlayerKey, Private<List<StandingOrder>>> = store.Table(),
+  // The towns whose standing orders were dropped at the last deadline.
+  pub lapsed: store.Table<PlayerKey, Private<List<TownId>>> = store.Table(),
 }
 
 pub State is store.Tables
@@ -101,18 +104,35 @@ fn day_played(before: State, after: State, campaign_id: Str) -> Int? {
   if was is :marching(turn) { turn.day } else { 0 }
 }
 
+// The change ends one of the campaign's days, and the member still has a seat.
+fn ends_day_for(before: State, after: State, campaign_id: Str, member_id: Str) -> Bool {
+  before.turn(campaign_id) is not none
+    and day_played(before, after, campaign_id) is not none
+    and after.is_seated(campaign_id, member_id)
+}
+
 // Takes a member out of a campaign, if they're in it, and deletes what was kept for them.
 pub fn State.unseat(edit self, campaign_id: Str, member_id: Str) {
   claim has_only_left(old self, self, member_id)
 
   // A new table won't compile until it's listed here.
-  State { campaigns: _, boards: _, orders: _, reports: _, marches: _, standing_orders: _ } = self
+  State {
+    campaigns: _,
+    boards: _,
+    orders: _,
+    reports: _,
+    marches: _,
+    standing_orders: _,
+    lapsed: _,
+  } = self
+
   var campaign = @campaigns.get(campaign_id) else return
   side = campaign.side_of(member_id) else return
   _ = @orders.remove_range(:under((campaign_id, member_id)))
   _ = @reports.remove_range(:under((campaign_id, member_id)))
   @marches.remove((campaign_id, member_id))
   @standing_orders.remove((campaign_id, member_id))
+  @lapsed.remove((campaign_id, member_id))
   if campaign.vacate(side) {
     @campaigns.put(campaign_id, campaign)
   } else {
@@ -147,6 +167,10 @@ spec fn has_only_left(before: State, after: State, member_id: Str) -> Bool {
       after.standing_orders.row(key) == before.standing_orders.row(key)
         or (after.standing_orders.row(key) is none and key.1 == member_id)
     })
+    and (every key: PlayerKey {
+      after.lapsed.row(key) == before.lapsed.row(key)
+        or (after.lapsed.row(key) is none and key.1 == member_id)
+    })
     and every id: Text {
       match after.campaigns.row(id) {
         some(now) => before.campaigns.row(id) is some(was)
@@ -169,7 +193,7 @@ pub State is saved_state.Stored {
   // saved.
   fn rules(before: State, after: State, edit tx: Tx) {
     // A new table won't compile until it's listed here.
-    State { campaigns, boards, orders, reports, marches, standing_orders } = after
+    State { campaigns, boards, orders, reports, marches, standing_orders, lapsed } = after
 
     own_orders = orders.all_changes(before.orders, ((_, member_id, _), _, now) => {
       member_id == tx.user_id and (now is none or now?.owner == member_id)
@@ -185,16 +209,27 @@ pub State is saved_state.Stored {
     kept_sent_in_time = tx.keeps_rule("orders are sent before their day's deadline", sent_in_time)
     proved require kept_sent_in_time
 
-    own_standing = standing_orders.all_changes(before.standing_orders, ((_, member_id), _, now) => {
-      member_id == tx.user_id and (now is none or now?.owner == member_id)
-    })
+    // `days_are_played_truly` says just what the end of a day does to standing orders.
+    own_standing = standing_orders.all_changes(
+      before.standing_orders,
+      ((id, member_id), _, now) => {
+        if now is none {
+          member_id == tx.user_id
+        } else {
+          now?.owner == member_id
+            and (member_id == tx.user_id or ends_day_for(before, after, id, member_id))
+        }
+      },
+    )
 
     kept_own_standing =
-      tx.keeps_rule("a player can change only their own standing orders", own_standing)
+      tx.keeps_rule("only their player, or the end of a day, changes standing orders", own_standing)
     proved require kept_own_standing
 
-    set_in_time = standing_orders.all_changes(before.standing_orders, ((id, _), _, now) => {
-      now is none or (before.turn(id) is some(turn) and tx.now < turn.deadline)
+    set_in_time = standing_orders.all_changes(before.standing_orders, ((id, member_id), _, now) => {
+      now is none
+        or (before.turn(id) is some(turn) and tx.now < turn.deadline)
+        or ends_day_for(before, after, id, member_id)
     })
 
     kept_set_in_time = tx.keeps_rule("standing orders are set before the deadline", set_in_time)
@@ -275,6 +310,20 @@ pub State is saved_state.Stored {
       marches_follow_days,
     )
     proved require kept_marches_follow_days
+
+    lapses_follow_days = lapsed.all_changes(before.lapsed, ((id, member_id), _, now) => {
+      if now is none {
+        member_id == tx.user_id
+      } else {
+        now?.owner == member_id and ends_day_for(before, after, id, member_id)
+      }
+    })
+
+    kept_lapses_follow_days = tx.keeps_rule(
+      "a seated player's lapsed towns change only with the day, and only they remove them",
+      lapses_follow_days,
+    )
+    proved require kept_lapses_follow_days
 
     // This is proved and never run, since it would play each day a second time. The tests that
     // break the rules above on purpose are the only changes that skip a proof.

@@ -219,12 +219,48 @@ test "a seated player's marches move on only with the day, and only they remove 
     == (user_id == "ann")
 }
 
+test "the end of a day may change a seated player's standing orders, but not remove them" {
+  expect is_allowed_with_day(state => stand(edit state, "ann", "ann"))
+  expect not is_allowed_with_day(state => stand(edit state, "ann", "bo"))
+  expect not is_allowed_with_day(state => stand(edit state, "cy", "cy"))
+  var standing = under_way(), gathering = State {}
+  stand(edit standing, "ann", "ann")
+  expect not is_allowed(standing, "", deadline, state => {
+    set_phase(edit state, open_for(2))
+    state.standing_orders.remove(("c", "ann"))
+  })
+
+  gathering.campaigns.put("c", anns_campaign("code"))
+  expect not is_allowed(gathering, "bo", deadline, state => {
+    set_phase(edit state, open_for(1))
+    stand(edit state, "ann", "ann")
+  })
+}
+
+fn note_lapse(edit state: State, member_id: Str, owner: Str) {
+  state.lapsed.put(("c", member_id), Private(owner, List<TownId>()))
+}
+
+test "a seated player's lapsed towns change only with the day, and only they remove them" {
+  expect is_allowed_with_day(state => note_lapse(edit state, "ann", "ann"))
+  expect not is_allowed_with_day(state => note_lapse(edit state, "ann", "bo"))
+  expect not is_allowed_with_day(state => note_lapse(edit state, "cy", "cy"))
+  (user_id, now) = (each("ann", "bo", ""), each(deadline - 1ms, deadline))
+  expect not is_allowed(under_way(), user_id, now, state => note_lapse(edit state, "ann", "ann"))
+  var noted = under_way()
+  note_lapse(edit noted, "ann", "ann")
+  expect is_allowed(noted, user_id, now, state => state.lapsed.remove(("c", "ann")))
+    == (user_id == "ann")
+}
+
 test "nothing is kept of a removed member, or of a campaign that everyone has left" {
   var state = under_way(), tx = saved_state.fake_tx("ann", Moment.epoch())
   order_nothing(edit state, "ann", 1, "ann")
   camp(edit state, "ann", "ann")
   stand(edit state, "ann", "ann")
+  note_lapse(edit state, "ann", "ann")
   state.remove_member(edit tx, "ann")
+  expect state.lapsed.size() == 0
   expect state.orders.size() + state.marches.size() + state.standing_orders.size() == 0
   expect state.reports.all().keys() == [("c", "bo", 0)]
   expect state.campaigns.get("c")?.seats == [none, player("bo")]
