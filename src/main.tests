@@ -1211,3 +1211,103 @@ test "a dropped order can be set again, and then waits for its town" with scenar
     expect planned(ann, path) == ["standing: 23 Jarby > Bargate"]
   })
 }
+
+test "a town that's won back on the same day still loses its standing order" with scenarios {
+  with_server(() => {
+    Duel { ann, bo, path } = front_at_jarby()
+    send_for(bo, path, 2, the_attack)
+    send_for(ann, path, 2, red_to_jarby)
+    wait(day)
+    expect bo.get("{path}/report").contains(`"captured":["Jarby"],"captured_at":[180]`)
+    expect ann.get("{path}/report").contains(`"captured":["Jarby"],"captured_at":[240]`)
+    expect standing_and_lapsed(ann, path) == (["Gorbury"], ["Jarby"])
+    expect planned(ann, path).is_empty() and men_seen(ann, path, "Jarby") == 29
+  })
+}
+
+test "an attack that doesn't take the town drops nothing" with scenarios {
+  with_server(() => {
+    Duel { ann, bo, path } = front_at_jarby()
+    send_for(bo, path, 2, march("Langton", 6, ["Jarby"]))
+    wait(day)
+    news = ann.get("{path}/report")
+    expect news.int_at("battles.size") == 1 and not news.contains(`"won":true`)
+    expect standing_and_lapsed(ann, path) == (["Jarby", "Gorbury"], [])
+  })
+}
+
+const bargate_stands = play.WrittenStandingOrder { from: "Bargate", keep: 10, route: ["Gorbury"] }
+
+test "towns lapse in the order of the list" with scenarios {
+  (first, last) = each((bargate_stands, jarby_stands), (jarby_stands, bargate_stands))
+  with_server(() => {
+    Duel { ann, bo, path } = front_at_jarby([first, gorbury_stands, last])
+    send_for(bo, path, 2, march("Langton", 30, ["Jarby", "Bargate"]))
+    wait(day)
+    expect standing_and_lapsed(ann, path) == (["Gorbury"], [first.from, last.from])
+  })
+}
+
+test "losing a town on an order's route drops nothing, and the orders that stay keep their order"
+    with scenarios {
+  with_server(() => {
+    to_jarby = play.WrittenStandingOrder { ..bargate_stands, route: ["Jarby"] }
+    Duel { ann, bo, path } = front_at_jarby([to_jarby, jarby_stands, gorbury_stands])
+    send_for(bo, path, 2, the_attack)
+    wait(day)
+    expect standing_and_lapsed(ann, path) == (["Bargate", "Gorbury"], ["Jarby"])
+  })
+}
+
+test "an order for a town that's yet to be taken waits, whoever else takes it" with scenarios {
+  with_server(() => {
+    langton_stands = play.WrittenStandingOrder { from: "Langton", keep: 1, route: ["Jarby"] }
+    Duel { ann, bo, path } = front_at_jarby([jarby_stands, gorbury_stands, langton_stands])
+    send_for(bo, path, 2, march("Langton", 30, ["Hartcombe"]))
+    send_for(ann, path, 2, march("Jarby", 4, ["Langton"]))
+    wait(day)
+    expect standing_and_lapsed(ann, path) == (["Jarby", "Gorbury", "Langton"], [])
+    expect planned(ann, path) == ["standing: 6 Gorbury > Thornmere", "standing: 5 Langton > Jarby"]
+  })
+}
+
+test "a march goes on when the standing order that started it is dropped" with scenarios {
+  with_server(() => {
+    far = play.WrittenStandingOrder {
+      ..jarby_stands,
+      route: ["Bargate", "Gorbury", "Halmere"],
+      long_march: true,
+    }
+
+    Duel { ann, bo, path } = front_at_jarby([far, gorbury_stands], men: 9)
+    send_for(bo, path, 2, the_attack)
+    wait(day)
+    expect standing_and_lapsed(ann, path) == (["Gorbury"], ["Jarby"])
+    expect planned(ann, path) == ["march: 5 Gorbury > Halmere", "standing: 4 Gorbury > Thornmere"]
+  })
+}
+
+// Red changes another of its orders just before the deadline, and keeps Jarby's in the list.
+test "whatever fails at a deadline, a lost town's order is dropped, and no other" with scenarios {
+  with_server(() => {
+    Duel { ann, bo, path } = front_at_jarby()
+    send_for(bo, path, 2, the_attack)
+    send_for(ann, path, 2, red_to_jarby)
+    three =
+      json.encode(play.StandingDispatch { orders: [jarby_stands, gorbury_stands, bargate_stands] })
+    wait(12h + 58m)
+    reply = simulate(() => {
+      sent = ann.put("{path}/days/2/standing-orders", three)
+      wait(3m)
+      sent
+    })
+
+    expect becomes_true(15m, () => ann.get(path).int_at("day") == 3)
+    (standing, lapsed) = standing_and_lapsed(ann, path)
+    expect standing == ["Gorbury", "Bargate"]
+      or (standing == ["Gorbury"] and reply.end is not :status(200))
+    expect lapsed == ["Jarby"] and planned(ann, path).is_empty()
+    wait(day)
+    expect men_seen(ann, path, "Jarby") == 29
+  })
+}
