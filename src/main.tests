@@ -1311,3 +1311,56 @@ test "whatever fails at a deadline, a lost town's order is dropped, and no other
     expect men_seen(ann, path, "Jarby") == 29
   })
 }
+
+// A duel on day 3. Red holds Jarby, which is empty, and has been out of red's sight since blue took
+// Bargate.
+fn jarby_out_of_sight() -> Duel {
+  Duel { ann, bo, path } = duel()
+  send_for(bo, path, 1, march("Hartcombe", 30, ["Langton"]))
+  send_for(ann, path, 1, march("Gorbury", 4, ["Bargate", "Jarby", "Bargate"]))
+  set_for(ann, path, 1, [jarby_stands])
+  wait(day)
+  send_for(bo, path, 2, march("Langton", 20, ["Bargate"]))
+  wait(day)
+  expect men_seen(ann, path, "Jarby") is none
+  Duel { ann, bo, path }
+}
+
+const raid_on_jarby = march("Langton", 5, ["Jarby", "Langton"])
+
+test "a standing order doesn't tell Ann that a town has fallen out of her sight" with scenarios {
+  set_time_limit(5m)
+  two_worlds.run(with_server, worlds => {
+    Duel { ann, bo, path } = jarby_out_of_sight()
+    _ = worlds.secretly(owner: bo, outsiders: [ann], () => {
+      bo.put("{path}/days/3/orders", raid_on_jarby)
+    })
+
+    wait(day)
+    expect standing_and_lapsed(ann, path) == (["Jarby"], [])
+    worlds.also_get(["{path}/plan", "{path}/days/3/report"])
+  })
+}
+
+test "an unseen loss drops the order when the town is won back, before it sends a man"
+    with scenarios {
+  (is_raided, is_set_again) = (each(false, true), each(false, true))
+  with_server(() => {
+    Duel { ann, bo, path } = jarby_out_of_sight()
+    if is_raided { send_for(bo, path, 3, raid_on_jarby) }
+    wait(day)
+    expect bo.get("{path}/report").contains(`"captured":["Jarby"]`) == is_raided
+    kill()
+    start([])
+    if is_set_again { set_for(ann, path, 4, [jarby_stands]) }
+    send_for(bo, path, 4, march("Bargate", men_seen(bo, path, "Bargate") else 0, ["Langton"]))
+    send_for(ann, path, 4, red_to_jarby)
+    wait(day)
+    if is_raided {
+      expect standing_and_lapsed(ann, path) == ([], ["Jarby"]) and planned(ann, path).is_empty()
+    } else {
+      expect standing_and_lapsed(ann, path) == (["Jarby"], [])
+      expect planned(ann, path) == ["standing: 26 Jarby > Bargate"]
+    }
+  })
+}
