@@ -149,9 +149,11 @@ pub fn Viewer.standing_orders(self, state: State, campaign_id: Str) -> List<Stan
   stored.read(@reader) else panic("standing orders belong to their player")
 }
 
-// What the day that `news` tells of leaves of the viewer's standing orders. It isn't stored yet.
+// Sorts the viewer's standing orders by `news`, a report that isn't stored yet.
 pub fn Viewer.sift(self, state: State, campaign_id: Str, atlas: Atlas, news: Report) -> Sifted {
-  lapse.sift(atlas, @standing_orders(state, campaign_id), @reports(state, campaign_id), news)
+  standing = @standing_orders(state, campaign_id)
+  if standing.is_empty() { return Sifted { kept: [], lapsed: [] } }  // to save copying the reports
+  lapse.sift(atlas, standing, @reports(state, campaign_id), news)
 }
 
 pub fn Viewer.lapsed(self, state: State, campaign_id: Str) -> List<TownId> {
