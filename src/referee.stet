@@ -12,7 +12,7 @@ import ./orders { Order, StandingOrder }
 import ./plan { Departure }
 import ./report { Report }
 import ./side { Side }
-import ./state { database, State }
+import ./state { database, PlayerKey, State }
 
 pub fn add_job(edit router: http.Router<Text>) {
   router.background(() => {
@@ -151,6 +151,13 @@ fn store_carried(edit state: State, id: Str, by_seat: [Carried?]) {
           and is_stored(state, id, stored)
       }
     }
+  }
+
+  claim every key: PlayerKey {
+    state.standing_orders.row(key) == (old state).standing_orders.row(key)
+      or (key.0 == id
+        and state.standing_orders.row(key)?.owner == key.1
+        and any row in by_seat { row?.member_id == key.1 })
   }
 
   for row in by_seat {
