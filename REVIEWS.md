@@ -1,5 +1,59 @@
 # Reviews
 
+## 2027-01-07, a second look, at c7b85cb
+**One bug, in what README.md promises for a full disk.** I found none in play. This review looks where
+the one below didn't, and that one's five questions still stand.
+
+### The bug
+**On a full disk, README.md's way to make room deletes old campaigns and doesn't bring play back.**
+- **Input.** Ann and Bo have 45 finished campaigns of eight days, and one under way with five-second
+  days. The disk has no free block, and Ann sends orders until she gets 507. Both then leave all 45.
+- **The right answer.** "When it's full" says that on a full disk orders get 507 and deadlines don't
+  wait. It says that leaving campaigns makes room, and to send the refused orders again afterward. So
+  Ann's orders should now be accepted, and days played.
+- **What it did.** No day was played after the first 507. Once that day's deadline had passed, orders
+  got 409 `too_late`. All 90 requests to leave got 204, which deletes those campaigns and their reports
+  for good, but the data folder was no smaller. Two minutes later no day had been played, and a restart
+  didn't help. A second run, with one more restart, got one day further and then stuck in the same way.
+  Both resumed within seconds of being given more disk, which README.md doesn't suggest.
+
+The disk was simulated. I ran the built server under a tracer that refused, with ENOSPC, any write that
+would take the data folder past a fixed number of blocks, and that let it reuse the blocks it freed.
+The stall is like the one in question 3 below, but there the remedy works: with `STET_MEMORY=128M`,
+play resumed within seconds of leaving campaigns, without a restart.
+
+### For the owner to decide
+Each of these was seen on the built server.
+
+1. **Should a wrong password delete an account?** Just after signing up, `DELETE /me` with
+   `{"password": "not the password"}` got 204, and the account was gone. NOTES.md says that no password
+   is needed in a login's first ten minutes, but not that a wrong one is ignored.
+2. **Should a login end before its 30 days?** After 20 more logins, a member's first token got 401.
+   Rule 8 in README.md gives no such limit. A script that logs in each evening would end the login on
+   that player's other device in three weeks.
+3. **Should two members have names that look the same?** With `ann` taken, `Ann` gets 409, but `аnn`
+   with a Cyrillic first letter gets an account. A campaign shows its players only by name and color.
+
+### What I tried
+- **Disk.** Writes that fail, syncs that fail, and syncs that take seven seconds, each across a deadline.
+  The last accepted orders were played, and the report was the same after a kill. A data folder behind
+  a link works. If it's moved, replaced or removed while in use, writes get 503, and no accepted order
+  is lost from the moved one. `/healthz` says `ok` even while nothing can be saved.
+- **Deadlines.** Twelve seats sent both kinds of orders without a pause across 25 deadlines each, and
+  about 7,900 were accepted. The last accepted were always the ones played, and none was taken late or
+  refused early. I also tried a body that ends after the deadline, a server that's paused for four
+  deadlines, ten clean stops while busy, and `deadlines_at` in the years 1 and 9999.
+- **Size.** Fifty campaigns of six players and 100 one-second days, with the same deadlines and a
+  standing order of 20 stops for every town, kept time. A restart then took 0.4 s, and deleting an
+  account with all 50 seats took 0.07 s.
+- **Accounts.** Odd names and passwords, a `role` in a sign-up, a logout across a kill, and a 51st seat
+  that would have begun a campaign. README.md's curl examples work, and give the plan that it shows.
+- **The picture.** On 305 maps for two to six players, before play, no road runs through a third town,
+  no circles or labels overlap, and no label is cut off. That's from the SVG's coordinates, with
+  estimated widths for text. There was no browser here, so nobody has yet looked at it as drawn.
+
+I didn't try setting the clock back, or restoring a backup.
+
 ## 2027-01-07, at 84682c7
 **No bug found.**
 
