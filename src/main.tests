@@ -6,8 +6,9 @@ import tasks
 import server/access_test { Customer }
 import server/request_search
 import server/scenarios {
-  HostProcess, Reply, TestClient, anonymous, as_user, becomes_true, count_writes_containing, day,
-  kill, main_host, move_clock, set_disk_fault, start, start_command, wait,
+  HostProcess, Reply, TestClient, anonymous, as_user, becomes_true, checkpoint,
+  count_writes_containing, day, kill, main_host, move_clock, set_disk_fault, start, start_command,
+  wait,
 }
 import server/two_worlds
 import ./atlas { Atlas, TownId }
@@ -1362,5 +1363,43 @@ test "an unseen loss drops the order when the town is won back, before it sends 
       expect standing_and_lapsed(ann, path) == (["Jarby"], [])
       expect planned(ann, path) == ["standing: 26 Jarby > Bargate"]
     }
+  })
+}
+
+// Another program takes all the space that's left. Unlike with `set_disk_fault`, the server can use
+// any that it frees itself.
+fn fill_disk() { main_host().edit_disk(disk => disk.free_bytes = 0) }
+
+// Frees as much as README.md says to.
+fn free_disk() {
+  main_host().edit_disk(disk => {
+    disk.free_bytes += 2 * disk.files.map((_, contents) => contents.size).sum()
+  })
+}
+
+test "a full disk is cured by freeing other space, and not by leaving campaigns" with scenarios {
+  crashes = each(false, true)
+  with_server(() => {
+    Duel { ann, bo, path } = duel()
+    finished = List.filled_by(45, _ => take_seat(bo, open(ann, 2, days: 1)).text_at("id"))
+    wait(day)
+    since = checkpoint()
+    fill_disk()
+    expect is_refused(ann.put("{path}/days/2/orders", red_to_jarby), 507, "full")
+    for id in finished {
+      for player in [ann, bo] { expect player.delete("/campaigns/{id}/seat").status() == 204 }
+    }
+
+    wait(day)
+    expect ann.get(path).int_at("day") == 2 and not since.was_logged("memory is full")
+
+    if crashes {
+      kill()
+      start([])
+    }
+
+    free_disk()
+    expect becomes_true(2m, () => ann.get(path).int_at("day") == 3)
+    send_for(ann, path, 3, red_to_jarby)
   })
 }

@@ -5,15 +5,12 @@
 // address in URL.
 import exec
 import json { Json }
-import settings
 import tasks
 import unix
 import web
+import ./client { begin, sign_up, start }
 
-data Login is Json { name: Text, password: Text }
-data Joined is Json { token: Text }
-data Invited is Json { invitation: Text }
-data Campaign is Json { id: Text, you: Text, status: Text, invitation: Text = "" }
+data Campaign is Json { you: Text, status: Text }
 data Road { to: Text }
 data Town { name: Text, capital_of: Text = "", roads: List<Road> }
 data Atlas is Json { towns: List<Town> }
@@ -25,24 +22,6 @@ data Departure { route: List<Text> }
 data Departures is Json { columns: List<Departure> }
 data Column { men: Int, camp: Text }
 data Report is Json { columns: List<Column> }
-
-// Starts the server, and waits until it says that it's ready.
-fn start() -> exec.Child {
-  program = settings.program("PROGRAM") else panic("PROGRAM isn't set")
-  options = exec.Start { output: :pipe, error: :inherit, overrides: exec.any_environment() }
-  :started(server) = exec.start(program, options) else panic("the server didn't start")
-  if Exec.stream(server, :output)?.next() is none { panic("the server didn't start") }
-  server
-}
-
-fn sign_up(name: Str) -> web.Client {
-  url = settings.url("URL") else panic("URL isn't set")
-  var api = web.Client { site: web.site(url) }
-  login = Login { name, password: "a long password" }
-  token = api.post_json<Joined>("/join", json.encode(login)).token
-  api.auth = web.bearer_from_secret(copy token, url)
-  api
-}
 
 fn put(player: web.Client, path: Url, take body: Text) {
   _ = player.request(path, web.Request { method: "PUT", body: :json(body) })
@@ -79,15 +58,6 @@ fn send_everyone_far(player: web.Client, id: Str, seat: Int) {
   }
 }
 
-// Returns the campaign's id.
-fn begin(players: [web.Client], days: Int) -> Text {
-  terms = json.object().put("title", "War").put("seed", 7).put("days", days).put("day_seconds", 10)
-  opened = players[0].post_json<Campaign>("/campaigns", terms.finish())
-  invited = json.encode(Invited { invitation: opened.invitation })
-  for guest in players[1..] { _ = guest.post_json<Campaign>("/seats", copy invited) }
-  opened.id
-}
-
 fn wait_until_over(player: web.Client, id: Str) {
   give_up = Clock.now() + 40s
   while player.get_json<Campaign>("/campaigns/{id}").status != "over" {
@@ -99,9 +69,9 @@ fn wait_until_over(player: web.Client, id: Str) {
 fn main() {
   var server = start()
   players = ["ann", "bo", "cy", "di", "ed", "flo"].map(name => sign_up(name))
-  short = begin(players, days: 1)
+  short = begin(players, days: 1, day_seconds: 10)
   targets = players.map(player => send_everyone(player, short))
-  long = begin(players, days: 2)
+  long = begin(players, days: 2, day_seconds: 10)
   for seat, player in players { send_everyone_far(player, long, seat) }
 
   _ = exec.stop(server, :kill, 0s)

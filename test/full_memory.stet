@@ -1,0 +1,137 @@
+// Other members fill the built server's memory until Ann's campaign stands still. This happens
+// twice, to try both of README.md's ways to make room. A scene can't, as it has no memory limit.
+import exec
+import io
+import json { Json }
+import tasks
+import web
+import ./client { begin, sign_up, start }
+
+data Campaign is Json { day: Int, deadline: Moment }
+data Order { from: Text, men: Int = 1, route: List<Text>, long_march: Bool = false }
+data Dispatch is Json { orders: List<Order> }
+data Refusal is Json { error: Text, message: Text }
+data Column { route: List<Text> }
+data Report is Json { columns: List<Column> }
+
+// Returns none if the orders are accepted.
+fn send(player: web.Client, id: Str, day: Int, orders: [Order]) -> Refusal? {
+  call = web.Request { method: "PUT", body: :json(json.encode(Dispatch { orders })) }
+  :response(reply) =
+    player.send("/campaigns/{id}/days/{day}/orders", call) else panic("orders got no reply")
+  if reply.ok() { return none }
+  refusal = reply.parse_json<Refusal>()
+  if reply.status == 507 and refusal.error != "memory" { panic("a 507 didn't blame the memory") }
+  refusal
+}
+
+// Ann's campaign, and the days for which her orders were accepted.
+type Evenings { ann: web.Client, id: Text, accepted: Set<Int> = Set() }
+
+fn Evenings.campaign(self) -> Campaign { @ann.get_json<Campaign>("/campaigns/{@id}") }
+
+fn Evenings.send_scout(edit self, day: Int) -> Refusal? {
+  refusal = send(@ann, @id, day, [Order { from: "Gorbury", route: ["Bargate"] }])
+  if refusal is none { @accepted.add(day) }
+  refusal
+}
+
+// Waits for as long as README.md allows, until she can send orders for a later day.
+fn Evenings.play_on_after(edit self, stalled_day: Int) {
+  give_up = Clock.now() + 2m
+  loop {
+    day = @campaign().day
+    if day > stalled_day and @send_scout(day) is none { return }
+    if Clock.now() > give_up { panic("play didn't go on once there was room") }
+    _ = tasks.sleep(100ms)
+  }
+}
+
+fn Evenings.check_reports(self) {
+  for day in 1..@campaign().day {
+    columns = @ann.get_json<Report>("/campaigns/{@id}/days/{day}/report").columns
+    scouts = columns.count(column => not column.route.is_empty())
+    if scouts != if @accepted.has(day) { 1 } else { 0 } {
+      panic("a day wasn't played with just the orders that were accepted")
+    }
+  }
+}
+
+fn long_marches(capital: Str, neighbor: Str) -> List<Order> {
+  route = List.filled_by(20, stop => Text(if stop % 2 == 0 { neighbor } else { capital }))
+  List.filled(30, Order { from: capital, route, long_march: true })
+}
+
+// Two members and all their campaigns.
+data Rivals { players: List<web.Client>, ids: List<Text> }
+
+fn begin_all(players: [web.Client]) -> Rivals {
+  Rivals { players, ids: List.filled_by(50, _ => begin(players, days: 100, day_seconds: 1)) }
+}
+
+// Returns true if any were refused for lack of memory. The last few campaigns get none. Their small
+// days use up what's left when a large one won't fit, which would take Ann's a long time.
+fn Rivals.send_long_marches(self) -> Bool {
+  var refusals = List<Refusal?>()
+  for id in @ids.first_items(45) {
+    day = @players[0].get_json<Campaign>("/campaigns/{id}").day
+    refusals.push(send(@players[0], id, day, long_marches("Gorbury", "Bargate")))
+    refusals.push(send(@players[1], id, day, long_marches("Hartcombe", "Langton")))
+  }
+
+  refusals.any(refusal => refusal?.error == "memory")
+}
+
+fn Rivals.leave_all(self) {
+  for id in @ids {
+    for player in @players {
+      _ = player.request("/campaigns/{id}/seat", web.Request { method: "DELETE" })
+    }
+  }
+}
+
+// Returns the day on which Ann's campaign stands still.
+fn fill_memory(edit evenings: Evenings, others: [Rivals]) -> Int {
+  give_up = Clock.now() + 90s
+  var is_full = false
+  loop {
+    for rivals in others {
+      if rivals.send_long_marches() { is_full = true }
+    }
+
+    campaign = evenings.campaign()
+    if is_full and Clock.now() > campaign.deadline + 3s and evenings.campaign() == campaign {
+      return campaign.day
+    }
+
+    _ = evenings.send_scout(campaign.day)
+    if Clock.now() > give_up { panic("the memory didn't fill") }
+    _ = tasks.sleep(200ms)
+  }
+}
+
+fn start_with(memory: Setting) -> exec.Child {
+  start([exec.EnvVar { name: "STET_MEMORY", value: memory }], log: :file("server.log", :append))
+}
+
+fn main() {
+  // A development build's requests take more memory. At 64M, it has too little left to run them.
+  var server = start_with("128M")
+  friends = ["ann", "bo"].map(name => sign_up(name))
+  pairs = [["cy", "di"], ["ed", "flo"], ["gil", "hal"]].map(pair => pair.map(name => sign_up(name)))
+  var evenings = Evenings { ann: friends[0], id: begin(friends, days: 100, day_seconds: 4) }
+
+  others = pairs.map(players => begin_all(players))
+  var stalled_day = fill_memory(edit evenings, others)
+  if not io.read("server.log").contains("memory is full") { panic("the log didn't say why") }
+  for rivals in others { rivals.leave_all() }
+  evenings.play_on_after(stalled_day)
+
+  stalled_day = fill_memory(edit evenings, pairs.map(players => begin_all(players)))
+  _ = exec.stop(server, :term, 10s)
+  server = start_with("256M")
+  evenings.play_on_after(stalled_day)
+
+  evenings.check_reports()
+  _ = exec.stop(server, :term, 10s)
+}
