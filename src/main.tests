@@ -1403,3 +1403,30 @@ test "a full disk is cured by freeing other space, and not by leaving campaigns"
     send_for(ann, path, 3, red_to_jarby)
   })
 }
+
+test "a wrong or missing password deletes nothing, even just after signing up" with scenarios {
+  with_server(() => {
+    Duel { ann, bo, path } = duel()
+    for body in [
+      `{"password":"not the password"}`,
+      `{"password":"ann password"}`,
+      "",
+      `{"password":null}`,
+    ] {
+      expect is_refused(bo.call("DELETE", "/me", body), 403, "bad_password")
+      expect bo.get(path).status() == 200 and ann.get(path).text_at("players.1.name") == "bo"
+    }
+  })
+}
+
+fn delete_account(member: TestClient, name: Str) -> Reply {
+  member.call("DELETE", "/me", json.object().put("password", "{name} password").finish())
+}
+
+test "a member's own password deletes their account and frees their seat" with scenarios {
+  with_server(() => {
+    Duel { ann, bo, path } = duel()
+    expect delete_account(bo, "bo").status() == 204 and bo.get("/campaigns").status() == 401
+    expect ann.get(path).json_at("players") == `[{"side":"red","name":"ann"},{"side":"blue"}]`
+  })
+}
