@@ -32,6 +32,12 @@ claim before members.sign_up_by_name(request, _) inside accounts.join {
   access.check_join_code(request) returned _
 }
 
+// An account is deleted only by a request in which its password has been found to be right.
+// package.stet rules out the library's other ways to delete one.
+claim before members.remove_account(_, member_id, _, _) inside accounts.leave {
+  any members.confirm_password(_, caller, _, _) returned _ { caller.id == member_id }
+}
+
 fn add_routes(edit router: http.Router<Text>) {
   accounts.add_routes(edit router)
   lobby.add_routes(edit router)
