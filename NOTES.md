@@ -29,6 +29,7 @@
 15. Each day's part of a march is made once, even through a crash or an outage.
 16. A dropped standing order never sends another man unless I set it again, even through a crash.
 17. A standing order for a town that I've never lost stays until I replace it or leave.
+18. My account is deleted only by a request that has my password.
 
 ## Other rules
 - The join code is checked before the name and the password, so a sign-up without it gets the same
@@ -46,8 +47,9 @@
   leaves all of its campaigns.
 - A request that repeats an `idempotency-key` within a day gets the first reply, even if that has
   the name or orders of a player who has since left.
-- A login lasts 30 days, however often it's used. Deleting an account needs its password, except in
-  the first ten minutes of a login.
+- A login lasts 30 days, however often it's used.
+- After five wrong passwords, an attempt to delete an account may wait or get 429. A password that
+  isn't text counts as missing, and a body that can't be read gets 400 or 415.
 - A campaign, even a finished one, is kept until its last player leaves, and is then deleted.
 - No column spends the night on a road.
 - "Home" is any friendly town with grain.

@@ -8,6 +8,7 @@ limits src/main.stet
   may edit ($DATA or data) including $MORE_DATA
   // A change that skipped the proofs could store a day that was never played.
   nobody may use saved_state.Tx.skip_proof
-  // Of these only sign_up_by_name makes an account, and a rule in main.stet ties it to the join code.
-  nobody may use server/members except members.sign_up_by_name, members.log_in_by_name, members.log_out, members.identify_caller, members.confirm_caller, members.remove_account, members.as_self, members.on_removed, members.Members.get
+  // Of these only sign_up_by_name makes an account, and only remove_account deletes one. Rules in
+  // main.stet tie them to the join code and to the member's password.
+  nobody may use server/members except members.sign_up_by_name, members.log_in_by_name, members.log_out, members.identify_caller, members.confirm_password, members.remove_account, members.as_self, members.on_removed, members.Members.get
   nobody may use server/password_reset, server/social_login

@@ -1,4 +1,5 @@
 // Signing up, logging in and leaving.
+import error
 import server/account
 import server/http { Anyone, NoLimit, Request, Response, SignedIn }
 import server/members
@@ -36,10 +37,10 @@ fn log_out(caller: SignedIn<Text>, request: Request) -> Response {
   members.log_out(request, caller, database)
 }
 
-// Ten minutes after logging in, a member has to send their password to do this.
 fn leave(caller: SignedIn<Text>, request: Request) -> Response {
   password = account.password_if_sent(request)
-  members.confirm_caller(request, caller, password, database, grace: 600s)
+    else fail error.forbidden("the password is wrong", code: "bad_password")
+  members.confirm_password(request, caller, password, database)
 
   // This is one change, so that no day is played and no campaign begins with someone who is gone.
   database.change(caller, (state, tx) => {

@@ -31,6 +31,10 @@ fn log_in(name: Str) -> TestClient {
     .with_login(anonymous().post("/login", "name={name}&password={name}+password", :form))
 }
 
+fn delete_account(member: TestClient, name: Str) -> Reply {
+  member.call("DELETE", "/me", json.object().put("password", "{name} password").finish())
+}
+
 test "a campaign is opened once for each idempotency key, even across a crash" with scenarios {
   with_server(() => {
     ann = sign_up("ann").with_header("idempotency-key", "k")
@@ -279,7 +283,8 @@ test "a player who resigns or deletes their account loses their orders and the w
   with_server(() => {
     Duel { ann, bo, path } = duel()
     expect ann.put("{path}/days/1/orders", red_to_jarby).status() == 200
-    expect ann.delete(if deletes_account { "/me" } else { "{path}/seat" }).status() == 204
+    left = if deletes_account { delete_account(ann, "ann") } else { ann.delete("{path}/seat") }
+    expect left.status() == 204
     wait(day)
     expect bo.get(path).json_at("standings")
       == `[{"side":"red","towns":1,"won":false},{"side":"blue","towns":1,"won":true}]`
@@ -335,7 +340,7 @@ test "whatever fails, a member has all of their seats until their account goes, 
     _ = take_seat(bo, open(ann, 3))
     _ = take_seat(ann, open(bo, 3))
     simulate(() => {
-      deleted = ann.delete("/me")
+      deleted = delete_account(ann, "ann")
       (anns, bos) = (ann.get("/campaigns"), bo.get("/campaigns"))
       if deleted.end is :status(204) { expect anns.end is not :status(200) }
       if bos.end is not :status(200) { return }
@@ -513,6 +518,9 @@ fn set_up_customer(name: Str) -> Customer {
   with_halts = red_to_jarby.replace(`"halt":[]`, `"halt":["Jarby","Bargate"]`)
   _ = owner.put("/campaigns/{id}/days/1/orders", with_halts)
   _ = owner.put("/campaigns/{id}/days/1/standing-orders", two_standing_orders)
+  quitter = sign_up("{name}3")
+  _ = take_seat(quitter, owner.post("/campaigns", settings))
+  _ = delete_account(quitter, "{name}3")
   _ = owner.post("/campaigns", settings)
   Customer { people: [owner, guest], leavers: [(spare, spare.new_request("POST", "/logout", ""))] }
 }
@@ -1417,10 +1425,6 @@ test "a wrong or missing password deletes nothing, even just after signing up" w
       expect bo.get(path).status() == 200 and ann.get(path).text_at("players.1.name") == "bo"
     }
   })
-}
-
-fn delete_account(member: TestClient, name: Str) -> Reply {
-  member.call("DELETE", "/me", json.object().put("password", "{name} password").finish())
 }
 
 test "a member's own password deletes their account and frees their seat" with scenarios {
