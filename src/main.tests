@@ -1434,3 +1434,38 @@ test "a member's own password deletes their account and frees their seat" with s
     expect ann.get(path).json_at("players") == `[{"side":"red","name":"ann"},{"side":"blue"}]`
   })
 }
+
+const already_played = "That day's deadline has passed."
+
+const not_played_yet = "That day's deadline has passed, but the server hasn't played it yet. "
+  + "If this lasts, the server may be full."
+
+fn is_too_late(reply: Reply, message: Str) -> Bool {
+  is_refused(reply, 409, "too_late") and reply.text_at("message") == message
+}
+
+test "a day that can't be saved waits, and says so, until there's room" with scenarios {
+  kind = each("orders", "standing-orders")
+  with_server(() => {
+    Duel { ann, path, .. } = duel()
+    send_for(ann, path, 1, march("Gorbury", 25, ["Bargate", "Jarby"]))
+    set_disk_fault(:full)
+    wait(3 * day)
+    expect ann.get(path).int_at("day") == 1 and anonymous().get("/healthz").status() == 200
+    expect is_too_late(ann.put("{path}/days/1/{kind}", no_orders), not_played_yet)
+
+    set_disk_fault(:ok)
+    expect becomes_true(2m, () => ann.get(path).int_at("day") == 2)
+    expect marched(ann, path, 1) == [25] and men_seen(ann, path, "Jarby") == 25
+    expect is_too_late(ann.put("{path}/days/1/{kind}", no_orders), already_played)
+
+    wait(12h)
+    expect ann.put("{path}/days/2/{kind}", no_orders).status() == 200
+  })
+}
+
+// The men in each of the player's columns that set out on that day.
+fn marched(player: TestClient, path: Str, number: Int) -> List<Int> {
+  news = json.decode<reports.Report>(player.get("{path}/days/{number}/report").body)
+  news.columns.filter(column => not column.route.is_empty()).map(column => Int(column.men))
+}

@@ -14,11 +14,16 @@ data Refusal is Json { error: Text, message: Text }
 data Column { route: List<Text> }
 data Report is Json { columns: List<Column> }
 
+const already_played = "That day's deadline has passed."
+
+const not_played_yet = "That day's deadline has passed, but the server hasn't played it yet. "
+  + "If this lasts, the server may be full."
+
 // Returns none if the orders are accepted.
-fn send(player: web.Client, id: Str, day: Int, orders: [Order]) -> Refusal? {
+fn send(player: web.Client, id: Str, day: Int, orders: [Order], kind: Str = "orders") -> Refusal? {
   call = web.Request { method: "PUT", body: :json(json.encode(Dispatch { orders })) }
   :response(reply) =
-    player.send("/campaigns/{id}/days/{day}/orders", call) else panic("orders got no reply")
+    player.send("/campaigns/{id}/days/{day}/{kind}", call) else panic("orders got no reply")
   if reply.ok() { return none }
   refusal = reply.parse_json<Refusal>()
   if reply.status == 507 and refusal.error != "memory" { panic("a 507 didn't blame the memory") }
@@ -36,14 +41,27 @@ fn Evenings.send_scout(edit self, day: Int) -> Refusal? {
   refusal
 }
 
+// Why her orders, and then her standing orders, are too late for that day.
+fn Evenings.why_too_late(self, day: Int) -> List<Text> {
+  ["orders", "standing-orders"].map(kind => {
+    refusal = send(@ann, @id, day, [], kind) else panic("late orders were accepted")
+    if refusal.error != "too_late" { panic("late orders weren't called late") }
+    refusal.message
+  })
+}
+
 // Waits for as long as README.md allows, until she can send orders for a later day.
 fn Evenings.play_on_after(edit self, stalled_day: Int) {
   give_up = Clock.now() + 2m
   loop {
     day = @campaign().day
-    if day > stalled_day and @send_scout(day) is none { return }
+    if day > stalled_day and @send_scout(day) is none { break }
     if Clock.now() > give_up { panic("play didn't go on once there was room") }
     _ = tasks.sleep(100ms)
+  }
+
+  if @why_too_late(stalled_day) != [already_played, already_played] {
+    panic("a day that was played was said to be waiting")
   }
 }
 
@@ -100,7 +118,10 @@ fn fill_memory(edit evenings: Evenings, others: [Rivals]) -> Int {
     }
 
     campaign = evenings.campaign()
-    if is_full and Clock.now() > campaign.deadline + 3s and evenings.campaign() == campaign {
+    if is_full and Clock.now() > campaign.deadline + 3s {
+      told = evenings.why_too_late(campaign.day)
+      if evenings.campaign() != campaign { continue }  // The day was played after all.
+      if told != [not_played_yet, not_played_yet] { panic("Ann wasn't told that her day waits") }
       return campaign.day
     }
 
