@@ -3,6 +3,7 @@ import json
 import random
 import shlex
 import tasks
+import time
 import server/access_test { Customer }
 import server/request_search
 import server/scenarios {
@@ -1468,4 +1469,63 @@ test "a day that can't be saved waits, and says so, until there's room" with sce
 fn marched(player: TestClient, path: Str, number: Int) -> List<Int> {
   news = json.decode<reports.Report>(player.get("{path}/days/{number}/report").body)
   news.columns.filter(column => not column.route.is_empty()).map(column => Int(column.men))
+}
+
+type Mishap = disk_fills | disk_is_freed | crash | hours_pass(u8)
+
+// After each mishap Ann tries the open day and those around it. Whether a day has been played is
+// judged by whether she has its report.
+test "as the disk fills and empties, refusals are true, and no accepted order is lost" (
+  mishaps: List<Mishap>,
+) with scenarios {
+  set_time_limit(2m)
+  with_server(() => {
+    Duel { ann, path, .. } = duel(days: 100)
+    var is_full = false, accepted = Map<Int, List<Int>>()
+    for i, mishap in mishaps.first_items(8) + [:hours_pass(24), :disk_is_freed] {
+      match mishap {
+        :disk_fills => {
+          fill_disk()
+          is_full = true
+        }
+        :disk_is_freed => {
+          free_disk()
+          is_full = false
+        }
+        :crash => {
+          kill()
+          start([])
+        }
+        :hours_pass(hours) => wait(Int(hours % 48) * 1h)
+      }
+
+      wait(2m)
+      campaign = ann.get(path)
+      open_day = campaign.int_at("day")
+      deadline = time.parse(campaign.text_at("deadline")) else panic("a deadline is a time")
+      is_overdue = Clock.now() >= deadline
+      expect is_full or not is_overdue
+      men = i % 2 + 1
+      for number in open_day - 1..=open_day + 1 {
+        is_played = ann.get("{path}/days/{number}/report").status() == 200
+        expect is_played == (number < open_day)
+        sent = ann.put("{path}/days/{number}/orders", march("Gorbury", men, ["Bargate"]))
+        if sent.status() == 200 { accepted[number] = [men] }
+        for reply in [sent, ann.put("{path}/days/{number}/standing-orders", no_orders)] {
+          if is_played {
+            expect is_too_late(reply, already_played)
+          } else if number > open_day {
+            expect is_refused(reply, 409, "too_early")
+          } else if is_overdue {
+            expect is_too_late(reply, not_played_yet)
+          } else {
+            expect reply.status() == 200 or (is_full and is_refused(reply, 507, "full"))
+          }
+        }
+      }
+    }
+
+    wait(2 * day)
+    for number, men in accepted { expect marched(ann, path, number) == men }
+  })
 }
