@@ -30,6 +30,7 @@
 16. A dropped standing order never sends another man unless I set it again, even through a crash.
 17. A standing order for a town that I've never lost stays until I replace it or leave.
 18. My account is deleted only by a request that has my password.
+19. A full server loses no accepted order, and each day is still played once, in turn.
 
 ## Other rules
 - The join code is checked before the name and the password, so a sign-up without it gets the same
@@ -40,6 +41,7 @@
   that would come sooner is skipped.
 - After an outage, the day that was open is played by the plans as they stood. Any later deadlines
   that were missed are skipped. They move no march, and don't count toward the campaign's length.
+- While the open day waits to be played, orders for the day after it are still `too_early`.
 - An invitation stops working when the campaign begins, and seats go by color in the order of joining.
 - If the host leaves before the campaign begins, it's called off. A guest who leaves frees a seat.
 - A player who leaves later can't return or win. Their name, orders, marches, standing orders, lapsed

@@ -158,6 +158,10 @@ fn why_closed(phase: Phase, day: Int) -> error.Error {
     :gathering => not_begun()
     :marching(turn) if day > turn.day =>
       error.conflict("It's only day {turn.day}.", code: "too_early")
+    :marching(turn) if day == turn.day => error.conflict(
+      "That day's deadline has passed, but the server hasn't played it yet. If this lasts, the server may be full.",
+      code: "too_late",
+    )
     :marching(_) => error.conflict("That day's deadline has passed.", code: "too_late")
     :over(_) => already_over()
   }
