@@ -49,7 +49,7 @@
   leaves all of its campaigns.
 - A request that repeats an `idempotency-key` within a day gets the first reply, even if that has
   the name or orders of a player who has since left.
-- A login lasts 30 days, however often it's used.
+- A crash may forget which logins were used in the minute before it, so a 21st may end one of those.
 - After five wrong passwords, an attempt to delete an account may wait or get 429. A password that
   isn't text counts as missing, and a body that can't be read gets 400 or 415.
 - A campaign, even a finished one, is kept until its last player leaves, and is then deleted.
