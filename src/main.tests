@@ -1576,3 +1576,49 @@ test "however logins are made and used, the 20 most recently used are the ones t
     expect live.all(login => is_logged_in(login)) and is_logged_in(bo)
   })
 }
+
+// What Ann is told when this is too far as an order for day 1, and then as a standing order.
+fn why_too_far(ann: TestClient, path: Str, order: play.WrittenOrder) -> List<Text> {
+  standing = play.WrittenStandingOrder {
+    from: order.from,
+    route: order.route,
+    wait_hours: order.wait_hours,
+    long_march: order.long_march,
+  }
+
+  [
+    ann.put("{path}/days/1/orders", just(order)),
+    ann.put("{path}/days/1/standing-orders", json.encode(play.StandingDispatch {
+      orders: [standing],
+    })),
+  ].map(reply => {
+    expect is_refused(reply, 400, "too_far")
+    reply.text_at("message")
+  })
+}
+
+test "a long march that waits too long is told that its first road is the trouble" with scenarios {
+  with_server(() => {
+    Duel { ann, path, .. } = duel()
+    late = play.WrittenOrder { ..to_ludworth, men: 10, route: ["Bargate", "Jarby"], wait_hours: 5 }
+    for message in why_too_far(ann, path, late) {
+      expect message.contains("first road") and message.contains("can't be finished by dusk")
+      expect not message.contains("long_march")
+    }
+
+    send_for(ann, path, 1, just(play.WrittenOrder { ..late, wait_hours: 4 }))
+    expect planned(ann, path) == ["order: 10 Gorbury > Bargate after 4h, then Jarby"]
+  })
+}
+
+// After waiting 5 hours, it can't even finish its first road.
+test "any other order that can't end by dusk is told about long_march" with scenarios {
+  wait_hours = each(0, 5)
+  with_server(() => {
+    Duel { ann, path, .. } = duel()
+    order = play.WrittenOrder { ..to_ludworth, men: 10, wait_hours, long_march: false }
+    for message in why_too_far(ann, path, order) {
+      expect message.contains("can't be marched by dusk") and message.contains("long_march")
+    }
+  })
+}
