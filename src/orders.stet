@@ -100,6 +100,21 @@ spec fn can_be_marched(atlas: Atlas, order: Order) -> Bool {
     }
 }
 
+// The order breaks the rule that `flaw` names, and that rule applies to its kind of order.
+spec fn has_flaw(atlas: Atlas, order: Order, flaw: Flaw) -> Bool {
+  match flaw {
+    :no_march => order.men == 0 or order.route.is_empty()
+    :no_road(leg) => leg < order.route.size and not has_road_to(atlas, order, leg)
+    :too_far => not order.long_march and any stop in 0..order.route.size {
+      can_reach(atlas, order, stop)
+        and has_road_to(atlas, order, stop)
+        and not can_reach(atlas, order, stop + 1)
+    }
+    :too_many_stops => order.long_march and order.route.size > 20
+    :too_few_men => false  // That takes the other orders too.
+  }
+}
+
 pub spec fn men_sent(orders: [Order], town: Int) -> Int {
   orders.sum(order => if order.from == town { order.men } else { 0 })
 }
@@ -114,6 +129,15 @@ pub fn refusal(atlas: Atlas, men_by_town: [Men], orders: [Order]) -> Refusal? {
   claim (result is none)
     == ((every order in orders { can_be_marched(atlas, order) })
       and every town, men in men_by_town { men_sent(orders, town) <= men })
+
+  claim if result is some(refused) {
+    orders.get(refused.order_index) is some(order)
+      and if refused.flaw is :too_few_men {
+        men_sent(orders[..refused.order_index], order.from) + order.men > men_by_town[order.from]
+      } else {
+        has_flaw(atlas, order, refused.flaw)
+      }
+  }
 
   var unordered: List<Men> = copy men_by_town
   for order_index, order in orders {
@@ -132,6 +156,10 @@ pub fn refusal(atlas: Atlas, men_by_town: [Men], orders: [Order]) -> Refusal? {
 // A standing order waits for its men, so only its route can be wrong.
 pub fn standing_refusal(atlas: Atlas, standing: [StandingOrder]) -> Refusal? {
   claim (result is none) == every each in standing { can_be_marched(atlas, each.order_for(1)) }
+  claim if result is some(refused) {
+    standing.get(refused.order_index) is some(each)
+      and has_flaw(atlas, each.order_for(1), refused.flaw)
+  }
 
   for order_index, each in standing {
     if each.order_for(1).flaw(atlas) is some(flaw) { return Refusal { order_index, flaw } }
@@ -143,6 +171,7 @@ pub fn standing_refusal(atlas: Atlas, standing: [StandingOrder]) -> Refusal? {
 fn Order.flaw(self, atlas: Atlas) -> Flaw? {
   claim (result is none) == can_be_marched(atlas, self)
   claim if result is none { @long_march or ends_by_dusk(atlas, self) }
+  claim if result is some(found) { has_flaw(atlas, self, found) }
 
   if @men == 0 or @route.is_empty() { return :no_march }
   if @long_march and @route.size > max_stops { return :too_many_stops }
@@ -152,6 +181,11 @@ fn Order.flaw(self, atlas: Atlas) -> Flaw? {
     invariant if leg == 0 { arrival == 2 * @wait_hours } else { can_reach(atlas, self, 1) }
     invariant every stop in 0..leg { has_road_to(atlas, self, stop) }
     invariant @long_march or arrival <= ticks_per_day
+    invariant @long_march or every stops in 0..=@route.size {
+      can_reach(atlas, self, stops)
+        == (stops <= leg or is_within(atlas, at, @route[leg..stops], ticks_per_day - arrival))
+    }
+
     invariant @long_march
       or spot_after(atlas, at, @route[leg..], ticks_per_day - arrival)
         == spot_of(atlas, self, ticks_per_day)
