@@ -59,7 +59,13 @@ pub fn Spot.map_order(self) -> (TownId, TownId, Int) {
   }
 }
 
-pub type Flaw = no_march | no_road(leg: Size) | too_far | too_many_stops | too_few_men
+pub type Flaw =
+  | no_march
+  | no_road(leg: Size)
+  | too_far
+  | first_road_too_far
+  | too_many_stops
+  | too_few_men
 
 pub data Refusal { order_index: Int, flaw: Flaw }
 
@@ -110,6 +116,8 @@ spec fn has_flaw(atlas: Atlas, order: Order, flaw: Flaw) -> Bool {
         and has_road_to(atlas, order, stop)
         and not can_reach(atlas, order, stop + 1)
     }
+    :first_road_too_far =>
+      order.long_march and has_road_to(atlas, order, 0) and not can_reach(atlas, order, 1)
     :too_many_stops => order.long_march and order.route.size > 20
     :too_few_men => false  // That takes the other orders too.
   }
@@ -193,7 +201,11 @@ fn Order.flaw(self, atlas: Atlas) -> Flaw? {
       or is_within(atlas, at, @route[leg..], ticks_per_day - arrival) == can_be_marched(atlas, self)
 
     arrival += atlas.miles(at, next) else return :no_road(leg)
-    if arrival > ticks_per_day and (leg == 0 or not @long_march) { return :too_far }
+    if arrival > ticks_per_day {
+      if not @long_march { return :too_far }
+      if leg == 0 { return :first_road_too_far }
+    }
+
     at = next
   }
 

@@ -18,7 +18,7 @@ test "an order has to follow roads, and end by dusk" {
 
 test "a long march has to follow roads all the way, and finish its first by dusk" {
   expect flaw_in([send_far(10, 0, [1, 2, 3, 4], wait_hours: 4)]) is none
-  expect flaw_in([send_far(10, 0, [1, 2, 3, 4], wait_hours: 5)]) == :too_far
+  expect flaw_in([send_far(10, 0, [1, 2, 3, 4], wait_hours: 5)]) == :first_road_too_far
   expect flaw_in([send_far(10, 0, [1, 2, 3, 4, 2])]) == :no_road(4)
   expect flaw_in([send_far(10, 0, [])]) == :no_march
   expect flaw_in([send_far(10, 0, List.filled_by(20, stop => 1 - stop % 2))]) is none

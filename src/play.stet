@@ -207,7 +207,11 @@ fn explain(refusal: Refusal) -> error.Error {
       code: "no_road",
     )
     :too_far => error.bad_request(
-      "Order {number} can't be marched by dusk. A day is {ticks_per_day} miles, less 2 for each hour of waiting.",
+      "Order {number} can't be marched by dusk. A day is {ticks_per_day} miles, less 2 for each hour of waiting. A route of several days needs long_march.",
+      code: "too_far",
+    )
+    :first_road_too_far => error.bad_request(
+      "The first road of order {number} can't be finished by dusk. A day is {ticks_per_day} miles, less 2 for each hour of waiting.",
       code: "too_far",
     )
     :too_many_stops =>
