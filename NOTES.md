@@ -1,11 +1,7 @@
 # Notes
 
 ## Open questions
-- **Should a plan give away a loss that no column saw?** The ticket drops a standing order at the
-  deadline when its town is lost. But an empty town can fall out of sight, and `lapsed` would then
-  break rules 4 and 14: a standing order in each town would be a free lookout. So those rules are
-  kept, and such an order is dropped on the day that a report first shows the loss. It sends nobody
-  meanwhile, since retaking the town shows the loss. To drop it at once, rules 4 and 14 have to change.
+None.
 
 ## What must always hold
 1. It makes no difference who sends their orders first.
@@ -94,6 +90,7 @@
 - A plan lists no column without men. If a day is played late, its plan is shown until then.
 - Where supply lines have equally many roads, the granary that's earlier in the ranking goes first.
   Of two from one granary, it's the one with the shorter road where they fork, and then the ranking.
+- Members' names that only look alike are different names.
 - A town's name may be written in any case.
 - A member can be in 50 campaigns, counting finished ones, and send 100 orders for a day. Marches
   and standing orders don't count toward those, so a plan can have more columns.
