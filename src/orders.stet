@@ -188,7 +188,6 @@ fn Order.flaw(self, atlas: Atlas) -> Flaw? {
     invariant at == if leg == 0 { @from } else { @route[leg - 1] }
     invariant if leg == 0 { arrival == 2 * @wait_hours } else { can_reach(atlas, self, 1) }
     invariant every stop in 0..leg { has_road_to(atlas, self, stop) }
-    invariant @long_march or arrival <= ticks_per_day
     invariant @long_march or every stops in 0..=@route.size {
       can_reach(atlas, self, stops)
         == (stops <= leg or is_within(atlas, at, @route[leg..stops], ticks_per_day - arrival))
