@@ -48,6 +48,8 @@ None.
 - A crash may forget which logins were used in the minute before it, so a 21st may end one of those.
 - After five wrong passwords, an attempt to delete an account may wait or get 429. A password that
   isn't text counts as missing, and a body that can't be read gets 400 or 415.
+- With the memory full, there may be no room to check a password. Deleting an account then gets 503, and
+  changes nothing.
 - A campaign, even a finished one, is kept until its last player leaves, and is then deleted.
 - No column spends the night on a road.
 - "Home" is any friendly town with grain.
