@@ -20,21 +20,13 @@ import ./orders as marching { Order, StandingOrder }
 import ./report as reports
 import ./side { Side }
 import ./survey
+import ./scenes/steps {
+  Duel, begin_week, blue_to_jarby, delete_account, duel, duel_after, halt_jarby, is_refused, just,
+  log_in, march, men_seen, no_orders, open, planned, recruits_to_langton, red_to_jarby, send_for,
+  set_for, sign_up, take_seat, to_ludworth, two_standing_orders,
+}
 
 fn with_server(scenario: fn()) { scenarios.run(main, scenario) }
-
-fn sign_up(name: Str) -> TestClient {
-  as_user(name).with_login(anonymous().post("/join", "name={name}&password={name}+password", :form))
-}
-
-fn log_in(name: Str) -> TestClient {
-  as_user(name)
-    .with_login(anonymous().post("/login", "name={name}&password={name}+password", :form))
-}
-
-fn delete_account(member: TestClient, name: Str) -> Reply {
-  member.call("DELETE", "/me", json.object().put("password", "{name} password").finish())
-}
 
 test "a campaign is opened once for each idempotency key, even across a crash" with scenarios {
   with_server(() => {
@@ -86,23 +78,6 @@ test "a campaign and its map are shown only to its players" with scenarios {
   })
 }
 
-fn open(host: TestClient, players: Int, days: Int = 20) -> Reply {
-  host.post(
-    "/campaigns",
-    json.object()
-      .put("title", "War")
-      .put("seed", 7)
-      .put("players", players)
-      .put("days", days)
-      .put("deadlines_at", "2027-03-01T22:00:00Z")
-      .finish(),
-  )
-}
-
-fn take_seat(guest: TestClient, opened: Reply) -> Reply {
-  guest.post("/seats", json.object().put("invitation", opened.text_at("invitation")).finish())
-}
-
 test "a campaign begins when its last seat is taken" with scenarios {
   with_server(() => {
     (ann, bo, cy, di) = (sign_up("ann"), sign_up("bo"), sign_up("cy"), sign_up("di"))
@@ -144,14 +119,6 @@ test "before it begins, a guest can give up a seat, and the host can call it off
   })
 }
 
-// Ann plays red and Bo plays blue. Scenes start at 09:00, so the first deadline is 13 hours away.
-data Duel { ann: TestClient, bo: TestClient, path: Text }
-
-fn duel(days: Int = 20) -> Duel {
-  (ann, bo) = (sign_up("ann"), sign_up("bo"))
-  Duel { ann, bo, path: "/campaigns/{take_seat(bo, open(ann, 2, days)).text_at("id")}" }
-}
-
 test "each deadline brings a report" with scenarios {
   with_server(() => {
     Duel { ann, bo, path } = duel()
@@ -180,16 +147,6 @@ test "an outage costs the players one day, however long it is" with scenarios {
     expect campaign.text_at("deadline").starts_with("2027-03-06T22:00:00")
   })
 }
-
-fn march(from: Str, men: Int, route: List<Text>, wait_hours: Int = 0) -> Text {
-  order = json.object().put("from", from).put("men", men).put("route", route)
-  "\{\"orders\":[{order.put("wait_hours", wait_hours).put("long_march", false).finish()}],\"halt\":[]}"
-}
-
-// On the map of seed 7, red starts in Gorbury and blue in Hartcombe. One way between them is
-// Gorbury, 4 miles, Bargate, 4 miles, Jarby, 6 miles, Langton, 6 miles, Hartcombe.
-const red_to_jarby = march("Gorbury", 30, ["Bargate", "Jarby"])
-const blue_to_jarby = march("Hartcombe", 20, ["Langton", "Jarby"])
 
 test "columns meet on a road, and it doesn't matter who sent orders first" with scenarios {
   with_server(() => {
@@ -447,6 +404,7 @@ test "nobody else can tell what Ann ordered, or see a march that's out of sight"
 // four days of orders for each of such a pair, as (men, from, to), with towns counted from the
 // attacker's capital.
 const attacks: List<(Int, Int, Int)> = [(35, 0, 2), (35, 2, 4), (25, 4, 6), (2, 0, 2)]
+
 const defenses: List<(Int, Int, Int)> = [(9, 5, 6), (9, 6, 4), (2, 5, 6), (2, 5, 6)]
 
 fn send_ford_orders(player: TestClient, path: Str, seat: Int, number: Int) -> Reply {
@@ -775,20 +733,6 @@ test "a player has to log in again after 30 days, however often they play" with 
   })
 }
 
-// Each column of the player's plan, as in "order: 30 Gorbury > Bargate Jarby, then Langton".
-fn planned(player: TestClient, path: Str) -> List<Text> {
-  json.decode<play.PlanView>(player.get("{path}/plan").body).columns.map(column => {
-    var line = "{column.source.name}: {column.men} {column.from} > {column.route.join(" ")}"
-    if column.wait_hours > 0 { line.add(" after {column.wait_hours}h") }
-    if not column.onward.is_empty() { line.add(", then {column.onward.join(" ")}") }
-    line
-  })
-}
-
-fn is_refused(reply: Reply, status: Int, code: Str) -> Bool {
-  reply.status() == status and reply.text_at("error") == code
-}
-
 test "a plan has the player's own columns for the open day, while play lasts" with scenarios {
   with_server(() => {
     Duel { ann, bo, path } = duel(days: 2)
@@ -801,29 +745,6 @@ test "a plan has the player's own columns for the open day, while play lasts" wi
     wait(day)
     expect is_refused(ann.get("{path}/plan"), 409, "too_late")
   })
-}
-
-// Its roads have 4, 4, 6 and 8 miles.
-const to_ludworth = play.WrittenOrder {
-  from: "Gorbury",
-  men: 30,
-  route: ["Bargate", "Jarby", "Langton", "Ludworth"],
-  long_march: true,
-}
-
-fn just(order: play.WrittenOrder) -> Text { json.encode(play.Dispatch { orders: [order] }) }
-
-// A duel in which red has sent this order on day 1.
-fn duel_after(order: play.WrittenOrder) -> Duel {
-  begun = duel()
-  expect begun.ann.put("{begun.path}/days/1/orders", just(order)).body == just(order)
-  begun
-}
-
-// The men in a town, by the player's latest report.
-fn men_seen(player: TestClient, path: Str, town: Str) -> Int? {
-  news = json.decode<reports.Report>(player.get("{path}/report").body)
-  (try news.towns.first_where(seen => seen.town == town)).men
 }
 
 test "a long march makes each day's part once, even through an outage" with scenarios {
@@ -908,8 +829,6 @@ test "the march of a player who leaves stands guard where it camped" with scenar
   })
 }
 
-const halt_jarby = `{"orders":[],"halt":["jarby"]}`
-
 test "a halt ends a march for good" with scenarios {
   with_server(() => {
     Duel { ann, path, .. } = duel_after(to_ludworth)
@@ -936,11 +855,6 @@ test "a halt can be taken back, and a march that gives up men never grows back" 
     expect planned(ann, path) == ["march: 18 Langton > Ludworth"]
   })
 }
-
-const no_orders = `{"orders":[]}`
-
-const recruits_to_langton = `{"orders":[{"from":"Gorbury","keep":30,`
-  + `"route":["Bargate","Jarby","Langton"],"long_march":true}]}`
 
 test "a standing order sends men each day, and its marches outlast it" with scenarios {
   with_server(() => {
@@ -1055,12 +969,6 @@ fn plan_as_orders(atlas: Atlas, player: TestClient, path: Str) -> List<Order> {
   })
 }
 
-fn begin_week(players: [TestClient]) -> Text {
-  opened = open(players[0], players.size, days: 7)
-  for guest in players[1..] { _ = take_seat(guest, opened) }
-  "/campaigns/{opened.text_at("id")}"
-}
-
 test "six players' plans go exactly as they would as ordinary orders in a twin campaign" (seed: Int)
     with scenarios {
   set_time_limit(2m)
@@ -1133,9 +1041,6 @@ test "whatever fails at a deadline, each march moves on by one day" with scenari
   })
 }
 
-const two_standing_orders =
-  `{"orders":[{"from":"Gorbury","route":["Thornmere"]},{"from":"Jarby","route":["Bargate"]}]}`
-
 // Bo names the towns where Ann's men are, to see whether his answers or his plan give them away.
 test "nobody else can tell that Ann has a march or standing orders" with scenarios {
   set_time_limit(5m)
@@ -1155,17 +1060,10 @@ test "nobody else can tell that Ann has a march or standing orders" with scenari
 }
 
 const jarby_stands = play.WrittenStandingOrder { from: "Jarby", keep: 4, route: ["Bargate"] }
+
 const gorbury_stands = play.WrittenStandingOrder { from: "Gorbury", keep: 40, route: ["Thornmere"] }
+
 const the_attack = march("Langton", 10, ["Jarby"])
-
-fn send_for(player: TestClient, path: Str, number: Int, orders: Str) {
-  expect player.put("{path}/days/{number}/orders", orders).status() == 200
-}
-
-fn set_for(player: TestClient, path: Str, number: Int, orders: [play.WrittenStandingOrder]) {
-  body = json.encode(play.StandingDispatch { orders })
-  expect player.put("{path}/days/{number}/standing-orders", body).status() == 200
-}
 
 // The towns that have standing orders in the player's plan, and those that have lapsed.
 fn standing_and_lapsed(player: TestClient, path: Str) -> (List<Text>, List<Text>) {

@@ -1,0 +1,116 @@
+// The steps and the orders that several files of scenes share.
+import json
+import server/scenarios { Reply, TestClient, anonymous, as_user }
+import ../play
+import ../report as reports
+
+pub fn sign_up(name: Str) -> TestClient {
+  as_user(name).with_login(anonymous().post("/join", "name={name}&password={name}+password", :form))
+}
+
+pub fn log_in(name: Str) -> TestClient {
+  as_user(name)
+    .with_login(anonymous().post("/login", "name={name}&password={name}+password", :form))
+}
+
+pub fn delete_account(member: TestClient, name: Str) -> Reply {
+  member.call("DELETE", "/me", json.object().put("password", "{name} password").finish())
+}
+
+pub fn open(host: TestClient, players: Int, days: Int = 20) -> Reply {
+  host.post(
+    "/campaigns",
+    json.object()
+      .put("title", "War")
+      .put("seed", 7)
+      .put("players", players)
+      .put("days", days)
+      .put("deadlines_at", "2027-03-01T22:00:00Z")
+      .finish(),
+  )
+}
+
+pub fn take_seat(guest: TestClient, opened: Reply) -> Reply {
+  guest.post("/seats", json.object().put("invitation", opened.text_at("invitation")).finish())
+}
+
+// Ann plays red and Bo plays blue. Scenes start at 09:00, so the first deadline is 13 hours away.
+pub data Duel { ann: TestClient, bo: TestClient, path: Text }
+
+pub fn duel(days: Int = 20) -> Duel {
+  (ann, bo) = (sign_up("ann"), sign_up("bo"))
+  Duel { ann, bo, path: "/campaigns/{take_seat(bo, open(ann, 2, days)).text_at("id")}" }
+}
+
+pub fn begin_week(players: [TestClient]) -> Text {
+  opened = open(players[0], players.size, days: 7)
+  for guest in players[1..] { _ = take_seat(guest, opened) }
+  "/campaigns/{opened.text_at("id")}"
+}
+
+pub fn march(from: Str, men: Int, route: List<Text>, wait_hours: Int = 0) -> Text {
+  order = json.object().put("from", from).put("men", men).put("route", route)
+  "\{\"orders\":[{order.put("wait_hours", wait_hours).put("long_march", false).finish()}],\"halt\":[]}"
+}
+
+pub fn just(order: play.WrittenOrder) -> Text { json.encode(play.Dispatch { orders: [order] }) }
+
+// On the map of seed 7, red starts in Gorbury and blue in Hartcombe. One way between them is
+// Gorbury, 4 miles, Bargate, 4 miles, Jarby, 6 miles, Langton, 6 miles, Hartcombe.
+pub const red_to_jarby = march("Gorbury", 30, ["Bargate", "Jarby"])
+
+pub const blue_to_jarby = march("Hartcombe", 20, ["Langton", "Jarby"])
+
+// Its roads have 4, 4, 6 and 8 miles.
+pub const to_ludworth = play.WrittenOrder {
+  from: "Gorbury",
+  men: 30,
+  route: ["Bargate", "Jarby", "Langton", "Ludworth"],
+  long_march: true,
+}
+
+pub const halt_jarby = `{"orders":[],"halt":["jarby"]}`
+
+pub const no_orders = `{"orders":[]}`
+
+pub const recruits_to_langton = `{"orders":[{"from":"Gorbury","keep":30,`
+  + `"route":["Bargate","Jarby","Langton"],"long_march":true}]}`
+
+pub const two_standing_orders =
+  `{"orders":[{"from":"Gorbury","route":["Thornmere"]},{"from":"Jarby","route":["Bargate"]}]}`
+
+pub fn send_for(player: TestClient, path: Str, number: Int, orders: Str) {
+  expect player.put("{path}/days/{number}/orders", orders).status() == 200
+}
+
+pub fn set_for(player: TestClient, path: Str, number: Int, orders: [play.WrittenStandingOrder]) {
+  body = json.encode(play.StandingDispatch { orders })
+  expect player.put("{path}/days/{number}/standing-orders", body).status() == 200
+}
+
+// A duel in which red has sent this order on day 1.
+pub fn duel_after(order: play.WrittenOrder) -> Duel {
+  begun = duel()
+  expect begun.ann.put("{begun.path}/days/1/orders", just(order)).body == just(order)
+  begun
+}
+
+pub fn is_refused(reply: Reply, status: Int, code: Str) -> Bool {
+  reply.status() == status and reply.text_at("error") == code
+}
+
+// Each column of the player's plan, as in "order: 30 Gorbury > Bargate Jarby, then Langton".
+pub fn planned(player: TestClient, path: Str) -> List<Text> {
+  json.decode<play.PlanView>(player.get("{path}/plan").body).columns.map(column => {
+    var line = "{column.source.name}: {column.men} {column.from} > {column.route.join(" ")}"
+    if column.wait_hours > 0 { line.add(" after {column.wait_hours}h") }
+    if not column.onward.is_empty() { line.add(", then {column.onward.join(" ")}") }
+    line
+  })
+}
+
+// The men in a town, by the player's latest report.
+pub fn men_seen(player: TestClient, path: Str, town: Str) -> Int? {
+  news = json.decode<reports.Report>(player.get("{path}/report").body)
+  (try news.towns.first_where(seen => seen.town == town)).men
+}
