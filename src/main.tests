@@ -1,15 +1,13 @@
 // These tests run the real server on a simulated network, disk and clock.
 import json
 import random
-import shlex
 import tasks
 import time
 import server/access_test { Customer }
 import server/request_search
 import server/scenarios {
-  HostProcess, Reply, TestClient, anonymous, as_user, becomes_true, checkpoint,
-  count_writes_containing, day, kill, main_host, move_clock, set_disk_fault, start, start_command,
-  wait,
+  Reply, TestClient, anonymous, becomes_true, checkpoint, day, kill, main_host, set_disk_fault,
+  start, wait,
 }
 import server/two_worlds
 import ./atlas { Atlas, TownId }
@@ -26,7 +24,10 @@ import ./scenes/steps {
   set_for, sign_up, take_seat, to_ludworth, two_standing_orders,
 }
 
-fn with_server(scenario: fn()) { scenarios.run(main, scenario) }
+pub fn with_server(scenario: fn()) { scenarios.run(main, scenario) }
+
+// For a scene that starts the server itself.
+pub fn with_server_stopped(scenario: fn()) { scenarios.run(main, autostart: false, scenario) }
 
 test "a campaign is opened once for each idempotency key, even across a crash" with scenarios {
   with_server(() => {
@@ -236,20 +237,6 @@ test "after the last day, everyone sees who won" with scenarios {
   })
 }
 
-test "a player who resigns or deletes their account loses their orders and the war" with scenarios {
-  deletes_account = each(false, true)
-  with_server(() => {
-    Duel { ann, bo, path } = duel()
-    expect ann.put("{path}/days/1/orders", red_to_jarby).status() == 200
-    left = if deletes_account { delete_account(ann, "ann") } else { ann.delete("{path}/seat") }
-    expect left.status() == 204
-    wait(day)
-    expect bo.get(path).json_at("standings")
-      == `[{"side":"red","towns":1,"won":false},{"side":"blue","towns":1,"won":true}]`
-    expect not bo.get(path).contains("ann")
-  })
-}
-
 // The generic access test can't tell whose a map or a report is, since neither has a player's name.
 test "a stranger, or a player who has left, can't reach any part of a campaign" with scenarios {
   has_left = each(false, true)
@@ -270,42 +257,6 @@ test "a stranger, or a player who has left, can't reach any part of a campaign" 
     expect outsider.put("{path}/days/1/orders", blue_to_jarby).status() == 404
     expect outsider.put("{path}/days/1/standing-orders", no_orders).status() == 404
     expect outsider.delete("{path}/seat").status() == 404
-  })
-}
-
-test "a player who deletes their account can't win, even if the disk fills just after"
-    with scenarios {
-  with_server(() => {
-    Duel { ann, bo, path } = duel(days: 1)
-    expect ann.put("{path}/days/1/orders", red_to_jarby).status() == 200
-    wait(12h + 59m + 58s)
-    simulate(replay: "disk_full(write, 2)", () => {
-      expect ann.call("DELETE", "/me", `{"password":"ann password"}`).status() == 204
-      wait(3m)
-    })
-
-    expect becomes_true(15m, () => bo.get(path).text_at("status") == "over")
-    expect bo.get(path).json_at("standings")
-      == `[{"side":"red","towns":1,"won":false},{"side":"blue","towns":1,"won":true}]`
-  })
-}
-
-// Ann plays in one campaign, hosts a second that's still gathering, and is a guest in a third.
-test "whatever fails, a member has all of their seats until their account goes, and then none"
-    with scenarios {
-  with_server(() => {
-    Duel { ann, bo, .. } = duel()
-    _ = take_seat(bo, open(ann, 3))
-    _ = take_seat(ann, open(bo, 3))
-    simulate(() => {
-      deleted = delete_account(ann, "ann")
-      (anns, bos) = (ann.get("/campaigns"), bo.get("/campaigns"))
-      if deleted.end is :status(204) { expect anns.end is not :status(200) }
-      if bos.end is not :status(200) { return }
-      seen = (bos.int_at("campaigns.size"), bos.body.count(`"name":"ann"`))
-      if anns.end is :status(200) { expect seen == (3, 3) }
-      if anns.end is :status(401) { expect seen == (2, 0) }
-    })
   })
 }
 
@@ -496,201 +447,6 @@ test "no sequence of requests breaks a rule" (seed: request_search.Seed) with sc
   request_search.run(with_server, seed, set_up_customer)
 }
 
-test "an old session needs the password to delete the account" with scenarios {
-  with_server(() => {
-    ann = sign_up("ann")
-    wait(day)
-    expect ann.delete("/me").status() == 403
-    expect ann.call("DELETE", "/me", `{"password":"bo password"}`).status() == 403
-    expect ann.call("DELETE", "/me", `{"password":"ann password"}`).status() == 204
-  })
-}
-
-const barley = "barley-and-rye"
-
-fn with_join_code(code: Str, scenario: fn()) {
-  scenarios.run(main, autostart: false, () => {
-    server = serve_with(code)
-    scenario()
-    _ = stop(server)
-  })
-}
-
-fn login_of(name: Str) -> Text {
-  json.object().put("name", name).put("password", "{name} password").finish()
-}
-
-fn join_with(name: Str, code: Str) -> Reply {
-  login = json.object().put("name", name).put("password", "{name} password")
-  anonymous().post("/join", login.put("join_code", code).finish())
-}
-
-fn has_account(name: Str) -> Bool { anonymous().post("/login", login_of(name)).status() == 200 }
-
-fn is_turned_away(reply: Reply) -> Bool {
-  reply.status() == 403 and reply.text_at("error") == "wrong_join_code"
-}
-
-// The members that `duel` gives, on a server that has a join code.
-fn duel_with(code: Str) -> Duel {
-  ann = as_user("ann").with_login(join_with("ann", code))
-  bo = as_user("bo").with_login(join_with("bo", code))
-  Duel { ann, bo, path: "/campaigns/{take_seat(bo, open(ann, 2)).text_at("id")}" }
-}
-
-test "friends sign up with the join code, and a stranger can't" with scenarios {
-  with_join_code(barley, () => {
-    Duel { ann, path, .. } = duel_with(barley)
-    expect ann.get(path).text_at("status") == "marching"
-
-    refused = anonymous().post("/join", login_of("cy"))
-    expect is_turned_away(refused)
-    invitation = open(ann, 2).text_at("invitation")
-    for code in ["", "barley-and-ry", "barley-and-rye ", "Barley-and-rye", invitation[..]] {
-      expect is_turned_away(join_with("cy", code))
-    }
-
-    expect not has_account("cy")
-    expect join_with("cy", barley).status() == 200
-
-    // Only those who have the code can learn that a name is taken.
-    as_ann = join_with("ann", "oats-and-millet")
-    expect as_ann.status() == 403 and as_ann.body == refused.body
-    taken = join_with("ann", barley)
-    expect taken.status() == 409 and taken.text_at("error") == "taken"
-  })
-}
-
-type JoinCode = Text where 12 <= it.char_count() <= 100 and not it.has('\0')
-
-// Each guess is the code with some of its characters replaced, so it may be close, or even right.
-test "a sign-up makes an account exactly when it has the join code" (
-  code: JoinCode,
-  slips: List<(u8, u8, Text)>,
-) with scenarios {
-  with_join_code(code, () => {
-    for i, (kept, dropped, added) in slips.first_items(5) + [(0, 0, "")] {
-      guess = with_slip(code, kept, dropped, added)
-      reply = join_with("guest{i}", guess)
-      expect if guess == code { reply.status() == 200 } else { is_turned_away(reply) }
-      expect has_account("guest{i}") == (guess == code)
-    }
-  })
-}
-
-test "quotes and spaces around a join code are part of it" with scenarios {
-  code = each(`"aaaaaaaaaaaa"`, "'aaaaaaaaaaaa'", " aaaaaaaaaaaa ")
-  with_join_code(code, () => {
-    expect is_turned_away(join_with("ann", "aaaaaaaaaaaa"))
-    expect join_with("ann", code).status() == 200
-  })
-}
-
-fn with_slip(code: Str, kept: Int, dropped: Int, added: Str) -> Text {
-  var guess = ""
-  at = kept % (code.char_count() + 1)
-  for i, each in code.char_list() {
-    if i == at { guess.add(added) }
-    if not (at <= i < at + dropped) { guess.push_char(each) }
-  }
-
-  if at == code.char_count() { guess.add(added) }
-  guess
-}
-
-test "a sign-up that's malformed, or has its code in the wrong place, is turned away"
-    with scenarios {
-  with_join_code(barley, () => {
-    login = `"name":"cy","password":"cy password"`
-    for code in ["null", "true", "5", `["barley-and-rye"]`, `"barley-and-rye\u0000"`] {
-      expect is_turned_away(anonymous().post("/join", "\{{login},\"join_code\":{code}}"))
-    }
-
-    for body in ["", "\{", "[]", `{"name":"","password":""}`] {
-      expect is_turned_away(anonymous().post("/join", body))
-    }
-
-    form = "name=cy&password=cy+password"
-    expect is_turned_away(anonymous().post("/join", form, :form))
-    expect is_turned_away(anonymous().post("/join", form, :text))
-    expect is_turned_away(anonymous().post("/join?join_code={barley}", form, :form))
-    expect not has_account("cy")
-    expect anonymous().post("/join", "{form}&join_code={barley}", :form).status() == 200
-  })
-}
-
-// A scene's `start` can't unset a variable, and drops quotes around a value, so this is used
-// instead.
-fn serve_with(code: Str?) -> HostProcess {
-  setting = if code is some(text) { "JOIN_CODE={shlex.join([text])}" } else { "" }
-  server = start_command("PORT=8090 DATA=data {setting}")
-  expect becomes_true(5s, () => server.stdout().contains("ready") or server.exit_code() is not none)
-  server
-}
-
-// Returns the server's log.
-fn stop(server: HostProcess) -> Text {
-  server.signal(:term)
-  expect server.wait_for_exit(1m) == 0
-  server.stderr()
-}
-
-const open_warning = "anyone may sign up"
-
-test "changing, removing or setting the join code affects only new sign-ups" with scenarios {
-  scenarios.run(main, autostart: false, () => {
-    var server = serve_with(barley)
-    Duel { ann, path, .. } = duel_with(barley)
-    expect ann.put("{path}/days/1/orders", red_to_jarby).status() == 200
-    parts = ["", "/map", "/report", "/days/1/orders"]
-    campaign = parts.map(part => ann.get("{path}{part}").body)
-    var log = stop(server)
-
-    oats = "oats-and-millet"
-    server = serve_with(oats)
-    expect has_account("ann") and parts.map(part => ann.get("{path}{part}").body) == campaign
-    replies = [join_with("di", barley), join_with("di", oats), join_with("di", oats)]
-    expect is_turned_away(replies[0]) and replies[1].status() == 200 and replies[2].status() == 409
-    log.add(stop(server))
-    expect not log.contains(open_warning)
-
-    expect log.contains("POST /join") and count_writes_containing("War") > 0
-    for code in [barley, oats] {
-      expect not log.contains(code) and count_writes_containing(code) == 0
-      expect not replies.any(reply => reply.contains(code))
-    }
-
-    server = serve_with(none)
-    expect has_account("ann") and parts.map(part => ann.get("{path}{part}").body) == campaign
-    ed = as_user("ed").with_login(anonymous().post("/join", login_of("ed")))
-    expect join_with("flo", "anything").status() == 200
-    odd_code = `{"name":"gil","password":"gil password","join_code":5}`
-    expect anonymous().post("/join", odd_code).status() == 200
-    expect stop(server).count(open_warning) == 1
-
-    server = serve_with(barley)
-    expect has_account("ed") and ed.get("/campaigns").status() == 200
-    expect is_turned_away(anonymous().post("/join", login_of("hal")))
-    _ = stop(server)
-  })
-}
-
-test "the server starts only with a join code of 12 to 100 characters" with scenarios {
-  (letter, length) = (each("x", "é"), each(0, 11, 12, 100, 101))
-  scenarios.run(main, autostart: false, () => {
-    code = letter.repeat(length)
-    server = serve_with(code)
-    if length is 12 | 100 {
-      expect join_with("ann", code).status() == 200
-      _ = stop(server)
-    } else {
-      expect server.exit_code() == 2 and server.stderr().contains("JOIN_CODE")
-      expect length == 0 or not server.stderr().contains(code)
-      expect main_host().edit_disk(disk => not disk.files.any((path, _) => path.contains("data")))
-    }
-  })
-}
-
 test "a retreat passes a lost town, and the later of two equal columns bears an odd loss"
     with scenarios {
   with_server(() => {
@@ -716,20 +472,6 @@ test "a retreat passes a lost town, and the later of two equal columns bears an 
     beaten = reds.columns.filter(column => column.was_beaten)
     expect beaten.map(column => column.fallen) == [2, 3]
     expect beaten.all(column => column.camp == "Bargate") and reds.roll.surrendered == 0
-  })
-}
-
-test "a player has to log in again after 30 days, however often they play" with scenarios {
-  with_server(() => {
-    ann = sign_up("ann")
-    for _ in 0..30 {
-      move_clock(day - 1m)
-      expect ann.get("/campaigns").status() == 200
-    }
-
-    move_clock(1h)
-    expect ann.get("/campaigns").status() == 401
-    expect log_in("ann").get("/campaigns").status() == 200
   })
 }
 
@@ -813,19 +555,6 @@ test "a long march that's cut off goes on without those who starved" with scenar
     wait(day)
     expect ann.get("{path}/report").int_at("roll.starved") == 10
     expect planned(ann, path) == ["march: 20 Ludworth > Elmstead"]
-  })
-}
-
-test "the march of a player who leaves stands guard where it camped" with scenarios {
-  with_server(() => {
-    Duel { ann, bo, path } = duel_after(to_ludworth)
-    expect bo.put("{path}/days/1/orders", march("Hartcombe", 10, ["Langton"])).status() == 200
-    wait(day)
-    expect ann.delete("{path}/seat").status() == 204
-    wait(day)
-    expect bo.get("{path}/days/2/report").int_at("battles.size") == 0
-    expect men_seen(bo, path, "Jarby") == 30 and bo.get(path).text_at("status") == "over"
-    expect is_refused(bo.get("{path}/plan"), 409, "too_late")
   })
 }
 
@@ -1311,29 +1040,6 @@ test "a full disk is cured by freeing other space, and not by leaving campaigns"
   })
 }
 
-test "a wrong or missing password deletes nothing, even just after signing up" with scenarios {
-  with_server(() => {
-    Duel { ann, bo, path } = duel()
-    for body in [
-      `{"password":"not the password"}`,
-      `{"password":"ann password"}`,
-      "",
-      `{"password":null}`,
-    ] {
-      expect is_refused(bo.call("DELETE", "/me", body), 403, "bad_password")
-      expect bo.get(path).status() == 200 and ann.get(path).text_at("players.1.name") == "bo"
-    }
-  })
-}
-
-test "a member's own password deletes their account and frees their seat" with scenarios {
-  with_server(() => {
-    Duel { ann, bo, path } = duel()
-    expect delete_account(bo, "bo").status() == 204 and bo.get("/campaigns").status() == 401
-    expect ann.get(path).json_at("players") == `[{"side":"red","name":"ann"},{"side":"blue"}]`
-  })
-}
-
 const already_played = "That day's deadline has passed."
 
 const not_played_yet = "That day's deadline has passed, but the server hasn't played it yet. "
@@ -1425,53 +1131,6 @@ test "as the disk fills and empties, refusals are true, and no accepted order is
 
     wait(2 * day)
     for number, men in accepted { expect marched(ann, path, number) == men }
-  })
-}
-
-fn is_logged_in(member: TestClient) -> Bool {
-  status = member.get("/campaigns").status()
-  expect status is 200 | 401
-  status == 200
-}
-
-test "a 21st login ends the one that was least recently used" with scenarios {
-  with_server(() => {
-    var logins = [sign_up("ann")] + List.filled_by(19, _ => log_in("ann"))
-    expect is_logged_in(logins[0])
-    logins.push(log_in("ann"))
-    for i, login in logins { expect is_logged_in(login) == (i != 1) }
-  })
-}
-
-type LoginStep = log_in_again | use_login(u8) | minutes_pass(u8) | restart
-
-test "however logins are made and used, the 20 most recently used are the ones that work" (
-  steps: List<LoginStep>,
-) with scenarios {
-  set_time_limit(2m)
-  with_server(() => {
-    bo = sign_up("bo")
-    var live = [sign_up("ann")] + List.filled_by(19, _ => log_in("ann"))  // least recent first
-    for step in steps.first_items(20) + [:log_in_again] {
-      match step {
-        :log_in_again => {
-          live.push(log_in("ann"))
-          expect not is_logged_in(live.remove(0))
-        }
-        :use_login(which) => {
-          used = live.remove(which % 20)
-          expect is_logged_in(used)
-          live.push(used)
-        }
-        :minutes_pass(minutes) => wait(Int(minutes) * 1m)
-        :restart => {
-          scenarios.send_sigterm()
-          start([])
-        }
-      }
-    }
-
-    expect live.all(login => is_logged_in(login)) and is_logged_in(bo)
   })
 }
 

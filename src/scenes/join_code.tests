@@ -1,0 +1,194 @@
+// Signing up on a server that has a join code.
+import json
+import shlex
+import server/scenarios {
+  HostProcess, Reply, anonymous, as_user, becomes_true, count_writes_containing, main_host,
+  start_command,
+}
+import ../main { with_server_stopped }
+import ./steps { Duel, open, red_to_jarby, take_seat }
+
+const barley = "barley-and-rye"
+
+const open_warning = "anyone may sign up"
+
+// A scene's `start` can't unset a variable, and drops quotes around a value, so this is used
+// instead.
+fn serve_with(code: Str?) -> HostProcess {
+  setting = if code is some(text) { "JOIN_CODE={shlex.join([text])}" } else { "" }
+  server = start_command("PORT=8090 DATA=data {setting}")
+  expect becomes_true(5s, () => server.stdout().contains("ready") or server.exit_code() is not none)
+  server
+}
+
+// Returns the server's log.
+fn stop(server: HostProcess) -> Text {
+  server.signal(:term)
+  expect server.wait_for_exit(1m) == 0
+  server.stderr()
+}
+
+fn with_join_code(code: Str, scenario: fn()) {
+  with_server_stopped(() => {
+    server = serve_with(code)
+    scenario()
+    _ = stop(server)
+  })
+}
+
+fn login_of(name: Str) -> Text {
+  json.object().put("name", name).put("password", "{name} password").finish()
+}
+
+fn join_with(name: Str, code: Str) -> Reply {
+  login = json.object().put("name", name).put("password", "{name} password")
+  anonymous().post("/join", login.put("join_code", code).finish())
+}
+
+fn has_account(name: Str) -> Bool { anonymous().post("/login", login_of(name)).status() == 200 }
+
+fn is_turned_away(reply: Reply) -> Bool {
+  reply.status() == 403 and reply.text_at("error") == "wrong_join_code"
+}
+
+// The members that `duel` gives, on a server that has a join code.
+fn duel_with(code: Str) -> Duel {
+  ann = as_user("ann").with_login(join_with("ann", code))
+  bo = as_user("bo").with_login(join_with("bo", code))
+  Duel { ann, bo, path: "/campaigns/{take_seat(bo, open(ann, 2)).text_at("id")}" }
+}
+
+test "friends sign up with the join code, and a stranger can't" with scenarios {
+  with_join_code(barley, () => {
+    Duel { ann, path, .. } = duel_with(barley)
+    expect ann.get(path).text_at("status") == "marching"
+
+    refused = anonymous().post("/join", login_of("cy"))
+    expect is_turned_away(refused)
+    invitation = open(ann, 2).text_at("invitation")
+    for code in ["", "barley-and-ry", "barley-and-rye ", "Barley-and-rye", invitation[..]] {
+      expect is_turned_away(join_with("cy", code))
+    }
+
+    expect not has_account("cy")
+    expect join_with("cy", barley).status() == 200
+
+    // Only those who have the code can learn that a name is taken.
+    as_ann = join_with("ann", "oats-and-millet")
+    expect as_ann.status() == 403 and as_ann.body == refused.body
+    taken = join_with("ann", barley)
+    expect taken.status() == 409 and taken.text_at("error") == "taken"
+  })
+}
+
+test "quotes and spaces around a join code are part of it" with scenarios {
+  code = each(`"aaaaaaaaaaaa"`, "'aaaaaaaaaaaa'", " aaaaaaaaaaaa ")
+  with_join_code(code, () => {
+    expect is_turned_away(join_with("ann", "aaaaaaaaaaaa"))
+    expect join_with("ann", code).status() == 200
+  })
+}
+
+test "a sign-up that's malformed, or has its code in the wrong place, is turned away"
+    with scenarios {
+  with_join_code(barley, () => {
+    login = `"name":"cy","password":"cy password"`
+    for code in ["null", "true", "5", `["barley-and-rye"]`, `"barley-and-rye\u0000"`] {
+      expect is_turned_away(anonymous().post("/join", "\{{login},\"join_code\":{code}}"))
+    }
+
+    for body in ["", "\{", "[]", `{"name":"","password":""}`] {
+      expect is_turned_away(anonymous().post("/join", body))
+    }
+
+    form = "name=cy&password=cy+password"
+    expect is_turned_away(anonymous().post("/join", form, :form))
+    expect is_turned_away(anonymous().post("/join", form, :text))
+    expect is_turned_away(anonymous().post("/join?join_code={barley}", form, :form))
+    expect not has_account("cy")
+    expect anonymous().post("/join", "{form}&join_code={barley}", :form).status() == 200
+  })
+}
+
+type JoinCode = Text where 12 <= it.char_count() <= 100 and not it.has('\0')
+
+fn with_slip(code: Str, kept: Int, dropped: Int, added: Str) -> Text {
+  var guess = ""
+  at = kept % (code.char_count() + 1)
+  for i, each in code.char_list() {
+    if i == at { guess.add(added) }
+    if not (at <= i < at + dropped) { guess.push_char(each) }
+  }
+
+  if at == code.char_count() { guess.add(added) }
+  guess
+}
+
+// Each guess is the code with some of its characters replaced, so it may be close, or even right.
+test "a sign-up makes an account exactly when it has the join code" (
+  code: JoinCode,
+  slips: List<(u8, u8, Text)>,
+) with scenarios {
+  with_join_code(code, () => {
+    for i, (kept, dropped, added) in slips.first_items(5) + [(0, 0, "")] {
+      guess = with_slip(code, kept, dropped, added)
+      reply = join_with("guest{i}", guess)
+      expect if guess == code { reply.status() == 200 } else { is_turned_away(reply) }
+      expect has_account("guest{i}") == (guess == code)
+    }
+  })
+}
+
+test "changing, removing or setting the join code affects only new sign-ups" with scenarios {
+  with_server_stopped(() => {
+    var server = serve_with(barley)
+    Duel { ann, path, .. } = duel_with(barley)
+    expect ann.put("{path}/days/1/orders", red_to_jarby).status() == 200
+    parts = ["", "/map", "/report", "/days/1/orders"]
+    campaign = parts.map(part => ann.get("{path}{part}").body)
+    var log = stop(server)
+
+    oats = "oats-and-millet"
+    server = serve_with(oats)
+    expect has_account("ann") and parts.map(part => ann.get("{path}{part}").body) == campaign
+    replies = [join_with("di", barley), join_with("di", oats), join_with("di", oats)]
+    expect is_turned_away(replies[0]) and replies[1].status() == 200 and replies[2].status() == 409
+    log.add(stop(server))
+    expect not log.contains(open_warning)
+
+    expect log.contains("POST /join") and count_writes_containing("War") > 0
+    for code in [barley, oats] {
+      expect not log.contains(code) and count_writes_containing(code) == 0
+      expect not replies.any(reply => reply.contains(code))
+    }
+
+    server = serve_with(none)
+    expect has_account("ann") and parts.map(part => ann.get("{path}{part}").body) == campaign
+    ed = as_user("ed").with_login(anonymous().post("/join", login_of("ed")))
+    expect join_with("flo", "anything").status() == 200
+    odd_code = `{"name":"gil","password":"gil password","join_code":5}`
+    expect anonymous().post("/join", odd_code).status() == 200
+    expect stop(server).count(open_warning) == 1
+
+    server = serve_with(barley)
+    expect has_account("ed") and ed.get("/campaigns").status() == 200
+    expect is_turned_away(anonymous().post("/join", login_of("hal")))
+    _ = stop(server)
+  })
+}
+
+test "the server starts only with a join code of 12 to 100 characters" with scenarios {
+  (letter, length) = (each("x", "é"), each(0, 11, 12, 100, 101))
+  with_server_stopped(() => {
+    code = letter.repeat(length)
+    server = serve_with(code)
+    if length is 12 | 100 {
+      expect join_with("ann", code).status() == 200
+      _ = stop(server)
+    } else {
+      expect server.exit_code() == 2 and server.stderr().contains("JOIN_CODE")
+      expect length == 0 or not server.stderr().contains(code)
+      expect main_host().edit_disk(disk => not disk.files.any((path, _) => path.contains("data")))
+    }
+  })
+}
