@@ -29,214 +29,6 @@ pub fn with_server(scenario: fn()) { scenarios.run(main, scenario) }
 // For a scene that starts the server itself.
 pub fn with_server_stopped(scenario: fn()) { scenarios.run(main, autostart: false, scenario) }
 
-test "a campaign is opened once for each idempotency key, even across a crash" with scenarios {
-  with_server(() => {
-    ann = sign_up("ann").with_header("idempotency-key", "k")
-    first = ann.post("/campaigns", `{"title":"War","seed":7}`)
-    expect first.status() == 201
-    kill()
-    start([])
-    expect ann.post("/campaigns", `{"title":"War","seed":7}`).text_at("id") == first.text_at("id")
-  })
-}
-
-test "a campaign's settings are checked" with scenarios {
-  with_server(() => {
-    ann = sign_up("ann")
-    for body in [
-      `{"title":"","seed":7}`,
-      `{"title":"War","seed":-1}`,
-      `{"title":"War","seed":7,"players":1}`,
-      `{"title":"War","seed":7,"players":7}`,
-      `{"title":"War","seed":7,"days":0}`,
-      `{"title":"War","seed":7,"day_seconds":0}`,
-      `{"title":"War","seed":7,"deadlines_at":"tonight"}`,
-    ] {
-      expect ann.post("/campaigns", body).status() == 400
-    }
-
-    expect anonymous().post("/campaigns", `{"title":"War","seed":7}`).status() == 401
-  })
-}
-
-test "a campaign and its map are shown only to its players" with scenarios {
-  with_server(() => {
-    (ann, bo) = (sign_up("ann"), sign_up("bo"))
-    id = ann.post("/campaigns", `{"title":"War","seed":7,"players":2}`).text_at("id")
-    expect ann.get("/campaigns/{id}").json_at("players")
-      == `[{"side":"red","name":"ann"},{"side":"blue"}]`
-    expect ann.get("/campaigns").text_at("campaigns.0.id") == id
-    map = ann.get("/campaigns/{id}/map")
-    expect map.int_at("towns.size") == 11 and map.text_at("towns.5.capital_of") == "blue"
-
-    expect bo.get("/campaigns").int_at("campaigns.size") == 0
-    expect bo.get("/campaigns/{id}").status() == 404
-    expect bo.get("/campaigns/{id}/map").status() == 404
-
-    // The seed alone decides the map.
-    other = bo.post("/campaigns", `{"title":"Feud","seed":7,"players":2}`).text_at("id")
-    expect bo.get("/campaigns/{other}/map").body == map.body
-  })
-}
-
-test "a campaign begins when its last seat is taken" with scenarios {
-  with_server(() => {
-    (ann, bo, cy, di) = (sign_up("ann"), sign_up("bo"), sign_up("cy"), sign_up("di"))
-    opened = open(ann, 3)
-    expect take_seat(ann, opened).status() == 409
-    expect bo.post("/seats", `{"invitation":"guess"}`).status() == 404
-    expect take_seat(bo, opened).text_at("status") == "gathering"
-
-    last = take_seat(cy, opened)
-    expect last.text_at("you") == "green" and last.text_at("status") == "marching"
-    expect last.int_at("day") == 1 and last.text_at("deadline").starts_with("2027-03-01T22:00:00")
-
-    // A seat that's given up after that stays empty.
-    expect bo.delete("/campaigns/{opened.text_at("id")}/seat").status() == 204
-    expect take_seat(di, opened).status() == 404
-  })
-}
-
-test "when two players reach for the last seat, one gets it" with scenarios {
-  with_server(() => {
-    opened = open(sign_up("ann"), 2)
-    guests = [sign_up("bo"), sign_up("cy")]
-    statuses =
-      simulate(only: [], () => tasks.map_index(2, i => take_seat(guests[i], opened).status()))
-    expect statuses.sorted() == [201, 404]
-  })
-}
-
-test "before it begins, a guest can give up a seat, and the host can call it off" with scenarios {
-  with_server(() => {
-    (ann, bo, cy) = (sign_up("ann"), sign_up("bo"), sign_up("cy"))
-    opened = open(ann, 3)
-    path = "/campaigns/{take_seat(bo, opened).text_at("id")}"
-    expect bo.delete("{path}/seat").status() == 204 and bo.get(path).status() == 404
-    expect take_seat(cy, opened).text_at("you") == "blue"
-
-    expect ann.delete("{path}/seat").status() == 204
-    expect cy.get(path).status() == 404 and take_seat(bo, opened).status() == 404
-  })
-}
-
-test "each deadline brings a report" with scenarios {
-  with_server(() => {
-    Duel { ann, bo, path } = duel()
-    wait(12h)
-    expect ann.get("{path}/report").int_at("day") == 0
-    expect ann.get("{path}/days/1/report").status() == 404
-
-    wait(1h)
-    expect ann.get(path).int_at("day") == 2
-    expect ann.get("{path}/report").body == ann.get("{path}/days/1/report").body
-    expect ann.get("{path}/days/0/report").int_at("roll.present") == 40
-    expect bo.get("{path}/report").text_at("side") == "blue"
-    expect sign_up("cy").get("{path}/report").status() == 404
-  })
-}
-
-test "an outage costs the players one day, however long it is" with scenarios {
-  with_server(() => {
-    Duel { ann, path, .. } = duel()
-    kill()
-    wait(4 * day + 12h)
-    start([])
-    wait(2h)
-    campaign = ann.get(path)
-    expect campaign.int_at("day") == 2
-    expect campaign.text_at("deadline").starts_with("2027-03-06T22:00:00")
-  })
-}
-
-test "columns meet on a road, and it doesn't matter who sent orders first" with scenarios {
-  with_server(() => {
-    Duel { ann, bo, path } = duel()
-    (cy, di) = (sign_up("cy"), sign_up("di"))
-    mirror = "/campaigns/{take_seat(di, open(cy, 2)).text_at("id")}"
-    days = [
-      (red_to_jarby, march("Hartcombe", 20, ["Langton"])),
-      (march("Jarby", 30, ["Langton"]), march("Langton", 20, ["Jarby"], wait_hours: 1)),
-    ]
-
-    for index, (red, blue) in days {
-      orders = "days/{index + 1}/orders"
-      expect ann.put("{path}/{orders}", red).status() == 200
-      expect bo.put("{path}/{orders}", blue).status() == 200
-      expect di.put("{mirror}/{orders}", blue).status() == 200
-      expect cy.put("{mirror}/{orders}", red).status() == 200
-      wait(day)
-      expect ann.get("{path}/report").body == cy.get("{mirror}/report").body
-      expect bo.get("{path}/report").body == di.get("{mirror}/report").body
-    }
-
-    report = bo.get("{path}/report")
-    expect report.int_at("battles.0.minutes_after_dawn") == 120
-    expect report.json_at("battles.0.place")
-      == `{"road":{"from":"Jarby","to":"Langton","miles_along":4}}`
-    expect report.int_at("roll.fallen") == 10 and report.text_at("columns.1.camp") == "Hartcombe"
-    picture = bo.get("{path}/map.svg")
-    expect picture.header("content-type") == "image/svg+xml"
-    expect picture.contains("What blue knows after day 2")
-  })
-}
-
-test "later orders replace earlier ones, unless they're refused" with scenarios {
-  with_server(() => {
-    Duel { ann, bo, path } = duel()
-    orders = "{path}/days/1/orders"
-    expect ann.put(orders, red_to_jarby).status() == 200
-    expect ann.put(orders, march("gorbury", 5, ["THORNMERE"])).status() == 200
-    for (body, code) in [
-      (march("Gorbury", 41, ["Bargate"]), "too_few_men"),
-      (blue_to_jarby, "too_few_men"),
-      (march("Gorbury", 5, ["Jarby"]), "no_road"),
-      (march("Gorbury", 5, ["Atlantis"]), "no_town"),
-      (march("Gorbury", 5, ["Halmere"], wait_hours: 2), "too_far"),
-      (march("Gorbury", 0, ["Bargate"]), "no_march"),
-    ] {
-      refused = ann.put(orders, body)
-      expect refused.status() == 400 and refused.text_at("error") == code
-    }
-
-    expect ann.get(orders).body == march("Gorbury", 5, ["Thornmere"])
-    expect bo.get(orders).status() == 404
-    wait(day)
-    expect ann.get("{path}/report").json_at("columns.0.captured") == `["Thornmere"]`
-  })
-}
-
-test "orders are taken only for the open day, until its deadline" with scenarios {
-  with_server(() => {
-    Duel { ann, path, .. } = duel()
-    waiting = "/campaigns/{open(ann, 2).text_at("id")}"
-    expect ann.put("{waiting}/days/1/orders", red_to_jarby).text_at("error") == "too_early"
-    expect ann.put("{path}/days/2/orders", red_to_jarby).text_at("error") == "too_early"
-
-    // The referee can't save the day while the disk is failing, but the deadline still holds.
-    wait(12h)
-    set_disk_fault(:full)
-    wait(1h)
-    set_disk_fault(:ok)
-    expect ann.put("{path}/days/1/orders", red_to_jarby).text_at("error") == "too_late"
-    expect is_refused(ann.put("{path}/days/1/standing-orders", no_orders), 409, "too_late")
-    expect becomes_true(15m, () => ann.get(path).int_at("day") == 2)
-    expect ann.put("{path}/days/1/orders", red_to_jarby).text_at("error") == "too_late"
-  })
-}
-
-test "after the last day, everyone sees who won" with scenarios {
-  with_server(() => {
-    Duel { ann, bo, path } = duel(days: 1)
-    expect ann.put("{path}/days/1/orders", red_to_jarby).status() == 200
-    wait(3 * day)
-    expect bo.get(path).text_at("status") == "over" and bo.get("{path}/report").int_at("day") == 1
-    expect bo.get(path).json_at("standings")
-      == `[{"side":"red","towns":3,"won":true},{"side":"blue","towns":1,"won":false}]`
-    expect bo.put("{path}/days/2/orders", blue_to_jarby).text_at("error") == "too_late"
-  })
-}
-
 // The generic access test can't tell whose a map or a report is, since neither has a player's name.
 test "a stranger, or a player who has left, can't reach any part of a campaign" with scenarios {
   has_left = each(false, true)
@@ -257,27 +49,6 @@ test "a stranger, or a player who has left, can't reach any part of a campaign" 
     expect outsider.put("{path}/days/1/orders", blue_to_jarby).status() == 404
     expect outsider.put("{path}/days/1/standing-orders", no_orders).status() == 404
     expect outsider.delete("{path}/seat").status() == 404
-  })
-}
-
-// This runs many times, with crashes, power losses, a full disk and failed syncs.
-test "whatever fails, accepted orders are carried out, and a day is played once" with scenarios {
-  with_server(() => {
-    Duel { ann, bo, path } = duel()
-    players = [(ann, red_to_jarby), (bo, blue_to_jarby)]
-    wait(12h + 58m)
-    replies = simulate(() => {
-      sent = tasks.map_index(2, i => players[i].0.put("{path}/days/1/orders", players[i].1))
-      wait(3m)
-      sent
-    })
-
-    expect becomes_true(15m, () => ann.get(path).int_at("day") == 2)
-    for i, (player, _) in players {
-      report = player.get("{path}/report")
-      expect report.int_at("day") == 1 and report.int_at("roll.at_dawn") == 40
-      if replies[i].end is :status(200) { expect report.text_at("columns.0.route.1") == "Jarby" }
-    }
   })
 }
 
@@ -447,48 +218,6 @@ test "no sequence of requests breaks a rule" (seed: request_search.Seed) with sc
   request_search.run(with_server, seed, set_up_customer)
 }
 
-test "a retreat passes a lost town, and the later of two equal columns bears an odd loss"
-    with scenarios {
-  with_server(() => {
-    Duel { ann, bo, path } = duel()
-    five_men = `{"from":"Jarby","men":5,"route":["Langton"]}`
-    for index, (red, blue) in [
-      (march("Gorbury", 10, ["Bargate", "Jarby"]), march("Hartcombe", 30, ["Langton"])),
-      ("\{\"orders\":[{five_men},{five_men}]}", march("Langton", 30, ["Jarby"])),
-    ] {
-      expect ann.put("{path}/days/{index + 1}/orders", red).status() == 200
-      expect bo.put("{path}/days/{index + 1}/orders", blue).status() == 200
-      wait(day)
-    }
-
-    blues = bo.get("{path}/report")
-    expect blues.int_at("battles.size") == 1 and blues.int_at("battles.0.minutes_after_dawn") == 90
-    expect blues.json_at("battles.0.place")
-      == `{"road":{"from":"Jarby","to":"Langton","miles_along":3}}`
-    expect blues.int_at("roll.fallen") == 3 and blues.int_at("roll.surrendered") == 0
-    expect blues.contains(`"was_beaten":false,"captured":["Jarby"],"captured_at":[180]`)
-
-    reds = json.decode<reports.Report>(ann.get("{path}/report").body)
-    beaten = reds.columns.filter(column => column.was_beaten)
-    expect beaten.map(column => column.fallen) == [2, 3]
-    expect beaten.all(column => column.camp == "Bargate") and reds.roll.surrendered == 0
-  })
-}
-
-test "a plan has the player's own columns for the open day, while play lasts" with scenarios {
-  with_server(() => {
-    Duel { ann, bo, path } = duel(days: 2)
-    expect is_refused(ann.get("/campaigns/{open(ann, 2).text_at("id")}/plan"), 409, "too_early")
-    expect ann.put("{path}/days/1/orders", red_to_jarby).status() == 200
-    expect planned(ann, path) == ["order: 30 Gorbury > Bargate Jarby"]
-    expect planned(bo, path).is_empty()
-    wait(day)
-    expect ann.get("{path}/plan").int_at("day") == 2 and planned(ann, path).is_empty()
-    wait(day)
-    expect is_refused(ann.get("{path}/plan"), 409, "too_late")
-  })
-}
-
 test "a long march makes each day's part once, even through an outage" with scenarios {
   with_server(() => {
     Duel { ann, bo, path } = duel_after(to_ludworth)
@@ -626,54 +355,6 @@ test "a standing order takes only the men who are left, and a halt rests it for 
     wait(day)
     expect planned(ann, path)
       == ["standing: 10 Gorbury > Thornmere", "standing: 30 Jarby > Bargate"]
-  })
-}
-
-fn to_and_fro(stops: Int) -> Text {
-  route = List.filled_by(stops, stop => Text(if stop % 2 == 0 { "Bargate" } else { "Gorbury" }))
-  just(play.WrittenOrder { ..to_ludworth, route })
-}
-
-test "a refused march, halt or standing order leaves the plan as it was" with scenarios {
-  with_server(() => {
-    Duel { ann, path, .. } = duel_after(to_ludworth)
-    (orders, standing) = ("{path}/days/1/orders", "{path}/days/1/standing-orders")
-    expect ann.put(standing, recruits_to_langton).status() == 200
-    var before = ann.get("{path}/plan").body
-    for (body, code) in [
-      (just(play.WrittenOrder { ..to_ludworth, long_march: false }), "too_far"),
-      (just(play.WrittenOrder { ..to_ludworth, wait_hours: 5 }), "too_far"),
-      (to_and_fro(21), "too_far"),
-      (just(to_ludworth).replace("Langton", "Hartcombe"), "no_road"),
-      (`{"orders":[],"halt":["Nowhere"]}`, "no_town"),
-      (`{"orders":[],"halt":["Jarby","JARBY"]}`, "repeated_town"),
-    ] {
-      expect is_refused(ann.put(orders, body), 400, code) and ann.get("{path}/plan").body == before
-    }
-
-    for (list, code) in [
-      (
-        `{"from":"Gorbury","route":["Bargate"]},{"from":"GORBURY","route":["Thornmere"]}`,
-        "repeated_town",
-      ),
-      (`{"from":"Gorbury","keep":-1,"route":["Bargate"]}`, "bad_request"),
-      (`{"from":"Nowhere","route":["Bargate"]}`, "no_town"),
-      (`{"from":"Gorbury","route":["Nowhere"]}`, "no_town"),
-      (`{"from":"Gorbury","route":[]}`, "no_march"),
-      (`{"from":"Hartcombe","route":["Jarby"]}`, "no_road"),
-      (`{"from":"Gorbury","route":["Bargate","Jarby","Langton"]}`, "too_far"),
-    ] {
-      expect is_refused(ann.put(standing, "\{\"orders\":[{list}]}"), 400, code)
-      expect ann.get("{path}/plan").body == before
-    }
-
-    expect is_refused(ann.put("{path}/days/2/standing-orders", no_orders), 409, "too_early")
-    expect ann.get("{path}/plan").body == before
-    expect ann.put(orders, to_and_fro(20)).status() == 200
-    wait(day)
-    before = ann.get("{path}/plan").body
-    expect is_refused(ann.put(standing, no_orders), 409, "too_late")
-    expect ann.get("{path}/plan").body == before
   })
 }
 
@@ -1131,51 +812,5 @@ test "as the disk fills and empties, refusals are true, and no accepted order is
 
     wait(2 * day)
     for number, men in accepted { expect marched(ann, path, number) == men }
-  })
-}
-
-// What Ann is told when this is too far as an order for day 1, and then as a standing order.
-fn why_too_far(ann: TestClient, path: Str, order: play.WrittenOrder) -> List<Text> {
-  standing = play.WrittenStandingOrder {
-    from: order.from,
-    route: order.route,
-    wait_hours: order.wait_hours,
-    long_march: order.long_march,
-  }
-
-  [
-    ann.put("{path}/days/1/orders", just(order)),
-    ann.put("{path}/days/1/standing-orders", json.encode(play.StandingDispatch {
-      orders: [standing],
-    })),
-  ].map(reply => {
-    expect is_refused(reply, 400, "too_far")
-    reply.text_at("message")
-  })
-}
-
-test "a long march that waits too long is told that its first road is the trouble" with scenarios {
-  with_server(() => {
-    Duel { ann, path, .. } = duel()
-    late = play.WrittenOrder { ..to_ludworth, men: 10, route: ["Bargate", "Jarby"], wait_hours: 5 }
-    for message in why_too_far(ann, path, late) {
-      expect message.contains("first road") and message.contains("can't be finished by dusk")
-      expect not message.contains("long_march")
-    }
-
-    send_for(ann, path, 1, just(play.WrittenOrder { ..late, wait_hours: 4 }))
-    expect planned(ann, path) == ["order: 10 Gorbury > Bargate after 4h, then Jarby"]
-  })
-}
-
-// After waiting 5 hours, it can't even finish its first road.
-test "any other order that can't end by dusk is told about long_march" with scenarios {
-  wait_hours = each(0, 5)
-  with_server(() => {
-    Duel { ann, path, .. } = duel()
-    order = play.WrittenOrder { ..to_ludworth, men: 10, wait_hours, long_march: false }
-    for message in why_too_far(ann, path, order) {
-      expect message.contains("can't be marched by dusk") and message.contains("long_march")
-    }
   })
 }

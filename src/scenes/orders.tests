@@ -1,0 +1,161 @@
+// Sending orders of either kind, and what a player is told when they're refused.
+import json
+import server/scenarios { TestClient, becomes_true, day, set_disk_fault, wait }
+import ../main { with_server }
+import ../play
+import ./steps {
+  Duel, blue_to_jarby, duel, duel_after, is_refused, just, march, no_orders, open, planned,
+  recruits_to_langton, red_to_jarby, send_for, to_ludworth,
+}
+
+test "later orders replace earlier ones, unless they're refused" with scenarios {
+  with_server(() => {
+    Duel { ann, bo, path } = duel()
+    orders = "{path}/days/1/orders"
+    expect ann.put(orders, red_to_jarby).status() == 200
+    expect ann.put(orders, march("gorbury", 5, ["THORNMERE"])).status() == 200
+    for (body, code) in [
+      (march("Gorbury", 41, ["Bargate"]), "too_few_men"),
+      (blue_to_jarby, "too_few_men"),
+      (march("Gorbury", 5, ["Jarby"]), "no_road"),
+      (march("Gorbury", 5, ["Atlantis"]), "no_town"),
+      (march("Gorbury", 5, ["Halmere"], wait_hours: 2), "too_far"),
+      (march("Gorbury", 0, ["Bargate"]), "no_march"),
+    ] {
+      refused = ann.put(orders, body)
+      expect refused.status() == 400 and refused.text_at("error") == code
+    }
+
+    expect ann.get(orders).body == march("Gorbury", 5, ["Thornmere"])
+    expect bo.get(orders).status() == 404
+    wait(day)
+    expect ann.get("{path}/report").json_at("columns.0.captured") == `["Thornmere"]`
+  })
+}
+
+test "a plan has the player's own columns for the open day, while play lasts" with scenarios {
+  with_server(() => {
+    Duel { ann, bo, path } = duel(days: 2)
+    expect is_refused(ann.get("/campaigns/{open(ann, 2).text_at("id")}/plan"), 409, "too_early")
+    expect ann.put("{path}/days/1/orders", red_to_jarby).status() == 200
+    expect planned(ann, path) == ["order: 30 Gorbury > Bargate Jarby"]
+    expect planned(bo, path).is_empty()
+    wait(day)
+    expect ann.get("{path}/plan").int_at("day") == 2 and planned(ann, path).is_empty()
+    wait(day)
+    expect is_refused(ann.get("{path}/plan"), 409, "too_late")
+  })
+}
+
+test "orders are taken only for the open day, until its deadline" with scenarios {
+  with_server(() => {
+    Duel { ann, path, .. } = duel()
+    waiting = "/campaigns/{open(ann, 2).text_at("id")}"
+    expect ann.put("{waiting}/days/1/orders", red_to_jarby).text_at("error") == "too_early"
+    expect ann.put("{path}/days/2/orders", red_to_jarby).text_at("error") == "too_early"
+
+    // The referee can't save the day while the disk is failing, but the deadline still holds.
+    wait(12h)
+    set_disk_fault(:full)
+    wait(1h)
+    set_disk_fault(:ok)
+    expect ann.put("{path}/days/1/orders", red_to_jarby).text_at("error") == "too_late"
+    expect is_refused(ann.put("{path}/days/1/standing-orders", no_orders), 409, "too_late")
+    expect becomes_true(15m, () => ann.get(path).int_at("day") == 2)
+    expect ann.put("{path}/days/1/orders", red_to_jarby).text_at("error") == "too_late"
+  })
+}
+
+fn to_and_fro(stops: Int) -> Text {
+  route = List.filled_by(stops, stop => Text(if stop % 2 == 0 { "Bargate" } else { "Gorbury" }))
+  just(play.WrittenOrder { ..to_ludworth, route })
+}
+
+test "a refused march, halt or standing order leaves the plan as it was" with scenarios {
+  with_server(() => {
+    Duel { ann, path, .. } = duel_after(to_ludworth)
+    (orders, standing) = ("{path}/days/1/orders", "{path}/days/1/standing-orders")
+    expect ann.put(standing, recruits_to_langton).status() == 200
+    var before = ann.get("{path}/plan").body
+    for (body, code) in [
+      (just(play.WrittenOrder { ..to_ludworth, long_march: false }), "too_far"),
+      (just(play.WrittenOrder { ..to_ludworth, wait_hours: 5 }), "too_far"),
+      (to_and_fro(21), "too_far"),
+      (just(to_ludworth).replace("Langton", "Hartcombe"), "no_road"),
+      (`{"orders":[],"halt":["Nowhere"]}`, "no_town"),
+      (`{"orders":[],"halt":["Jarby","JARBY"]}`, "repeated_town"),
+    ] {
+      expect is_refused(ann.put(orders, body), 400, code) and ann.get("{path}/plan").body == before
+    }
+
+    for (list, code) in [
+      (
+        `{"from":"Gorbury","route":["Bargate"]},{"from":"GORBURY","route":["Thornmere"]}`,
+        "repeated_town",
+      ),
+      (`{"from":"Gorbury","keep":-1,"route":["Bargate"]}`, "bad_request"),
+      (`{"from":"Nowhere","route":["Bargate"]}`, "no_town"),
+      (`{"from":"Gorbury","route":["Nowhere"]}`, "no_town"),
+      (`{"from":"Gorbury","route":[]}`, "no_march"),
+      (`{"from":"Hartcombe","route":["Jarby"]}`, "no_road"),
+      (`{"from":"Gorbury","route":["Bargate","Jarby","Langton"]}`, "too_far"),
+    ] {
+      expect is_refused(ann.put(standing, "\{\"orders\":[{list}]}"), 400, code)
+      expect ann.get("{path}/plan").body == before
+    }
+
+    expect is_refused(ann.put("{path}/days/2/standing-orders", no_orders), 409, "too_early")
+    expect ann.get("{path}/plan").body == before
+    expect ann.put(orders, to_and_fro(20)).status() == 200
+    wait(day)
+    before = ann.get("{path}/plan").body
+    expect is_refused(ann.put(standing, no_orders), 409, "too_late")
+    expect ann.get("{path}/plan").body == before
+  })
+}
+
+// What Ann is told when this is too far as an order for day 1, and then as a standing order.
+fn why_too_far(ann: TestClient, path: Str, order: play.WrittenOrder) -> List<Text> {
+  standing = play.WrittenStandingOrder {
+    from: order.from,
+    route: order.route,
+    wait_hours: order.wait_hours,
+    long_march: order.long_march,
+  }
+
+  [
+    ann.put("{path}/days/1/orders", just(order)),
+    ann.put("{path}/days/1/standing-orders", json.encode(play.StandingDispatch {
+      orders: [standing],
+    })),
+  ].map(reply => {
+    expect is_refused(reply, 400, "too_far")
+    reply.text_at("message")
+  })
+}
+
+test "a long march that waits too long is told that its first road is the trouble" with scenarios {
+  with_server(() => {
+    Duel { ann, path, .. } = duel()
+    late = play.WrittenOrder { ..to_ludworth, men: 10, route: ["Bargate", "Jarby"], wait_hours: 5 }
+    for message in why_too_far(ann, path, late) {
+      expect message.contains("first road") and message.contains("can't be finished by dusk")
+      expect not message.contains("long_march")
+    }
+
+    send_for(ann, path, 1, just(play.WrittenOrder { ..late, wait_hours: 4 }))
+    expect planned(ann, path) == ["order: 10 Gorbury > Bargate after 4h, then Jarby"]
+  })
+}
+
+// After waiting 5 hours, it can't even finish its first road.
+test "any other order that can't end by dusk is told about long_march" with scenarios {
+  wait_hours = each(0, 5)
+  with_server(() => {
+    Duel { ann, path, .. } = duel()
+    order = play.WrittenOrder { ..to_ludworth, men: 10, wait_hours, long_march: false }
+    for message in why_too_far(ann, path, order) {
+      expect message.contains("can't be marched by dusk") and message.contains("long_march")
+    }
+  })
+}
