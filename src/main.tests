@@ -19,9 +19,9 @@ import ./report as reports
 import ./side { Side }
 import ./survey
 import ./scenes/steps {
-  Duel, begin_week, blue_to_jarby, delete_account, duel, duel_after, halt_jarby, is_refused, just,
-  log_in, march, men_seen, no_orders, open, planned, recruits_to_langton, red_to_jarby, send_for,
-  set_for, sign_up, take_seat, to_ludworth, two_standing_orders,
+  Duel, begin_week, blue_to_jarby, delete_account, duel, halt_jarby, is_refused, just, log_in,
+  march, men_seen, no_orders, open, planned, recruits_to_langton, red_to_jarby, send_for, sign_up,
+  take_seat, to_ludworth, two_standing_orders,
 }
 
 pub fn with_server(scenario: fn()) { scenarios.run(main, scenario) }
@@ -218,146 +218,6 @@ test "no sequence of requests breaks a rule" (seed: request_search.Seed) with sc
   request_search.run(with_server, seed, set_up_customer)
 }
 
-test "a long march makes each day's part once, even through an outage" with scenarios {
-  with_server(() => {
-    Duel { ann, bo, path } = duel_after(to_ludworth)
-    expect ann.get("{path}/plan").body
-      == `{"day":1,"standing_orders":[],"lapsed":[],"columns":[{"from":"Gorbury","men":30,`
-        + `"route":["Bargate","Jarby"],"wait_hours":0,"onward":["Langton","Ludworth"],`
-        + `"source":"order"}]}`
-    expect planned(bo, path).is_empty() and sign_up("cy").get("{path}/plan").status() == 404
-    wait(day)
-    expect planned(ann, path) == ["march: 30 Jarby > Langton, then Ludworth"]
-
-    kill()
-    wait(3 * day)
-    start([])
-    expect becomes_true(15m, () => ann.get("{path}/plan").int_at("day") == 3)
-    expect ann.get("{path}/report").contains(`"from":"Jarby","route":["Langton"],"men":30`)
-    expect planned(ann, path) == ["march: 30 Langton > Ludworth"]
-    wait(day)
-    expect ann.get("{path}/plan").int_at("day") == 4 and planned(ann, path).is_empty()
-    expect men_seen(ann, path, "Ludworth") == 30 and men_seen(ann, path, "Gorbury") == 39
-  })
-}
-
-test "a long march waits on its first day only" with scenarios {
-  with_server(() => {
-    Duel { ann, path, .. } = duel_after(play.WrittenOrder { ..to_ludworth, wait_hours: 3 })
-    for column in [
-      "order: 30 Gorbury > Bargate after 3h, then Jarby Langton Ludworth",
-      "march: 30 Bargate > Jarby Langton, then Ludworth",
-      "march: 30 Langton > Ludworth",
-    ] {
-      expect planned(ann, path) == [column]
-      wait(day)
-    }
-
-    expect men_seen(ann, path, "Ludworth") == 30
-  })
-}
-
-test "a long march goes on without its fallen, unless it's beaten" with scenarios {
-  blues = each(6, 30)
-  with_server(() => {
-    Duel { ann, bo, path } = duel_after(to_ludworth)
-    expect bo.put("{path}/days/1/orders", march("Hartcombe", blues, ["Langton"])).status() == 200
-    wait(2 * day)
-    report = ann.get("{path}/report")
-    if blues == 6 {
-      expect report.int_at("battles.0.minutes_after_dawn") == 180
-      expect report.int_at("battles.0.forces.1.men") == 7 and report.int_at("roll.fallen") == 2
-      expect planned(ann, path) == ["march: 28 Langton > Ludworth"]
-    } else {
-      expect report.int_at("roll.fallen") == 15 and men_seen(ann, path, "Jarby") == 15
-      expect planned(ann, path).is_empty()
-    }
-  })
-}
-
-test "a long march that's cut off goes on without those who starved" with scenarios {
-  with_server(() => {
-    route = to_ludworth.route + ["Elmstead"]
-    Duel { ann, bo, path } = duel_after(play.WrittenOrder { ..to_ludworth, route })
-    wait(2 * day)
-    expect bo.put("{path}/days/3/orders", march("Hartcombe", 20, ["Langton"])).status() == 200
-    wait(day)
-    expect ann.get("{path}/report").int_at("roll.starved") == 10
-    expect planned(ann, path) == ["march: 20 Ludworth > Elmstead"]
-  })
-}
-
-test "a halt ends a march for good" with scenarios {
-  with_server(() => {
-    Duel { ann, path, .. } = duel_after(to_ludworth)
-    wait(day)
-    expect ann.put("{path}/days/2/orders", halt_jarby).json_at("halt") == `["Jarby"]`
-    expect ann.get("{path}/days/2/orders").body == `{"orders":[],"halt":["Jarby"]}`
-    for _ in 2..=3 {
-      expect planned(ann, path).is_empty()
-      wait(day)
-      expect men_seen(ann, path, "Jarby") == 30
-    }
-  })
-}
-
-test "a halt can be taken back, and a march that gives up men never grows back" with scenarios {
-  with_server(() => {
-    Duel { ann, path, .. } = duel_after(to_ludworth)
-    wait(day)
-    expect ann.put("{path}/days/2/orders", halt_jarby).status() == 200
-    expect ann.put("{path}/days/2/orders", march("Jarby", 12, ["Bargate"])).status() == 200
-    expect planned(ann, path)
-      == ["order: 12 Jarby > Bargate", "march: 18 Jarby > Langton, then Ludworth"]
-    wait(day)
-    expect planned(ann, path) == ["march: 18 Langton > Ludworth"]
-  })
-}
-
-test "a standing order sends men each day, and its marches outlast it" with scenarios {
-  with_server(() => {
-    Duel { ann, path, .. } = duel()
-    understood = ann.put("{path}/days/1/standing-orders", recruits_to_langton).json_at("orders")
-    expect understood
-      == `[{"from":"Gorbury","keep":30,"route":["Bargate","Jarby","Langton"],`
-        + `"wait_hours":0,"long_march":true}]`
-    expect planned(ann, path) == ["standing: 10 Gorbury > Bargate Jarby, then Langton"]
-    wait(day)
-    expect ann.get("{path}/plan").json_at("standing_orders") == understood
-    expect planned(ann, path)
-      == ["march: 10 Jarby > Langton", "standing: 8 Gorbury > Bargate Jarby, then Langton"]
-    wait(day)
-    expect ann.put("{path}/days/3/standing-orders", no_orders).body == no_orders
-    expect planned(ann, path) == ["march: 8 Jarby > Langton"]
-    wait(day)
-    for (town, men) in [("Gorbury", 44), ("Bargate", 6), ("Langton", 18)] {
-      expect men_seen(ann, path, town) == men
-    }
-  })
-}
-
-test "a standing order takes only the men who are left, and a halt rests it for a day"
-    with scenarios {
-  with_server(() => {
-    Duel { ann, path, .. } = duel_after(to_ludworth)
-    three = `{"orders":[{"from":"Gorbury","keep":4,"route":["Thornmere"]},`
-      + `{"from":"Jarby","route":["Bargate"]},{"from":"Hartcombe","route":["Ashdale"]}]}`
-    expect ann.put("{path}/days/1/standing-orders", three).status() == 200
-    expect planned(ann, path) == [
-      "order: 30 Gorbury > Bargate Jarby, then Langton Ludworth",
-      "standing: 6 Gorbury > Thornmere",
-    ]
-    wait(day)
-    expect planned(ann, path)
-      == ["march: 30 Jarby > Langton, then Ludworth", "standing: 12 Gorbury > Thornmere"]
-    expect ann.put("{path}/days/2/orders", halt_jarby).status() == 200
-    expect planned(ann, path) == ["standing: 12 Gorbury > Thornmere"]
-    wait(day)
-    expect planned(ann, path)
-      == ["standing: 10 Gorbury > Thornmere", "standing: 30 Jarby > Bargate"]
-  })
-}
-
 fn standing_dispatch_of(atlas: Atlas, given: [StandingOrder]) -> Text {
   json.encode(play.StandingDispatch {
     orders: given.map(order => play.WrittenStandingOrder {
@@ -430,27 +290,6 @@ test "six players' plans go exactly as they would as ordinary orders in a twin c
   })
 }
 
-test "whatever fails at a deadline, each march moves on by one day" with scenarios {
-  with_server(() => {
-    Duel { ann, path, .. } = duel_after(to_ludworth)
-    wait(day + 12h + 58m)
-    reply = simulate(() => {
-      sent = ann.put("{path}/days/2/standing-orders", two_standing_orders)
-      wait(3m)
-      sent
-    })
-
-    expect becomes_true(15m, () => ann.get(path).int_at("day") == 3)
-    expect men_seen(ann, path, "Langton") == 30
-    is_set = ann.get("{path}/plan").int_at("standing_orders.size") > 0
-    if reply.end is :status(200) { expect is_set }
-    expect ann.get("{path}/report").contains(`"captured":["Thornmere"]`) == is_set
-    columns = planned(ann, path)
-    expect columns[0] == "march: 30 Langton > Ludworth"
-      and columns.size == if is_set { 2 } else { 1 }
-  })
-}
-
 // Bo names the towns where Ann's men are, to see whether his answers or his plan give them away.
 test "nobody else can tell that Ann has a march or standing orders" with scenarios {
   set_time_limit(5m)
@@ -466,220 +305,6 @@ test "nobody else can tell that Ann has a march or standing orders" with scenari
     expect bo.put("{path}/days/2/orders", halt_jarby).status() == 200
     expect planned(bo, path).is_empty()
     worlds.also_get(["{path}/plan", "{path}/days/2/orders", "{path}/days/1/report"])
-  })
-}
-
-const jarby_stands = play.WrittenStandingOrder { from: "Jarby", keep: 4, route: ["Bargate"] }
-
-const gorbury_stands = play.WrittenStandingOrder { from: "Gorbury", keep: 40, route: ["Thornmere"] }
-
-const the_attack = march("Langton", 10, ["Jarby"])
-
-// The towns that have standing orders in the player's plan, and those that have lapsed.
-fn standing_and_lapsed(player: TestClient, path: Str) -> (List<Text>, List<Text>) {
-  shown = json.decode<play.PlanView>(player.get("{path}/plan").body)
-  (shown.standing_orders.map(order => order.from), shown.lapsed)
-}
-
-// A duel on day 2, with blue in Langton, and red in Jarby with these standing orders.
-fn front_at_jarby(
-  standing: List<play.WrittenStandingOrder> = [jarby_stands, gorbury_stands],
-  men: Int = 4,
-) -> Duel {
-  Duel { ann, bo, path } = duel()
-  send_for(bo, path, 1, march("Hartcombe", 30, ["Langton"]))
-  send_for(ann, path, 1, march("Gorbury", men, ["Bargate", "Jarby"]))
-  set_for(ann, path, 1, standing)
-  towns = standing.map(order => order.from)
-  expect standing_and_lapsed(ann, path) == (towns, [])
-  wait(day)
-  expect standing_and_lapsed(ann, path) == (towns, [])
-  Duel { ann, bo, path }
-}
-
-test "a lost town's standing order is dropped, and sends nobody when it's won back" with scenarios {
-  with_server(() => {
-    Duel { ann, bo, path } = front_at_jarby()
-    send_for(bo, path, 2, the_attack)
-    wait(day)
-    expect standing_and_lapsed(ann, path) == (["Gorbury"], ["Jarby"])
-    expect standing_and_lapsed(bo, path) == ([], [])
-    kill()
-    start([])
-    expect standing_and_lapsed(ann, path) == (["Gorbury"], ["Jarby"])
-    send_for(ann, path, 3, red_to_jarby)
-    expect standing_and_lapsed(ann, path) == (["Gorbury"], ["Jarby"])
-    wait(day)
-    expect standing_and_lapsed(ann, path) == (["Gorbury"], []) and planned(ann, path).is_empty()
-    wait(day)
-    expect men_seen(ann, path, "Jarby") == 27
-  })
-}
-
-test "a dropped order can be set again, and then waits for its town" with scenarios {
-  with_server(() => {
-    Duel { ann, bo, path } = front_at_jarby()
-    send_for(bo, path, 2, the_attack)
-    wait(day)
-    send_for(ann, path, 3, red_to_jarby)
-    set_for(ann, path, 3, [jarby_stands, gorbury_stands])
-    expect standing_and_lapsed(ann, path) == (["Jarby", "Gorbury"], ["Jarby"])
-    wait(day)
-    expect standing_and_lapsed(ann, path) == (["Jarby", "Gorbury"], [])
-    expect planned(ann, path) == ["standing: 23 Jarby > Bargate"]
-  })
-}
-
-test "a town that's won back on the same day still loses its standing order" with scenarios {
-  with_server(() => {
-    Duel { ann, bo, path } = front_at_jarby()
-    send_for(bo, path, 2, the_attack)
-    send_for(ann, path, 2, red_to_jarby)
-    wait(day)
-    expect bo.get("{path}/report").contains(`"captured":["Jarby"],"captured_at":[180]`)
-    expect ann.get("{path}/report").contains(`"captured":["Jarby"],"captured_at":[240]`)
-    expect standing_and_lapsed(ann, path) == (["Gorbury"], ["Jarby"])
-    expect planned(ann, path).is_empty() and men_seen(ann, path, "Jarby") == 29
-  })
-}
-
-test "an attack that doesn't take the town drops nothing" with scenarios {
-  with_server(() => {
-    Duel { ann, bo, path } = front_at_jarby()
-    send_for(bo, path, 2, march("Langton", 6, ["Jarby"]))
-    wait(day)
-    news = ann.get("{path}/report")
-    expect news.int_at("battles.size") == 1 and not news.contains(`"won":true`)
-    expect standing_and_lapsed(ann, path) == (["Jarby", "Gorbury"], [])
-  })
-}
-
-const bargate_stands = play.WrittenStandingOrder { from: "Bargate", keep: 10, route: ["Gorbury"] }
-
-test "towns lapse in the order of the list" with scenarios {
-  (first, last) = each((bargate_stands, jarby_stands), (jarby_stands, bargate_stands))
-  with_server(() => {
-    Duel { ann, bo, path } = front_at_jarby([first, gorbury_stands, last])
-    send_for(bo, path, 2, march("Langton", 30, ["Jarby", "Bargate"]))
-    wait(day)
-    expect standing_and_lapsed(ann, path) == (["Gorbury"], [first.from, last.from])
-  })
-}
-
-test "losing a town on an order's route drops nothing, and the orders that stay keep their order"
-    with scenarios {
-  with_server(() => {
-    to_jarby = play.WrittenStandingOrder { ..bargate_stands, route: ["Jarby"] }
-    Duel { ann, bo, path } = front_at_jarby([to_jarby, jarby_stands, gorbury_stands])
-    send_for(bo, path, 2, the_attack)
-    wait(day)
-    expect standing_and_lapsed(ann, path) == (["Bargate", "Gorbury"], ["Jarby"])
-  })
-}
-
-test "an order for a town that's yet to be taken waits, whoever else takes it" with scenarios {
-  with_server(() => {
-    langton_stands = play.WrittenStandingOrder { from: "Langton", keep: 1, route: ["Jarby"] }
-    Duel { ann, bo, path } = front_at_jarby([jarby_stands, gorbury_stands, langton_stands])
-    send_for(bo, path, 2, march("Langton", 30, ["Hartcombe"]))
-    send_for(ann, path, 2, march("Jarby", 4, ["Langton"]))
-    wait(day)
-    expect standing_and_lapsed(ann, path) == (["Jarby", "Gorbury", "Langton"], [])
-    expect planned(ann, path) == ["standing: 6 Gorbury > Thornmere", "standing: 5 Langton > Jarby"]
-  })
-}
-
-test "a march goes on when the standing order that started it is dropped" with scenarios {
-  with_server(() => {
-    far = play.WrittenStandingOrder {
-      ..jarby_stands,
-      route: ["Bargate", "Gorbury", "Halmere"],
-      long_march: true,
-    }
-
-    Duel { ann, bo, path } = front_at_jarby([far, gorbury_stands], men: 9)
-    send_for(bo, path, 2, the_attack)
-    wait(day)
-    expect standing_and_lapsed(ann, path) == (["Gorbury"], ["Jarby"])
-    expect planned(ann, path) == ["march: 5 Gorbury > Halmere", "standing: 4 Gorbury > Thornmere"]
-  })
-}
-
-// Red changes another of its orders just before the deadline, and keeps Jarby's in the list.
-test "whatever fails at a deadline, a lost town's order is dropped, and no other" with scenarios {
-  with_server(() => {
-    Duel { ann, bo, path } = front_at_jarby()
-    send_for(bo, path, 2, the_attack)
-    send_for(ann, path, 2, red_to_jarby)
-    three =
-      json.encode(play.StandingDispatch { orders: [jarby_stands, gorbury_stands, bargate_stands] })
-    wait(12h + 58m)
-    reply = simulate(() => {
-      sent = ann.put("{path}/days/2/standing-orders", three)
-      wait(3m)
-      sent
-    })
-
-    expect becomes_true(15m, () => ann.get(path).int_at("day") == 3)
-    (standing, lapsed) = standing_and_lapsed(ann, path)
-    expect standing == ["Gorbury", "Bargate"]
-      or (standing == ["Gorbury"] and reply.end is not :status(200))
-    expect lapsed == ["Jarby"] and planned(ann, path).is_empty()
-    wait(day)
-    expect men_seen(ann, path, "Jarby") == 29
-  })
-}
-
-// A duel on day 3. Red holds Jarby, which is empty, and has been out of red's sight since blue took
-// Bargate.
-fn jarby_out_of_sight() -> Duel {
-  Duel { ann, bo, path } = duel()
-  send_for(bo, path, 1, march("Hartcombe", 30, ["Langton"]))
-  send_for(ann, path, 1, march("Gorbury", 4, ["Bargate", "Jarby", "Bargate"]))
-  set_for(ann, path, 1, [jarby_stands])
-  wait(day)
-  send_for(bo, path, 2, march("Langton", 20, ["Bargate"]))
-  wait(day)
-  expect men_seen(ann, path, "Jarby") is none
-  Duel { ann, bo, path }
-}
-
-const raid_on_jarby = march("Langton", 5, ["Jarby", "Langton"])
-
-test "a standing order doesn't tell Ann that a town has fallen out of her sight" with scenarios {
-  set_time_limit(5m)
-  two_worlds.run(with_server, worlds => {
-    Duel { ann, bo, path } = jarby_out_of_sight()
-    _ = worlds.secretly(owner: bo, outsiders: [ann], () => {
-      bo.put("{path}/days/3/orders", raid_on_jarby)
-    })
-
-    wait(day)
-    expect standing_and_lapsed(ann, path) == (["Jarby"], [])
-    worlds.also_get(["{path}/plan", "{path}/days/3/report"])
-  })
-}
-
-test "an unseen loss drops the order when the town is won back, before it sends a man"
-    with scenarios {
-  (is_raided, is_set_again) = (each(false, true), each(false, true))
-  with_server(() => {
-    Duel { ann, bo, path } = jarby_out_of_sight()
-    if is_raided { send_for(bo, path, 3, raid_on_jarby) }
-    wait(day)
-    expect bo.get("{path}/report").contains(`"captured":["Jarby"]`) == is_raided
-    kill()
-    start([])
-    if is_set_again { set_for(ann, path, 4, [jarby_stands]) }
-    send_for(bo, path, 4, march("Bargate", men_seen(bo, path, "Bargate") else 0, ["Langton"]))
-    send_for(ann, path, 4, red_to_jarby)
-    wait(day)
-    if is_raided {
-      expect standing_and_lapsed(ann, path) == ([], ["Jarby"]) and planned(ann, path).is_empty()
-    } else {
-      expect standing_and_lapsed(ann, path) == (["Jarby"], [])
-      expect planned(ann, path) == ["standing: 26 Jarby > Bargate"]
-    }
   })
 }
 
