@@ -1,0 +1,141 @@
+// Six players send random orders for a week, while the server is now and then killed.
+import json
+import random
+import tasks
+import server/scenarios { TestClient, day, kill, start, wait }
+import ../atlas { Atlas, TownId }
+import ../board { Board }
+import ../day as rules { resolve }
+import ../fixtures { random_day_orders, random_orders, random_standing }
+import ../main { with_server }
+import ../orders as marching { Order, StandingOrder }
+import ../play
+import ../report as reports
+import ../side { Side }
+import ../survey
+import ./steps { begin_week, open, sign_up, take_seat }
+
+fn dispatch_of(atlas: Atlas, given: [Order], halt: [TownId] = []) -> Text {
+  json.encode(play.Dispatch {
+    orders: given.map(order => play.WrittenOrder {
+      from: atlas.name(order.from),
+      men: order.men,
+      route: order.route.map(town => atlas.name(town)),
+      wait_hours: order.wait_hours,
+      long_march: order.long_march,
+    }),
+    halt: halt.map(town => atlas.name(town)),
+  })
+}
+
+fn standing_dispatch_of(atlas: Atlas, given: [StandingOrder]) -> Text {
+  json.encode(play.StandingDispatch {
+    orders: given.map(order => play.WrittenStandingOrder {
+      from: atlas.name(order.from),
+      keep: order.keep,
+      route: order.route.map(town => atlas.name(town)),
+      wait_hours: order.wait_hours,
+      long_march: order.long_march,
+    }),
+  })
+}
+
+fn plan_as_orders(atlas: Atlas, player: TestClient, path: Str) -> List<Order> {
+  json.decode<play.PlanView>(player.get("{path}/plan").body).columns.map(column => Order {
+    from: atlas.id_of(column.from),
+    men: column.men,
+    route: column.route.map(name => atlas.id_of(name)),
+    wait_hours: column.wait_hours,
+  })
+}
+
+test "six players send orders at once for a week, and each dawn has the last night's men" (
+  seed: Int,
+) with scenarios {
+  set_time_limit(2m)
+  with_server(() => {
+    players = ["ann", "bo", "cy", "di", "ed", "flo"].map(name => sign_up(name))
+    opened = open(players[0], 6, days: 7)
+    for guest in players[1..] { _ = take_seat(guest, opened) }
+    path = "/campaigns/{opened.text_at("id")}"
+    atlas = survey.draw_map(7, 6)
+    var rng = random.new(seed), board = Board.opening(atlas), present = List.filled(6, 40)
+    for number in 1..=7 {
+      given = Map.of(Side.all, side => (side, random_orders(edit rng, atlas, board, side)))
+      statuses = tasks.map_index(6, i => {
+        players[i].put("{path}/days/{number}/orders", dispatch_of(atlas, given[Side.all[i]]))
+          .status()
+      })
+
+      expect statuses == List.filled(6, 200)
+      if rng.chance(0.3) {
+        kill()
+        start([])
+      }
+
+      wait(day)
+      today = resolve(atlas, board, given)
+      for i, player in players {
+        sent = player.get("{path}/report")
+        expect sent.body == json.encode(reports.write(atlas, today, number, Side.all[i]))
+        expect sent.int_at("roll.at_dawn") == present[i]
+        present[i] = sent.int_at("roll.present")
+      }
+
+      board = today.night
+    }
+
+    expect players[0].get(path).text_at("status") == "over"
+  })
+}
+
+test "six players' plans go exactly as they would as ordinary orders in a twin campaign" (seed: Int)
+    with scenarios {
+  set_time_limit(2m)
+  with_server(() => {
+    players = ["ann", "bo", "cy", "di", "ed", "flo"].map(name => sign_up(name))
+    (path, twin) = (begin_week(players), begin_week(players))
+    atlas = survey.draw_map(7, 6)
+    var rng = random.new(seed), board = Board.opening(atlas)
+    for number in 1..=7 {
+      var puts = List<(Int, Text, Text)>()
+      for seat, side in Side.all {
+        sent = random_day_orders(edit rng, atlas, board, side)
+        if rng.chance(0.8) {
+          puts.push((seat, "orders", dispatch_of(atlas, sent.orders, sent.halt)))
+        }
+
+        if rng.chance(0.3) {
+          puts.push(
+            (seat, "standing-orders", standing_dispatch_of(atlas, random_standing(edit rng, atlas)))
+          )
+        }
+      }
+
+      statuses = tasks.map_index(puts.size, i => {
+        players[puts[i].0].put("{path}/days/{number}/{puts[i].1}", puts[i].2).status()
+      })
+
+      expect statuses.all(status => status == 200)
+      given = Map.of(Side.all, side => (side, plan_as_orders(atlas, players[Int(side)], path)))
+      for side, own in given {
+        expect players[Int(side)].put("{twin}/days/{number}/orders", dispatch_of(atlas, own))
+            .status()
+          == 200
+      }
+
+      if rng.chance(0.3) {
+        kill()
+        start([])
+      }
+
+      wait(day)
+      for player in players {
+        news = player.get("{path}/report")
+        expect news.int_at("day") == number and news.body == player.get("{twin}/report").body
+      }
+
+      board = resolve(atlas, board, given).night
+    }
+  })
+}
