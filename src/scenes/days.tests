@@ -4,7 +4,7 @@ import tasks
 import server/scenarios { becomes_true, day, kill, start, wait }
 import ../main { with_server }
 import ../report as reports
-import ./steps { Duel, blue_to_jarby, duel, march, open, red_to_jarby, sign_up, take_seat }
+import ./steps { Duel, begin, blue_to_jarby, duel, is_refused, march, red_to_jarby, sign_up }
 
 test "each deadline brings a report" with scenarios {
   with_server(() => {
@@ -43,7 +43,7 @@ test "after the last day, everyone sees who won" with scenarios {
     expect bo.get(path).text_at("status") == "over" and bo.get("{path}/report").int_at("day") == 1
     expect bo.get(path).json_at("standings")
       == `[{"side":"red","towns":3,"won":true},{"side":"blue","towns":1,"won":false}]`
-    expect bo.put("{path}/days/2/orders", blue_to_jarby).text_at("error") == "too_late"
+    expect is_refused(bo.put("{path}/days/2/orders", blue_to_jarby), 409, "too_late")
   })
 }
 
@@ -51,7 +51,7 @@ test "columns meet on a road, and it doesn't matter who sent orders first" with 
   with_server(() => {
     Duel { ann, bo, path } = duel()
     (cy, di) = (sign_up("cy"), sign_up("di"))
-    mirror = "/campaigns/{take_seat(di, open(cy, 2)).text_at("id")}"
+    mirror = begin([cy, di])
     days = [
       (red_to_jarby, march("Hartcombe", 20, ["Langton"])),
       (march("Jarby", 30, ["Langton"]), march("Langton", 20, ["Jarby"], wait_hours: 1)),

@@ -7,9 +7,7 @@ import server/scenarios {
 }
 import ../main { with_server }
 import ../report as reports
-import ./steps {
-  Duel, duel, is_refused, march, men_seen, no_orders, open, red_to_jarby, send_for, take_seat,
-}
+import ./steps { Duel, begin, duel, is_refused, march, men_seen, no_orders, red_to_jarby, send_for }
 
 const already_played = "That day's deadline has passed."
 
@@ -41,13 +39,13 @@ test "a full disk is cured by freeing other space, and not by leaving campaigns"
   crashes = each(false, true)
   with_server(() => {
     Duel { ann, bo, path } = duel()
-    finished = List.filled_by(45, _ => take_seat(bo, open(ann, 2, days: 1)).text_at("id"))
+    finished = List.filled_by(45, _ => begin([ann, bo], days: 1))
     wait(day)
     since = checkpoint()
     fill_disk()
     expect is_refused(ann.put("{path}/days/2/orders", red_to_jarby), 507, "full")
-    for id in finished {
-      for player in [ann, bo] { expect player.delete("/campaigns/{id}/seat").status() == 204 }
+    for each in finished {
+      for player in [ann, bo] { expect player.delete("{each}/seat").status() == 204 }
     }
 
     wait(day)

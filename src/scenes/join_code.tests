@@ -1,12 +1,10 @@
 // Signing up on a server that has a join code.
-import json
 import shlex
 import server/scenarios {
-  HostProcess, Reply, anonymous, as_user, becomes_true, count_writes_containing, main_host,
-  start_command,
+  HostProcess, Reply, anonymous, becomes_true, count_writes_containing, main_host, start_command,
 }
 import ../main { with_server_stopped }
-import ./steps { Duel, open, red_to_jarby, take_seat }
+import ./steps { Duel, duel, is_refused, join, login_of, open, red_to_jarby, sign_up }
 
 const barley = "barley-and-rye"
 
@@ -36,56 +34,37 @@ fn with_join_code(code: Str, scenario: fn()) {
   })
 }
 
-fn login_of(name: Str) -> Text {
-  json.object().put("name", name).put("password", "{name} password").finish()
-}
-
-fn join_with(name: Str, code: Str) -> Reply {
-  login = json.object().put("name", name).put("password", "{name} password")
-  anonymous().post("/join", login.put("join_code", code).finish())
-}
-
 fn has_account(name: Str) -> Bool { anonymous().post("/login", login_of(name)).status() == 200 }
 
-fn is_turned_away(reply: Reply) -> Bool {
-  reply.status() == 403 and reply.text_at("error") == "wrong_join_code"
-}
-
-// The members that `duel` gives, on a server that has a join code.
-fn duel_with(code: Str) -> Duel {
-  ann = as_user("ann").with_login(join_with("ann", code))
-  bo = as_user("bo").with_login(join_with("bo", code))
-  Duel { ann, bo, path: "/campaigns/{take_seat(bo, open(ann, 2)).text_at("id")}" }
-}
+fn is_turned_away(reply: Reply) -> Bool { is_refused(reply, 403, "wrong_join_code") }
 
 test "friends sign up with the join code, and a stranger can't" with scenarios {
   with_join_code(barley, () => {
-    Duel { ann, path, .. } = duel_with(barley)
+    Duel { ann, path, .. } = duel(join_code: barley)
     expect ann.get(path).text_at("status") == "marching"
 
-    refused = anonymous().post("/join", login_of("cy"))
+    refused = join("cy")
     expect is_turned_away(refused)
     invitation = open(ann, 2).text_at("invitation")
     for code in ["", "barley-and-ry", "barley-and-rye ", "Barley-and-rye", invitation[..]] {
-      expect is_turned_away(join_with("cy", code))
+      expect is_turned_away(join("cy", code))
     }
 
     expect not has_account("cy")
-    expect join_with("cy", barley).status() == 200
+    expect join("cy", barley).status() == 200
 
     // Only those who have the code can learn that a name is taken.
-    as_ann = join_with("ann", "oats-and-millet")
+    as_ann = join("ann", "oats-and-millet")
     expect as_ann.status() == 403 and as_ann.body == refused.body
-    taken = join_with("ann", barley)
-    expect taken.status() == 409 and taken.text_at("error") == "taken"
+    expect is_refused(join("ann", barley), 409, "taken")
   })
 }
 
 test "quotes and spaces around a join code are part of it" with scenarios {
   code = each(`"aaaaaaaaaaaa"`, "'aaaaaaaaaaaa'", " aaaaaaaaaaaa ")
   with_join_code(code, () => {
-    expect is_turned_away(join_with("ann", "aaaaaaaaaaaa"))
-    expect join_with("ann", code).status() == 200
+    expect is_turned_away(join("ann", "aaaaaaaaaaaa"))
+    expect join("ann", code).status() == 200
   })
 }
 
@@ -132,7 +111,7 @@ test "a sign-up makes an account exactly when it has the join code" (
   with_join_code(code, () => {
     for i, (kept, dropped, added) in slips.first_items(5) + [(0, 0, "")] {
       guess = with_slip(code, kept, dropped, added)
-      reply = join_with("guest{i}", guess)
+      reply = join("guest{i}", guess)
       expect if guess == code { reply.status() == 200 } else { is_turned_away(reply) }
       expect has_account("guest{i}") == (guess == code)
     }
@@ -142,7 +121,7 @@ test "a sign-up makes an account exactly when it has the join code" (
 test "changing, removing or setting the join code affects only new sign-ups" with scenarios {
   with_server_stopped(() => {
     var server = serve_with(barley)
-    Duel { ann, path, .. } = duel_with(barley)
+    Duel { ann, path, .. } = duel(join_code: barley)
     expect ann.put("{path}/days/1/orders", red_to_jarby).status() == 200
     parts = ["", "/map", "/report", "/days/1/orders"]
     campaign = parts.map(part => ann.get("{path}{part}").body)
@@ -151,7 +130,7 @@ test "changing, removing or setting the join code affects only new sign-ups" wit
     oats = "oats-and-millet"
     server = serve_with(oats)
     expect has_account("ann") and parts.map(part => ann.get("{path}{part}").body) == campaign
-    replies = [join_with("di", barley), join_with("di", oats), join_with("di", oats)]
+    replies = [join("di", barley), join("di", oats), join("di", oats)]
     expect is_turned_away(replies[0]) and replies[1].status() == 200 and replies[2].status() == 409
     log.add(stop(server))
     expect not log.contains(open_warning)
@@ -164,15 +143,15 @@ test "changing, removing or setting the join code affects only new sign-ups" wit
 
     server = serve_with(none)
     expect has_account("ann") and parts.map(part => ann.get("{path}{part}").body) == campaign
-    ed = as_user("ed").with_login(anonymous().post("/join", login_of("ed")))
-    expect join_with("flo", "anything").status() == 200
+    ed = sign_up("ed")
+    expect join("flo", "anything").status() == 200
     odd_code = `{"name":"gil","password":"gil password","join_code":5}`
     expect anonymous().post("/join", odd_code).status() == 200
     expect stop(server).count(open_warning) == 1
 
     server = serve_with(barley)
     expect has_account("ed") and ed.get("/campaigns").status() == 200
-    expect is_turned_away(anonymous().post("/join", login_of("hal")))
+    expect is_turned_away(join("hal"))
     _ = stop(server)
   })
 }
@@ -183,7 +162,7 @@ test "the server starts only with a join code of 12 to 100 characters" with scen
     code = letter.repeat(length)
     server = serve_with(code)
     if length is 12 | 100 {
-      expect join_with("ann", code).status() == 200
+      expect join("ann", code).status() == 200
       _ = stop(server)
     } else {
       expect server.exit_code() == 2 and server.stderr().contains("JOIN_CODE")

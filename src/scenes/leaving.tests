@@ -29,13 +29,13 @@ test "a wrong or missing password deletes nothing, even just after signing up" w
   })
 }
 
-test "an old session needs the password to delete the account" with scenarios {
+test "deleting an account needs the password later on too" with scenarios {
   with_server(() => {
     ann = sign_up("ann")
     wait(day)
-    expect ann.delete("/me").status() == 403
-    expect ann.call("DELETE", "/me", `{"password":"bo password"}`).status() == 403
-    expect ann.call("DELETE", "/me", `{"password":"ann password"}`).status() == 204
+    expect is_refused(ann.delete("/me"), 403, "bad_password")
+    expect is_refused(delete_account(ann, "bo"), 403, "bad_password")
+    expect delete_account(ann, "ann").status() == 204
   })
 }
 
@@ -79,7 +79,7 @@ test "a player who deletes their account can't win, even if the disk fills just 
     expect ann.put("{path}/days/1/orders", red_to_jarby).status() == 200
     wait(12h + 59m + 58s)
     simulate(replay: "disk_full(write, 2)", () => {
-      expect ann.call("DELETE", "/me", `{"password":"ann password"}`).status() == 204
+      expect delete_account(ann, "ann").status() == 204
       wait(3m)
     })
 

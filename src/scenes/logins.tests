@@ -1,5 +1,5 @@
-// How long a login lasts, and how many a member may have.
-import server/scenarios { TestClient, day, move_clock, start, wait }
+// Logging in, how long a login lasts, and how many a member may have.
+import server/scenarios { TestClient, anonymous, as_user, day, move_clock, start, wait }
 import ../main { with_server }
 import ./steps { log_in, sign_up }
 
@@ -7,6 +7,15 @@ fn is_logged_in(member: TestClient) -> Bool {
   status = member.get("/campaigns").status()
   expect status is 200 | 401
   status == 200
+}
+
+test "a member can sign up and log in with a form, as well as with JSON" with scenarios {
+  with_server(() => {
+    for route in ["/join", "/login"] {
+      reply = anonymous().post(route, "name=ann&password=ann+password", :form)
+      expect is_logged_in(as_user("ann").with_login(reply))
+    }
+  })
 }
 
 test "a player has to log in again after 30 days, however often they play" with scenarios {

@@ -22,8 +22,7 @@ test "later orders replace earlier ones, unless they're refused" with scenarios 
       (march("Gorbury", 5, ["Halmere"], wait_hours: 2), "too_far"),
       (march("Gorbury", 0, ["Bargate"]), "no_march"),
     ] {
-      refused = ann.put(orders, body)
-      expect refused.status() == 400 and refused.text_at("error") == code
+      expect is_refused(ann.put(orders, body), 400, code)
     }
 
     expect ann.get(orders).body == march("Gorbury", 5, ["Thornmere"])
@@ -51,18 +50,18 @@ test "orders are taken only for the open day, until its deadline" with scenarios
   with_server(() => {
     Duel { ann, path, .. } = duel()
     waiting = "/campaigns/{open(ann, 2).text_at("id")}"
-    expect ann.put("{waiting}/days/1/orders", red_to_jarby).text_at("error") == "too_early"
-    expect ann.put("{path}/days/2/orders", red_to_jarby).text_at("error") == "too_early"
+    expect is_refused(ann.put("{waiting}/days/1/orders", red_to_jarby), 409, "too_early")
+    expect is_refused(ann.put("{path}/days/2/orders", red_to_jarby), 409, "too_early")
 
     // The referee can't save the day while the disk is failing, but the deadline still holds.
     wait(12h)
     set_disk_fault(:full)
     wait(1h)
     set_disk_fault(:ok)
-    expect ann.put("{path}/days/1/orders", red_to_jarby).text_at("error") == "too_late"
+    expect is_refused(ann.put("{path}/days/1/orders", red_to_jarby), 409, "too_late")
     expect is_refused(ann.put("{path}/days/1/standing-orders", no_orders), 409, "too_late")
     expect becomes_true(15m, () => ann.get(path).int_at("day") == 2)
-    expect ann.put("{path}/days/1/orders", red_to_jarby).text_at("error") == "too_late"
+    expect is_refused(ann.put("{path}/days/1/orders", red_to_jarby), 409, "too_late")
   })
 }
 

@@ -13,7 +13,7 @@ import ../play
 import ../report as reports
 import ../side { Side }
 import ../survey
-import ./steps { begin_week, open, sign_up, take_seat }
+import ./steps { begin, sign_up }
 
 fn dispatch_of(atlas: Atlas, given: [Order], halt: [TownId] = []) -> Text {
   json.encode(play.Dispatch {
@@ -55,9 +55,7 @@ test "six players send orders at once for a week, and each dawn has the last nig
   set_time_limit(2m)
   with_server(() => {
     players = ["ann", "bo", "cy", "di", "ed", "flo"].map(name => sign_up(name))
-    opened = open(players[0], 6, days: 7)
-    for guest in players[1..] { _ = take_seat(guest, opened) }
-    path = "/campaigns/{opened.text_at("id")}"
+    path = begin(players, days: 7)
     atlas = survey.draw_map(7, 6)
     var rng = random.new(seed), board = Board.opening(atlas), present = List.filled(6, 40)
     for number in 1..=7 {
@@ -94,7 +92,7 @@ test "six players' plans go exactly as they would as ordinary orders in a twin c
   set_time_limit(2m)
   with_server(() => {
     players = ["ann", "bo", "cy", "di", "ed", "flo"].map(name => sign_up(name))
-    (path, twin) = (begin_week(players), begin_week(players))
+    (path, twin) = (begin(players, days: 7), begin(players, days: 7))
     atlas = survey.draw_map(7, 6)
     var rng = random.new(seed), board = Board.opening(atlas)
     for number in 1..=7 {

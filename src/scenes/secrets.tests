@@ -4,8 +4,8 @@ import server/two_worlds
 import ../main { with_server }
 import ../survey
 import ./steps {
-  Duel, blue_to_jarby, duel, halt_jarby, just, march, no_orders, open, planned, recruits_to_langton,
-  red_to_jarby, sign_up, take_seat, to_ludworth, two_standing_orders,
+  Duel, begin, blue_to_jarby, duel, halt_jarby, just, march, no_orders, planned,
+  recruits_to_langton, red_to_jarby, sign_up, to_ludworth, two_standing_orders,
 }
 
 // The generic access test can't tell whose a map or a report is, since neither has a player's name.
@@ -115,9 +115,7 @@ test "a war of several days leaves no trace for the players who can't see it" wi
   set_time_limit(5m)
   two_worlds.run(with_server, worlds => {
     (ann, bo, cy, di) = (sign_up("ann"), sign_up("bo"), sign_up("cy"), sign_up("di"))
-    opened = open(ann, 4)
-    for guest in [bo, cy, di] { _ = take_seat(guest, opened) }
-    path = "/campaigns/{opened.text_at("id")}"
+    path = begin([ann, bo, cy, di])
     for number in 1..=4 {
       _ = worlds.secretly(owner: ann, outsiders: [cy, di, anonymous()], () => {
         if number >= 3 { expect bo.get("{path}/report").int_at("roll.fallen") > 0 }

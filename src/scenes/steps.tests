@@ -4,15 +4,24 @@ import server/scenarios { Reply, TestClient, anonymous, as_user }
 import ../play
 import ../report as reports
 
-pub fn sign_up(name: Str) -> TestClient {
-  as_user(name).with_login(anonymous().post("/join", "name={name}&password={name}+password", :form))
+pub fn login_of(name: Str, join_code: Str? = none) -> Text {
+  login = json.object().put("name", name).put("password", "{name} password")
+  if join_code is some(code) { login.put("join_code", code).finish() } else { login.finish() }
+}
+
+pub fn join(name: Str, join_code: Str? = none) -> Reply {
+  anonymous().post("/join", login_of(name, join_code))
+}
+
+pub fn sign_up(name: Str, join_code: Str? = none) -> TestClient {
+  as_user(name).with_login(join(name, join_code))
 }
 
 pub fn log_in(name: Str) -> TestClient {
-  as_user(name)
-    .with_login(anonymous().post("/login", "name={name}&password={name}+password", :form))
+  as_user(name).with_login(anonymous().post("/login", login_of(name)))
 }
 
+// This sends the password of the member who has that name.
 pub fn delete_account(member: TestClient, name: Str) -> Reply {
   member.call("DELETE", "/me", json.object().put("password", "{name} password").finish())
 }
@@ -34,18 +43,19 @@ pub fn take_seat(guest: TestClient, opened: Reply) -> Reply {
   guest.post("/seats", json.object().put("invitation", opened.text_at("invitation")).finish())
 }
 
+// Returns the path of a new campaign in which these players have taken their seats, in this order.
+pub fn begin(players: [TestClient], days: Int = 20) -> Text {
+  opened = open(players[0], players.size, days)
+  for guest in players[1..] { expect take_seat(guest, opened).status() == 201 }
+  "/campaigns/{opened.text_at("id")}"
+}
+
 // Ann plays red and Bo plays blue. Scenes start at 09:00, so the first deadline is 13 hours away.
 pub data Duel { ann: TestClient, bo: TestClient, path: Text }
 
-pub fn duel(days: Int = 20) -> Duel {
-  (ann, bo) = (sign_up("ann"), sign_up("bo"))
-  Duel { ann, bo, path: "/campaigns/{take_seat(bo, open(ann, 2, days)).text_at("id")}" }
-}
-
-pub fn begin_week(players: [TestClient]) -> Text {
-  opened = open(players[0], players.size, days: 7)
-  for guest in players[1..] { _ = take_seat(guest, opened) }
-  "/campaigns/{opened.text_at("id")}"
+pub fn duel(days: Int = 20, join_code: Str? = none) -> Duel {
+  (ann, bo) = (sign_up("ann", join_code), sign_up("bo", join_code))
+  Duel { ann, bo, path: begin([ann, bo], days) }
 }
 
 pub fn march(from: Str, men: Int, route: List<Text>, wait_hours: Int = 0) -> Text {
