@@ -5,7 +5,7 @@ import server/access_test { Customer }
 import server/request_search
 import server/scenarios
 import ./scenes/steps {
-  delete_account, log_in, red_to_jarby, sign_up, take_seat, two_standing_orders,
+  delete_account, log_in, red_to_jarby, send_for, set_for, sign_up, take_seat, two_standing_orders,
 }
 
 pub fn with_server(scenario: fn()) { scenarios.run(main, scenario) }
@@ -17,10 +17,9 @@ pub fn with_server_stopped(scenario: fn()) { scenarios.run(main, autostart: fals
 fn set_up_customer(name: Str) -> Customer {
   (owner, spare, guest) = (sign_up(name), log_in(name), sign_up("{name}2"))
   settings = json.object().put("title", "War of {name}").put("seed", 7).put("players", 2).finish()
-  id = take_seat(guest, owner.post("/campaigns", settings)).text_at("id")
-  with_halts = red_to_jarby.replace(`"halt":[]`, `"halt":["Jarby","Bargate"]`)
-  _ = owner.put("/campaigns/{id}/days/1/orders", with_halts)
-  _ = owner.put("/campaigns/{id}/days/1/standing-orders", two_standing_orders)
+  path = "/campaigns/{take_seat(guest, owner.post("/campaigns", settings)).text_at("id")}"
+  send_for(owner, path, 1, [red_to_jarby], halt: ["Jarby", "Bargate"])
+  set_for(owner, path, 1, two_standing_orders)
   quitter = sign_up("{name}3")
   _ = take_seat(quitter, owner.post("/campaigns", settings))
   _ = delete_account(quitter, "{name}3")

@@ -3,8 +3,10 @@ import json
 import tasks
 import server/scenarios { becomes_true, day, kill, start, wait }
 import ../main { with_server }
-import ../report as reports
-import ./steps { Duel, begin, blue_to_jarby, duel, is_refused, march, red_to_jarby, sign_up }
+import ../report { Report }
+import ./steps {
+  Duel, begin, blue_to_jarby, duel, is_refused, march, put_orders, red_to_jarby, send_for, sign_up,
+}
 
 test "each deadline brings a report" with scenarios {
   with_server(() => {
@@ -38,12 +40,12 @@ test "an outage costs the players one day, however long it is" with scenarios {
 test "after the last day, everyone sees who won" with scenarios {
   with_server(() => {
     Duel { ann, bo, path } = duel(days: 1)
-    expect ann.put("{path}/days/1/orders", red_to_jarby).status() == 200
+    send_for(ann, path, 1, [red_to_jarby])
     wait(3 * day)
     expect bo.get(path).text_at("status") == "over" and bo.get("{path}/report").int_at("day") == 1
     expect bo.get(path).json_at("standings")
       == `[{"side":"red","towns":3,"won":true},{"side":"blue","towns":1,"won":false}]`
-    expect is_refused(bo.put("{path}/days/2/orders", blue_to_jarby), 409, "too_late")
+    expect is_refused(put_orders(bo, path, 2, [blue_to_jarby]), 409, "too_late")
   })
 }
 
@@ -58,11 +60,10 @@ test "columns meet on a road, and it doesn't matter who sent orders first" with 
     ]
 
     for index, (red, blue) in days {
-      orders = "days/{index + 1}/orders"
-      expect ann.put("{path}/{orders}", red).status() == 200
-      expect bo.put("{path}/{orders}", blue).status() == 200
-      expect di.put("{mirror}/{orders}", blue).status() == 200
-      expect cy.put("{mirror}/{orders}", red).status() == 200
+      send_for(ann, path, index + 1, [red])
+      send_for(bo, path, index + 1, [blue])
+      send_for(di, mirror, index + 1, [blue])
+      send_for(cy, mirror, index + 1, [red])
       wait(day)
       expect ann.get("{path}/report").body == cy.get("{mirror}/report").body
       expect bo.get("{path}/report").body == di.get("{mirror}/report").body
@@ -83,15 +84,12 @@ test "a retreat passes a lost town, and the later of two equal columns bears an 
     with scenarios {
   with_server(() => {
     Duel { ann, bo, path } = duel()
-    five_men = `{"from":"Jarby","men":5,"route":["Langton"]}`
-    for index, (red, blue) in [
-      (march("Gorbury", 10, ["Bargate", "Jarby"]), march("Hartcombe", 30, ["Langton"])),
-      ("\{\"orders\":[{five_men},{five_men}]}", march("Langton", 30, ["Jarby"])),
-    ] {
-      expect ann.put("{path}/days/{index + 1}/orders", red).status() == 200
-      expect bo.put("{path}/days/{index + 1}/orders", blue).status() == 200
-      wait(day)
-    }
+    send_for(ann, path, 1, [march("Gorbury", 10, ["Bargate", "Jarby"])])
+    send_for(bo, path, 1, [march("Hartcombe", 30, ["Langton"])])
+    wait(day)
+    send_for(ann, path, 2, List.filled(2, march("Jarby", 5, ["Langton"])))
+    send_for(bo, path, 2, [march("Langton", 30, ["Jarby"])])
+    wait(day)
 
     blues = bo.get("{path}/report")
     expect blues.int_at("battles.size") == 1 and blues.int_at("battles.0.minutes_after_dawn") == 90
@@ -100,7 +98,7 @@ test "a retreat passes a lost town, and the later of two equal columns bears an 
     expect blues.int_at("roll.fallen") == 3 and blues.int_at("roll.surrendered") == 0
     expect blues.contains(`"was_beaten":false,"captured":["Jarby"],"captured_at":[180]`)
 
-    reds = json.decode<reports.Report>(ann.get("{path}/report").body)
+    reds = json.decode<Report>(ann.get("{path}/report").body)
     beaten = reds.columns.filter(column => column.was_beaten)
     expect beaten.map(column => column.fallen) == [2, 3]
     expect beaten.all(column => column.camp == "Bargate") and reds.roll.surrendered == 0
@@ -114,7 +112,7 @@ test "whatever fails, accepted orders are carried out, and a day is played once"
     players = [(ann, red_to_jarby), (bo, blue_to_jarby)]
     wait(12h + 58m)
     replies = simulate(() => {
-      sent = tasks.map_index(2, i => players[i].0.put("{path}/days/1/orders", players[i].1))
+      sent = tasks.map_index(2, i => put_orders(players[i].0, path, 1, [players[i].1]))
       wait(3m)
       sent
     })

@@ -6,8 +6,10 @@ import server/scenarios {
   start, wait,
 }
 import ../main { with_server }
-import ../report as reports
-import ./steps { Duel, begin, duel, is_refused, march, men_seen, no_orders, red_to_jarby, send_for }
+import ../report { Report }
+import ./steps {
+  Duel, begin, duel, is_refused, march, men_seen, put_orders, put_standing, red_to_jarby, send_for,
+}
 
 const already_played = "That day's deadline has passed."
 
@@ -25,13 +27,18 @@ fn free_disk() {
   })
 }
 
+// `kind` is "orders" or "standing-orders".
+fn put_none(player: TestClient, path: Str, number: Int, kind: Str) -> Reply {
+  player.put("{path}/days/{number}/{kind}", `{"orders":[]}`)
+}
+
 fn is_too_late(reply: Reply, message: Str) -> Bool {
   is_refused(reply, 409, "too_late") and reply.text_at("message") == message
 }
 
 // The men in each of the player's columns that set out on that day.
 fn marched(player: TestClient, path: Str, number: Int) -> List<Int> {
-  news = json.decode<reports.Report>(player.get("{path}/days/{number}/report").body)
+  news = json.decode<Report>(player.get("{path}/days/{number}/report").body)
   news.columns.filter(column => not column.route.is_empty()).map(column => Int(column.men))
 }
 
@@ -43,7 +50,7 @@ test "a full disk is cured by freeing other space, and not by leaving campaigns"
     wait(day)
     since = checkpoint()
     fill_disk()
-    expect is_refused(ann.put("{path}/days/2/orders", red_to_jarby), 507, "full")
+    expect is_refused(put_orders(ann, path, 2, [red_to_jarby]), 507, "full")
     for each in finished {
       for player in [ann, bo] { expect player.delete("{each}/seat").status() == 204 }
     }
@@ -58,7 +65,7 @@ test "a full disk is cured by freeing other space, and not by leaving campaigns"
 
     free_disk()
     expect becomes_true(2m, () => ann.get(path).int_at("day") == 3)
-    send_for(ann, path, 3, red_to_jarby)
+    send_for(ann, path, 3, [red_to_jarby])
   })
 }
 
@@ -66,19 +73,19 @@ test "a day that can't be saved waits, and says so, until there's room" with sce
   kind = each("orders", "standing-orders")
   with_server(() => {
     Duel { ann, path, .. } = duel()
-    send_for(ann, path, 1, march("Gorbury", 25, ["Bargate", "Jarby"]))
+    send_for(ann, path, 1, [march("Gorbury", 25, ["Bargate", "Jarby"])])
     set_disk_fault(:full)
     wait(3 * day)
     expect ann.get(path).int_at("day") == 1 and anonymous().get("/healthz").status() == 200
-    expect is_too_late(ann.put("{path}/days/1/{kind}", no_orders), not_played_yet)
+    expect is_too_late(put_none(ann, path, 1, kind), not_played_yet)
 
     set_disk_fault(:ok)
     expect becomes_true(2m, () => ann.get(path).int_at("day") == 2)
     expect marched(ann, path, 1) == [25] and men_seen(ann, path, "Jarby") == 25
-    expect is_too_late(ann.put("{path}/days/1/{kind}", no_orders), already_played)
+    expect is_too_late(put_none(ann, path, 1, kind), already_played)
 
     wait(12h)
-    expect ann.put("{path}/days/2/{kind}", no_orders).status() == 200
+    expect put_none(ann, path, 2, kind).status() == 200
   })
 }
 
@@ -120,9 +127,9 @@ test "as the disk fills and empties, refusals are true, and no accepted order is
       for number in open_day - 1..=open_day + 1 {
         is_played = ann.get("{path}/days/{number}/report").status() == 200
         expect is_played == (number < open_day)
-        sent = ann.put("{path}/days/{number}/orders", march("Gorbury", men, ["Bargate"]))
+        sent = put_orders(ann, path, number, [march("Gorbury", men, ["Bargate"])])
         if sent.status() == 200 { accepted[number] = [men] }
-        for reply in [sent, ann.put("{path}/days/{number}/standing-orders", no_orders)] {
+        for reply in [sent, put_standing(ann, path, number, [])] {
           if is_played {
             expect is_too_late(reply, already_played)
           } else if number > open_day {

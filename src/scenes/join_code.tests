@@ -4,7 +4,7 @@ import server/scenarios {
   HostProcess, Reply, anonymous, becomes_true, count_writes_containing, main_host, start_command,
 }
 import ../main { with_server_stopped }
-import ./steps { Duel, duel, is_refused, join, login_of, open, red_to_jarby, sign_up }
+import ./steps { Duel, duel, is_refused, join, login_of, open, red_to_jarby, send_for, sign_up }
 
 const barley = "barley-and-rye"
 
@@ -122,7 +122,7 @@ test "changing, removing or setting the join code affects only new sign-ups" wit
   with_server_stopped(() => {
     var server = serve_with(barley)
     Duel { ann, path, .. } = duel(join_code: barley)
-    expect ann.put("{path}/days/1/orders", red_to_jarby).status() == 200
+    send_for(ann, path, 1, [red_to_jarby])
     parts = ["", "/map", "/report", "/days/1/orders"]
     campaign = parts.map(part => ann.get("{path}{part}").body)
     var log = stop(server)

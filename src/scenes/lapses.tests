@@ -1,16 +1,18 @@
 // Standing orders that are dropped because their towns were lost.
-import json
 import server/scenarios { TestClient, becomes_true, day, kill, start, wait }
 import server/two_worlds
 import ../main { with_server }
-import ../play
-import ./steps { Duel, duel, march, men_seen, planned, red_to_jarby, send_for, set_for }
+import ../play { WrittenStandingOrder }
+import ./steps {
+  Duel, duel, march, men_seen, plan_of, planned, put_orders, put_standing, red_to_jarby, send_for,
+  set_for,
+}
 
-const jarby_stands = play.WrittenStandingOrder { from: "Jarby", keep: 4, route: ["Bargate"] }
+const jarby_stands = WrittenStandingOrder { from: "Jarby", keep: 4, route: ["Bargate"] }
 
-const gorbury_stands = play.WrittenStandingOrder { from: "Gorbury", keep: 40, route: ["Thornmere"] }
+const gorbury_stands = WrittenStandingOrder { from: "Gorbury", keep: 40, route: ["Thornmere"] }
 
-const bargate_stands = play.WrittenStandingOrder { from: "Bargate", keep: 10, route: ["Gorbury"] }
+const bargate_stands = WrittenStandingOrder { from: "Bargate", keep: 10, route: ["Gorbury"] }
 
 const the_attack = march("Langton", 10, ["Jarby"])
 
@@ -18,18 +20,18 @@ const raid_on_jarby = march("Langton", 5, ["Jarby", "Langton"])
 
 // The towns that have standing orders in the player's plan, and those that have lapsed.
 fn standing_and_lapsed(player: TestClient, path: Str) -> (List<Text>, List<Text>) {
-  shown = json.decode<play.PlanView>(player.get("{path}/plan").body)
+  shown = plan_of(player, path)
   (shown.standing_orders.map(order => order.from), shown.lapsed)
 }
 
 // A duel on day 2, with blue in Langton, and red in Jarby with these standing orders.
 fn front_at_jarby(
-  standing: List<play.WrittenStandingOrder> = [jarby_stands, gorbury_stands],
+  standing: List<WrittenStandingOrder> = [jarby_stands, gorbury_stands],
   men: Int = 4,
 ) -> Duel {
   Duel { ann, bo, path } = duel()
-  send_for(bo, path, 1, march("Hartcombe", 30, ["Langton"]))
-  send_for(ann, path, 1, march("Gorbury", men, ["Bargate", "Jarby"]))
+  send_for(bo, path, 1, [march("Hartcombe", 30, ["Langton"])])
+  send_for(ann, path, 1, [march("Gorbury", men, ["Bargate", "Jarby"])])
   set_for(ann, path, 1, standing)
   towns = standing.map(order => order.from)
   expect standing_and_lapsed(ann, path) == (towns, [])
@@ -42,11 +44,11 @@ fn front_at_jarby(
 // Bargate.
 fn jarby_out_of_sight() -> Duel {
   Duel { ann, bo, path } = duel()
-  send_for(bo, path, 1, march("Hartcombe", 30, ["Langton"]))
-  send_for(ann, path, 1, march("Gorbury", 4, ["Bargate", "Jarby", "Bargate"]))
+  send_for(bo, path, 1, [march("Hartcombe", 30, ["Langton"])])
+  send_for(ann, path, 1, [march("Gorbury", 4, ["Bargate", "Jarby", "Bargate"])])
   set_for(ann, path, 1, [jarby_stands])
   wait(day)
-  send_for(bo, path, 2, march("Langton", 20, ["Bargate"]))
+  send_for(bo, path, 2, [march("Langton", 20, ["Bargate"])])
   wait(day)
   expect men_seen(ann, path, "Jarby") is none
   Duel { ann, bo, path }
@@ -55,14 +57,14 @@ fn jarby_out_of_sight() -> Duel {
 test "a lost town's standing order is dropped, and sends nobody when it's won back" with scenarios {
   with_server(() => {
     Duel { ann, bo, path } = front_at_jarby()
-    send_for(bo, path, 2, the_attack)
+    send_for(bo, path, 2, [the_attack])
     wait(day)
     expect standing_and_lapsed(ann, path) == (["Gorbury"], ["Jarby"])
     expect standing_and_lapsed(bo, path) == ([], [])
     kill()
     start([])
     expect standing_and_lapsed(ann, path) == (["Gorbury"], ["Jarby"])
-    send_for(ann, path, 3, red_to_jarby)
+    send_for(ann, path, 3, [red_to_jarby])
     expect standing_and_lapsed(ann, path) == (["Gorbury"], ["Jarby"])
     wait(day)
     expect standing_and_lapsed(ann, path) == (["Gorbury"], []) and planned(ann, path).is_empty()
@@ -74,9 +76,9 @@ test "a lost town's standing order is dropped, and sends nobody when it's won ba
 test "a dropped order can be set again, and then waits for its town" with scenarios {
   with_server(() => {
     Duel { ann, bo, path } = front_at_jarby()
-    send_for(bo, path, 2, the_attack)
+    send_for(bo, path, 2, [the_attack])
     wait(day)
-    send_for(ann, path, 3, red_to_jarby)
+    send_for(ann, path, 3, [red_to_jarby])
     set_for(ann, path, 3, [jarby_stands, gorbury_stands])
     expect standing_and_lapsed(ann, path) == (["Jarby", "Gorbury"], ["Jarby"])
     wait(day)
@@ -88,8 +90,8 @@ test "a dropped order can be set again, and then waits for its town" with scenar
 test "a town that's won back on the same day still loses its standing order" with scenarios {
   with_server(() => {
     Duel { ann, bo, path } = front_at_jarby()
-    send_for(bo, path, 2, the_attack)
-    send_for(ann, path, 2, red_to_jarby)
+    send_for(bo, path, 2, [the_attack])
+    send_for(ann, path, 2, [red_to_jarby])
     wait(day)
     expect bo.get("{path}/report").contains(`"captured":["Jarby"],"captured_at":[180]`)
     expect ann.get("{path}/report").contains(`"captured":["Jarby"],"captured_at":[240]`)
@@ -101,7 +103,7 @@ test "a town that's won back on the same day still loses its standing order" wit
 test "an attack that doesn't take the town drops nothing" with scenarios {
   with_server(() => {
     Duel { ann, bo, path } = front_at_jarby()
-    send_for(bo, path, 2, march("Langton", 6, ["Jarby"]))
+    send_for(bo, path, 2, [march("Langton", 6, ["Jarby"])])
     wait(day)
     news = ann.get("{path}/report")
     expect news.int_at("battles.size") == 1 and not news.contains(`"won":true`)
@@ -113,7 +115,7 @@ test "towns lapse in the order of the list" with scenarios {
   (first, last) = each((bargate_stands, jarby_stands), (jarby_stands, bargate_stands))
   with_server(() => {
     Duel { ann, bo, path } = front_at_jarby([first, gorbury_stands, last])
-    send_for(bo, path, 2, march("Langton", 30, ["Jarby", "Bargate"]))
+    send_for(bo, path, 2, [march("Langton", 30, ["Jarby", "Bargate"])])
     wait(day)
     expect standing_and_lapsed(ann, path) == (["Gorbury"], [first.from, last.from])
   })
@@ -122,9 +124,9 @@ test "towns lapse in the order of the list" with scenarios {
 test "losing a town on an order's route drops nothing, and the orders that stay keep their order"
     with scenarios {
   with_server(() => {
-    to_jarby = play.WrittenStandingOrder { ..bargate_stands, route: ["Jarby"] }
+    to_jarby = WrittenStandingOrder { ..bargate_stands, route: ["Jarby"] }
     Duel { ann, bo, path } = front_at_jarby([to_jarby, jarby_stands, gorbury_stands])
-    send_for(bo, path, 2, the_attack)
+    send_for(bo, path, 2, [the_attack])
     wait(day)
     expect standing_and_lapsed(ann, path) == (["Bargate", "Gorbury"], ["Jarby"])
   })
@@ -132,10 +134,10 @@ test "losing a town on an order's route drops nothing, and the orders that stay 
 
 test "an order for a town that's yet to be taken waits, whoever else takes it" with scenarios {
   with_server(() => {
-    langton_stands = play.WrittenStandingOrder { from: "Langton", keep: 1, route: ["Jarby"] }
+    langton_stands = WrittenStandingOrder { from: "Langton", keep: 1, route: ["Jarby"] }
     Duel { ann, bo, path } = front_at_jarby([jarby_stands, gorbury_stands, langton_stands])
-    send_for(bo, path, 2, march("Langton", 30, ["Hartcombe"]))
-    send_for(ann, path, 2, march("Jarby", 4, ["Langton"]))
+    send_for(bo, path, 2, [march("Langton", 30, ["Hartcombe"])])
+    send_for(ann, path, 2, [march("Jarby", 4, ["Langton"])])
     wait(day)
     expect standing_and_lapsed(ann, path) == (["Jarby", "Gorbury", "Langton"], [])
     expect planned(ann, path) == ["standing: 6 Gorbury > Thornmere", "standing: 5 Langton > Jarby"]
@@ -144,14 +146,14 @@ test "an order for a town that's yet to be taken waits, whoever else takes it" w
 
 test "a march goes on when the standing order that started it is dropped" with scenarios {
   with_server(() => {
-    far = play.WrittenStandingOrder {
+    far = WrittenStandingOrder {
       ..jarby_stands,
       route: ["Bargate", "Gorbury", "Halmere"],
       long_march: true,
     }
 
     Duel { ann, bo, path } = front_at_jarby([far, gorbury_stands], men: 9)
-    send_for(bo, path, 2, the_attack)
+    send_for(bo, path, 2, [the_attack])
     wait(day)
     expect standing_and_lapsed(ann, path) == (["Gorbury"], ["Jarby"])
     expect planned(ann, path) == ["march: 5 Gorbury > Halmere", "standing: 4 Gorbury > Thornmere"]
@@ -162,13 +164,11 @@ test "a march goes on when the standing order that started it is dropped" with s
 test "whatever fails at a deadline, a lost town's order is dropped, and no other" with scenarios {
   with_server(() => {
     Duel { ann, bo, path } = front_at_jarby()
-    send_for(bo, path, 2, the_attack)
-    send_for(ann, path, 2, red_to_jarby)
-    three =
-      json.encode(play.StandingDispatch { orders: [jarby_stands, gorbury_stands, bargate_stands] })
+    send_for(bo, path, 2, [the_attack])
+    send_for(ann, path, 2, [red_to_jarby])
     wait(12h + 58m)
     reply = simulate(() => {
-      sent = ann.put("{path}/days/2/standing-orders", three)
+      sent = put_standing(ann, path, 2, [jarby_stands, gorbury_stands, bargate_stands])
       wait(3m)
       sent
     })
@@ -188,7 +188,7 @@ test "a standing order doesn't tell Ann that a town has fallen out of her sight"
   two_worlds.run(with_server, worlds => {
     Duel { ann, bo, path } = jarby_out_of_sight()
     _ = worlds.secretly(owner: bo, outsiders: [ann], () => {
-      bo.put("{path}/days/3/orders", raid_on_jarby)
+      put_orders(bo, path, 3, [raid_on_jarby])
     })
 
     wait(day)
@@ -202,14 +202,14 @@ test "an unseen loss drops the order when the town is won back, before it sends 
   (is_raided, is_set_again) = (each(false, true), each(false, true))
   with_server(() => {
     Duel { ann, bo, path } = jarby_out_of_sight()
-    if is_raided { send_for(bo, path, 3, raid_on_jarby) }
+    if is_raided { send_for(bo, path, 3, [raid_on_jarby]) }
     wait(day)
     expect bo.get("{path}/report").contains(`"captured":["Jarby"]`) == is_raided
     kill()
     start([])
     if is_set_again { set_for(ann, path, 4, [jarby_stands]) }
-    send_for(bo, path, 4, march("Bargate", men_seen(bo, path, "Bargate") else 0, ["Langton"]))
-    send_for(ann, path, 4, red_to_jarby)
+    send_for(bo, path, 4, [march("Bargate", men_seen(bo, path, "Bargate") else 0, ["Langton"])])
+    send_for(ann, path, 4, [red_to_jarby])
     wait(day)
     if is_raided {
       expect standing_and_lapsed(ann, path) == ([], ["Jarby"]) and planned(ann, path).is_empty()

@@ -2,8 +2,8 @@
 import server/scenarios { becomes_true, day, wait }
 import ../main { with_server }
 import ./steps {
-  Duel, delete_account, duel, duel_after, is_refused, march, men_seen, open, red_to_jarby, sign_up,
-  take_seat, to_ludworth,
+  Duel, delete_account, duel, duel_after, is_refused, march, men_seen, open, red_to_jarby, send_for,
+  sign_up, take_seat, to_ludworth,
 }
 
 test "a member's own password deletes their account and frees their seat" with scenarios {
@@ -62,7 +62,7 @@ test "a player who resigns or deletes their account loses their orders and the w
   deletes_account = each(false, true)
   with_server(() => {
     Duel { ann, bo, path } = duel()
-    expect ann.put("{path}/days/1/orders", red_to_jarby).status() == 200
+    send_for(ann, path, 1, [red_to_jarby])
     left = if deletes_account { delete_account(ann, "ann") } else { ann.delete("{path}/seat") }
     expect left.status() == 204
     wait(day)
@@ -76,7 +76,7 @@ test "a player who deletes their account can't win, even if the disk fills just 
     with scenarios {
   with_server(() => {
     Duel { ann, bo, path } = duel(days: 1)
-    expect ann.put("{path}/days/1/orders", red_to_jarby).status() == 200
+    send_for(ann, path, 1, [red_to_jarby])
     wait(12h + 59m + 58s)
     simulate(replay: "disk_full(write, 2)", () => {
       expect delete_account(ann, "ann").status() == 204
@@ -92,7 +92,7 @@ test "a player who deletes their account can't win, even if the disk fills just 
 test "the march of a player who leaves stands guard where it camped" with scenarios {
   with_server(() => {
     Duel { ann, bo, path } = duel_after(to_ludworth)
-    expect bo.put("{path}/days/1/orders", march("Hartcombe", 10, ["Langton"])).status() == 200
+    send_for(bo, path, 1, [march("Hartcombe", 10, ["Langton"])])
     wait(day)
     expect ann.delete("{path}/seat").status() == 204
     wait(day)

@@ -1,9 +1,10 @@
 // Marches of several days, and halting them.
 import server/scenarios { becomes_true, day, kill, start, wait }
 import ../main { with_server }
-import ../play
+import ../play { WrittenOrder }
 import ./steps {
-  Duel, duel_after, halt_jarby, march, men_seen, planned, sign_up, to_ludworth, two_standing_orders,
+  Duel, duel_after, march, men_seen, planned, put_orders, put_standing, send_for, sign_up,
+  to_ludworth, two_standing_orders,
 }
 
 test "a long march makes each day's part once, even through an outage" with scenarios {
@@ -31,7 +32,7 @@ test "a long march makes each day's part once, even through an outage" with scen
 
 test "a long march waits on its first day only" with scenarios {
   with_server(() => {
-    Duel { ann, path, .. } = duel_after(play.WrittenOrder { ..to_ludworth, wait_hours: 3 })
+    Duel { ann, path, .. } = duel_after(WrittenOrder { ..to_ludworth, wait_hours: 3 })
     for column in [
       "order: 30 Gorbury > Bargate after 3h, then Jarby Langton Ludworth",
       "march: 30 Bargate > Jarby Langton, then Ludworth",
@@ -49,7 +50,7 @@ test "a long march goes on without its fallen, unless it's beaten" with scenario
   blues = each(6, 30)
   with_server(() => {
     Duel { ann, bo, path } = duel_after(to_ludworth)
-    expect bo.put("{path}/days/1/orders", march("Hartcombe", blues, ["Langton"])).status() == 200
+    send_for(bo, path, 1, [march("Hartcombe", blues, ["Langton"])])
     wait(2 * day)
     report = ann.get("{path}/report")
     if blues == 6 {
@@ -66,9 +67,9 @@ test "a long march goes on without its fallen, unless it's beaten" with scenario
 test "a long march that's cut off goes on without those who starved" with scenarios {
   with_server(() => {
     route = to_ludworth.route + ["Elmstead"]
-    Duel { ann, bo, path } = duel_after(play.WrittenOrder { ..to_ludworth, route })
+    Duel { ann, bo, path } = duel_after(WrittenOrder { ..to_ludworth, route })
     wait(2 * day)
-    expect bo.put("{path}/days/3/orders", march("Hartcombe", 20, ["Langton"])).status() == 200
+    send_for(bo, path, 3, [march("Hartcombe", 20, ["Langton"])])
     wait(day)
     expect ann.get("{path}/report").int_at("roll.starved") == 10
     expect planned(ann, path) == ["march: 20 Ludworth > Elmstead"]
@@ -79,7 +80,7 @@ test "a halt ends a march for good" with scenarios {
   with_server(() => {
     Duel { ann, path, .. } = duel_after(to_ludworth)
     wait(day)
-    expect ann.put("{path}/days/2/orders", halt_jarby).json_at("halt") == `["Jarby"]`
+    expect put_orders(ann, path, 2, [], halt: ["jarby"]).json_at("halt") == `["Jarby"]`
     expect ann.get("{path}/days/2/orders").body == `{"orders":[],"halt":["Jarby"]}`
     for _ in 2..=3 {
       expect planned(ann, path).is_empty()
@@ -93,8 +94,8 @@ test "a halt can be taken back, and a march that gives up men never grows back" 
   with_server(() => {
     Duel { ann, path, .. } = duel_after(to_ludworth)
     wait(day)
-    expect ann.put("{path}/days/2/orders", halt_jarby).status() == 200
-    expect ann.put("{path}/days/2/orders", march("Jarby", 12, ["Bargate"])).status() == 200
+    send_for(ann, path, 2, [], halt: ["jarby"])
+    send_for(ann, path, 2, [march("Jarby", 12, ["Bargate"])])
     expect planned(ann, path)
       == ["order: 12 Jarby > Bargate", "march: 18 Jarby > Langton, then Ludworth"]
     wait(day)
@@ -107,7 +108,7 @@ test "whatever fails at a deadline, each march moves on by one day" with scenari
     Duel { ann, path, .. } = duel_after(to_ludworth)
     wait(day + 12h + 58m)
     reply = simulate(() => {
-      sent = ann.put("{path}/days/2/standing-orders", two_standing_orders)
+      sent = put_standing(ann, path, 2, two_standing_orders)
       wait(3m)
       sent
     })

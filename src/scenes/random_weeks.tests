@@ -3,45 +3,40 @@ import json
 import random
 import tasks
 import server/scenarios { TestClient, day, kill, start, wait }
-import ../atlas { Atlas, TownId }
+import ../atlas { Atlas }
 import ../board { Board }
 import ../day as rules { resolve }
 import ../fixtures { random_day_orders, random_orders, random_standing }
 import ../main { with_server }
-import ../orders as marching { Order, StandingOrder }
-import ../play
-import ../report as reports
+import ../orders { Order, StandingOrder }
+import ../play { WrittenOrder, WrittenStandingOrder }
+import ../report
 import ../side { Side }
 import ../survey
-import ./steps { begin, sign_up }
+import ./steps { begin, plan_of, put_orders, put_standing, send_for, sign_up }
 
-fn dispatch_of(atlas: Atlas, given: [Order], halt: [TownId] = []) -> Text {
-  json.encode(play.Dispatch {
-    orders: given.map(order => play.WrittenOrder {
-      from: atlas.name(order.from),
-      men: order.men,
-      route: order.route.map(town => atlas.name(town)),
-      wait_hours: order.wait_hours,
-      long_march: order.long_march,
-    }),
-    halt: halt.map(town => atlas.name(town)),
+fn written(atlas: Atlas, given: [Order]) -> List<WrittenOrder> {
+  given.map(order => WrittenOrder {
+    from: atlas.name(order.from),
+    men: order.men,
+    route: order.route.map(town => atlas.name(town)),
+    wait_hours: order.wait_hours,
+    long_march: order.long_march,
   })
 }
 
-fn standing_dispatch_of(atlas: Atlas, given: [StandingOrder]) -> Text {
-  json.encode(play.StandingDispatch {
-    orders: given.map(order => play.WrittenStandingOrder {
-      from: atlas.name(order.from),
-      keep: order.keep,
-      route: order.route.map(town => atlas.name(town)),
-      wait_hours: order.wait_hours,
-      long_march: order.long_march,
-    }),
+fn written_standing(atlas: Atlas, given: [StandingOrder]) -> List<WrittenStandingOrder> {
+  given.map(order => WrittenStandingOrder {
+    from: atlas.name(order.from),
+    keep: order.keep,
+    route: order.route.map(town => atlas.name(town)),
+    wait_hours: order.wait_hours,
+    long_march: order.long_march,
   })
 }
 
 fn plan_as_orders(atlas: Atlas, player: TestClient, path: Str) -> List<Order> {
-  json.decode<play.PlanView>(player.get("{path}/plan").body).columns.map(column => Order {
+  plan_of(player, path).columns.map(column => Order {
     from: atlas.id_of(column.from),
     men: column.men,
     route: column.route.map(name => atlas.id_of(name)),
@@ -61,8 +56,7 @@ test "six players send orders at once for a week, and each dawn has the last nig
     for number in 1..=7 {
       given = Map.of(Side.all, side => (side, random_orders(edit rng, atlas, board, side)))
       statuses = tasks.map_index(6, i => {
-        players[i].put("{path}/days/{number}/orders", dispatch_of(atlas, given[Side.all[i]]))
-          .status()
+        put_orders(players[i], path, number, written(atlas, given[Side.all[i]])).status()
       })
 
       expect statuses == List.filled(6, 200)
@@ -75,7 +69,7 @@ test "six players send orders at once for a week, and each dawn has the last nig
       today = resolve(atlas, board, given)
       for i, player in players {
         sent = player.get("{path}/report")
-        expect sent.body == json.encode(reports.write(atlas, today, number, Side.all[i]))
+        expect sent.body == json.encode(report.write(atlas, today, number, Side.all[i]))
         expect sent.int_at("roll.at_dawn") == present[i]
         present[i] = sent.int_at("roll.present")
       }
@@ -87,6 +81,8 @@ test "six players send orders at once for a week, and each dawn has the last nig
   })
 }
 
+type Sending = orders(List<WrittenOrder>, List<Text>) | standing(List<WrittenStandingOrder>)
+
 test "six players' plans go exactly as they would as ordinary orders in a twin campaign" (seed: Int)
     with scenarios {
   set_time_limit(2m)
@@ -96,30 +92,32 @@ test "six players' plans go exactly as they would as ordinary orders in a twin c
     atlas = survey.draw_map(7, 6)
     var rng = random.new(seed), board = Board.opening(atlas)
     for number in 1..=7 {
-      var puts = List<(Int, Text, Text)>()
+      var sendings = List<(Int, Sending)>()
       for seat, side in Side.all {
         sent = random_day_orders(edit rng, atlas, board, side)
         if rng.chance(0.8) {
-          puts.push((seat, "orders", dispatch_of(atlas, sent.orders, sent.halt)))
+          halt = sent.halt.map(town => atlas.name(town))
+          sendings.push((seat, :orders(written(atlas, sent.orders), halt)))
         }
 
         if rng.chance(0.3) {
-          puts.push(
-            (seat, "standing-orders", standing_dispatch_of(atlas, random_standing(edit rng, atlas)))
-          )
+          standing = written_standing(atlas, random_standing(edit rng, atlas))
+          sendings.push((seat, :standing(standing)))
         }
       }
 
-      statuses = tasks.map_index(puts.size, i => {
-        players[puts[i].0].put("{path}/days/{number}/{puts[i].1}", puts[i].2).status()
+      statuses = tasks.map_index(sendings.size, i => {
+        (seat, sending) = sendings[i]
+        match sending {
+          :orders(orders, halt) => put_orders(players[seat], path, number, orders, halt).status()
+          :standing(orders) => put_standing(players[seat], path, number, orders).status()
+        }
       })
 
       expect statuses.all(status => status == 200)
       given = Map.of(Side.all, side => (side, plan_as_orders(atlas, players[Int(side)], path)))
       for side, own in given {
-        expect players[Int(side)].put("{twin}/days/{number}/orders", dispatch_of(atlas, own))
-            .status()
-          == 200
+        send_for(players[Int(side)], twin, number, written(atlas, own))
       }
 
       if rng.chance(0.3) {

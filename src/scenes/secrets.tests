@@ -4,8 +4,8 @@ import server/two_worlds
 import ../main { with_server }
 import ../survey
 import ./steps {
-  Duel, begin, blue_to_jarby, duel, halt_jarby, just, march, no_orders, planned,
-  recruits_to_langton, red_to_jarby, sign_up, to_ludworth, two_standing_orders,
+  Duel, begin, blue_to_jarby, duel, march, planned, put_orders, put_standing, recruits_to_langton,
+  red_to_jarby, send_for, set_for, sign_up, to_ludworth, two_standing_orders,
 }
 
 // The generic access test can't tell whose a map or a report is, since neither has a player's name.
@@ -13,9 +13,7 @@ test "a stranger, or a player who has left, can't reach any part of a campaign" 
   has_left = each(false, true)
   with_server(() => {
     Duel { ann, bo, path } = duel()
-    for player in [ann, bo] {
-      expect player.put("{path}/days/1/orders", `{"orders":[]}`).status() == 200
-    }
+    for player in [ann, bo] { send_for(player, path, 1, []) }
 
     if has_left { expect bo.delete("{path}/seat").status() == 204 }
     outsider = if has_left { bo } else { sign_up("cy") }
@@ -25,8 +23,8 @@ test "a stranger, or a player who has left, can't reach any part of a campaign" 
       expect anonymous().get("{path}{part}").status() == 401
     }
 
-    expect outsider.put("{path}/days/1/orders", blue_to_jarby).status() == 404
-    expect outsider.put("{path}/days/1/standing-orders", no_orders).status() == 404
+    expect put_orders(outsider, path, 1, [blue_to_jarby]).status() == 404
+    expect put_standing(outsider, path, 1, []).status() == 404
     expect outsider.delete("{path}/seat").status() == 404
   })
 }
@@ -37,12 +35,11 @@ test "nobody else can tell what Ann ordered, or see a march that's out of sight"
   is_played = each(false, true)
   two_worlds.run(with_server, worlds => {
     Duel { ann, bo, path } = duel()
-    _ = worlds.secretly(
-      owner: ann,
-      outsiders: [bo, anonymous()],
-      () => ann.put("{path}/days/1/orders", red_to_jarby),
-    )
-    _ = bo.put("{path}/days/1/standing-orders", two_standing_orders)
+    _ = worlds.secretly(owner: ann, outsiders: [bo, anonymous()], () => {
+      put_orders(ann, path, 1, [red_to_jarby])
+    })
+
+    set_for(bo, path, 1, two_standing_orders)
     if is_played { wait(day) }
     worlds.also_get(["{path}/plan", "{path}/days/1/orders", "{path}/days/1/report"])
   })
@@ -54,13 +51,13 @@ test "nobody else can tell that Ann has a march or standing orders" with scenari
   two_worlds.run(with_server, worlds => {
     Duel { ann, bo, path } = duel()
     _ = worlds.secretly(owner: ann, outsiders: [bo, anonymous()], () => {
-      expect ann.put("{path}/days/1/orders", just(to_ludworth)).status() == 200
-      ann.put("{path}/days/1/standing-orders", recruits_to_langton)
+      send_for(ann, path, 1, [to_ludworth])
+      put_standing(ann, path, 1, [recruits_to_langton])
     })
 
     wait(day)
-    expect bo.put("{path}/days/2/standing-orders", two_standing_orders).status() == 200
-    expect bo.put("{path}/days/2/orders", halt_jarby).status() == 200
+    set_for(bo, path, 2, two_standing_orders)
+    send_for(bo, path, 2, [], halt: ["jarby"])
     expect planned(bo, path).is_empty()
     worlds.also_get(["{path}/plan", "{path}/days/2/orders", "{path}/days/1/report"])
   })
@@ -71,26 +68,24 @@ test "Bo fights Ann's column, but can't tell where it was bound or where her oth
   set_time_limit(5m)
   two_worlds.run(with_server, worlds => {
     Duel { ann, bo, path } = duel()
-    _ = ann.put("{path}/days/1/orders", red_to_jarby)
-    _ = bo.put("{path}/days/1/orders", march("Hartcombe", 20, ["Langton"]))
+    send_for(ann, path, 1, [red_to_jarby])
+    send_for(bo, path, 1, [march("Hartcombe", 20, ["Langton"])])
     wait(day)
-    orders = "{path}/days/2/orders"
     _ = worlds.secretly_either(
       owner: ann,
       outsiders: [bo],
-      () => ann.put(orders, march("Jarby", 6, ["Langton", "Hartcombe"])),
-      () => ann.put(
-        orders,
-        `{"orders":[{"from":"Gorbury","men":9,"route":["Thornmere"]},`
-          + `{"from":"Jarby","men":2,"route":["Langton"]},`
-          + `{"from":"Jarby","men":4,"route":["Langton"]}]}`,
-      ),
+      () => put_orders(ann, path, 2, [march("Jarby", 6, ["Langton", "Hartcombe"])]),
+      () => put_orders(ann, path, 2, [
+        march("Gorbury", 9, ["Thornmere"]),
+        march("Jarby", 2, ["Langton"]),
+        march("Jarby", 4, ["Langton"]),
+      ]),
     )
 
     wait(day)
     expect bo.get("{path}/report").int_at("battles.0.forces.0.men") == 6
     wait(day)
-    worlds.also_get([orders, "{path}/days/2/report"])
+    worlds.also_get(["{path}/days/2/orders", "{path}/days/2/report"])
   })
 }
 
@@ -105,8 +100,8 @@ fn send_ford_orders(player: TestClient, path: Str, seat: Int, number: Int) -> Re
   atlas = survey.draw_map(7, 4)
   (men, from, to) = if seat % 2 == 0 { attacks[number - 1] } else { defenses[number - 1] }
   capital = seat / 2 * 10
-  body = march(atlas.name(capital + from), men, [atlas.name(capital + to)])
-  reply = player.put("{path}/days/{number}/orders", body)
+  order = march(atlas.name(capital + from), men, [atlas.name(capital + to)])
+  reply = put_orders(player, path, number, [order])
   expect reply.status() == 200
   reply
 }

@@ -1,15 +1,16 @@
 // The columns that standing orders send. lapses.tests has the orders that are dropped.
 import server/scenarios { day, wait }
 import ../main { with_server }
+import ../play { WrittenStandingOrder }
 import ./steps {
-  Duel, duel, duel_after, halt_jarby, men_seen, no_orders, planned, recruits_to_langton,
+  Duel, duel, duel_after, men_seen, planned, put_standing, recruits_to_langton, send_for, set_for,
   to_ludworth,
 }
 
 test "a standing order sends men each day, and its marches outlast it" with scenarios {
   with_server(() => {
     Duel { ann, path, .. } = duel()
-    understood = ann.put("{path}/days/1/standing-orders", recruits_to_langton).json_at("orders")
+    understood = put_standing(ann, path, 1, [recruits_to_langton]).json_at("orders")
     expect understood
       == `[{"from":"Gorbury","keep":30,"route":["Bargate","Jarby","Langton"],`
         + `"wait_hours":0,"long_march":true}]`
@@ -19,7 +20,7 @@ test "a standing order sends men each day, and its marches outlast it" with scen
     expect planned(ann, path)
       == ["march: 10 Jarby > Langton", "standing: 8 Gorbury > Bargate Jarby, then Langton"]
     wait(day)
-    expect ann.put("{path}/days/3/standing-orders", no_orders).body == no_orders
+    expect put_standing(ann, path, 3, []).body == `{"orders":[]}`
     expect planned(ann, path) == ["march: 8 Jarby > Langton"]
     wait(day)
     for (town, men) in [("Gorbury", 44), ("Bargate", 6), ("Langton", 18)] {
@@ -32,9 +33,12 @@ test "a standing order takes only the men who are left, and a halt rests it for 
     with scenarios {
   with_server(() => {
     Duel { ann, path, .. } = duel_after(to_ludworth)
-    three = `{"orders":[{"from":"Gorbury","keep":4,"route":["Thornmere"]},`
-      + `{"from":"Jarby","route":["Bargate"]},{"from":"Hartcombe","route":["Ashdale"]}]}`
-    expect ann.put("{path}/days/1/standing-orders", three).status() == 200
+    set_for(ann, path, 1, [
+      WrittenStandingOrder { from: "Gorbury", keep: 4, route: ["Thornmere"] },
+      WrittenStandingOrder { from: "Jarby", route: ["Bargate"] },
+      WrittenStandingOrder { from: "Hartcombe", route: ["Ashdale"] },
+    ])
+
     expect planned(ann, path) == [
       "order: 30 Gorbury > Bargate Jarby, then Langton Ludworth",
       "standing: 6 Gorbury > Thornmere",
@@ -42,7 +46,7 @@ test "a standing order takes only the men who are left, and a halt rests it for 
     wait(day)
     expect planned(ann, path)
       == ["march: 30 Jarby > Langton, then Ludworth", "standing: 12 Gorbury > Thornmere"]
-    expect ann.put("{path}/days/2/orders", halt_jarby).status() == 200
+    send_for(ann, path, 2, [], halt: ["jarby"])
     expect planned(ann, path) == ["standing: 12 Gorbury > Thornmere"]
     wait(day)
     expect planned(ann, path)

@@ -1,8 +1,10 @@
 // The steps and the orders that several files of scenes share.
 import json
 import server/scenarios { Reply, TestClient, anonymous, as_user }
-import ../play
-import ../report as reports
+import ../board { Men }
+import ../orders { WaitHours }
+import ../play { Dispatch, PlanView, StandingDispatch, WrittenOrder, WrittenStandingOrder }
+import ../report { Report }
 
 pub fn login_of(name: Str, join_code: Str? = none) -> Text {
   login = json.object().put("name", name).put("password", "{name} password")
@@ -58,12 +60,9 @@ pub fn duel(days: Int = 20, join_code: Str? = none) -> Duel {
   Duel { ann, bo, path: begin([ann, bo], days) }
 }
 
-pub fn march(from: Str, men: Int, route: List<Text>, wait_hours: Int = 0) -> Text {
-  order = json.object().put("from", from).put("men", men).put("route", route)
-  "\{\"orders\":[{order.put("wait_hours", wait_hours).put("long_march", false).finish()}],\"halt\":[]}"
+pub fn march(from: Str, men: Men, route: List<Text>, wait_hours: WaitHours = 0) -> WrittenOrder {
+  WrittenOrder { from, men, route, wait_hours }
 }
-
-pub fn just(order: play.WrittenOrder) -> Text { json.encode(play.Dispatch { orders: [order] }) }
 
 // On the map of seed 7, red starts in Gorbury and blue in Hartcombe. One way between them is
 // Gorbury, 4 miles, Bargate, 4 miles, Jarby, 6 miles, Langton, 6 miles, Hartcombe.
@@ -72,36 +71,65 @@ pub const red_to_jarby = march("Gorbury", 30, ["Bargate", "Jarby"])
 pub const blue_to_jarby = march("Hartcombe", 20, ["Langton", "Jarby"])
 
 // Its roads have 4, 4, 6 and 8 miles.
-pub const to_ludworth = play.WrittenOrder {
+pub const to_ludworth = WrittenOrder {
   from: "Gorbury",
   men: 30,
   route: ["Bargate", "Jarby", "Langton", "Ludworth"],
   long_march: true,
 }
 
-pub const halt_jarby = `{"orders":[],"halt":["jarby"]}`
-
-pub const no_orders = `{"orders":[]}`
-
-pub const recruits_to_langton = `{"orders":[{"from":"Gorbury","keep":30,`
-  + `"route":["Bargate","Jarby","Langton"],"long_march":true}]}`
-
-pub const two_standing_orders =
-  `{"orders":[{"from":"Gorbury","route":["Thornmere"]},{"from":"Jarby","route":["Bargate"]}]}`
-
-pub fn send_for(player: TestClient, path: Str, number: Int, orders: Str) {
-  expect player.put("{path}/days/{number}/orders", orders).status() == 200
+pub const recruits_to_langton = WrittenStandingOrder {
+  from: "Gorbury",
+  keep: 30,
+  route: ["Bargate", "Jarby", "Langton"],
+  long_march: true,
 }
 
-pub fn set_for(player: TestClient, path: Str, number: Int, orders: [play.WrittenStandingOrder]) {
-  body = json.encode(play.StandingDispatch { orders })
-  expect player.put("{path}/days/{number}/standing-orders", body).status() == 200
+pub const two_standing_orders: List<WrittenStandingOrder> = [
+  WrittenStandingOrder { from: "Gorbury", route: ["Thornmere"] },
+  WrittenStandingOrder { from: "Jarby", route: ["Bargate"] },
+]
+
+pub fn put_orders(
+  player: TestClient,
+  path: Str,
+  number: Int,
+  orders: [WrittenOrder],
+  halt: [Text] = [],
+) -> Reply {
+  player.put("{path}/days/{number}/orders", json.encode(Dispatch { orders, halt }))
+}
+
+pub fn put_standing(
+  player: TestClient,
+  path: Str,
+  number: Int,
+  orders: [WrittenStandingOrder],
+) -> Reply {
+  player.put("{path}/days/{number}/standing-orders", json.encode(StandingDispatch { orders }))
+}
+
+// Sends orders that have to be accepted.
+pub fn send_for(
+  player: TestClient,
+  path: Str,
+  number: Int,
+  orders: [WrittenOrder],
+  halt: [Text] = [],
+) {
+  expect put_orders(player, path, number, orders, halt).status() == 200
+}
+
+// Sets standing orders that have to be accepted.
+pub fn set_for(player: TestClient, path: Str, number: Int, orders: [WrittenStandingOrder]) {
+  expect put_standing(player, path, number, orders).status() == 200
 }
 
 // A duel in which red has sent this order on day 1.
-pub fn duel_after(order: play.WrittenOrder) -> Duel {
+pub fn duel_after(order: WrittenOrder) -> Duel {
   begun = duel()
-  expect begun.ann.put("{begun.path}/days/1/orders", just(order)).body == just(order)
+  understood = put_orders(begun.ann, begun.path, 1, [order]).body
+  expect understood == json.encode(Dispatch { orders: [order] })
   begun
 }
 
@@ -109,9 +137,13 @@ pub fn is_refused(reply: Reply, status: Int, code: Str) -> Bool {
   reply.status() == status and reply.text_at("error") == code
 }
 
+pub fn plan_of(player: TestClient, path: Str) -> PlanView {
+  json.decode<PlanView>(player.get("{path}/plan").body)
+}
+
 // Each column of the player's plan, as in "order: 30 Gorbury > Bargate Jarby, then Langton".
 pub fn planned(player: TestClient, path: Str) -> List<Text> {
-  json.decode<play.PlanView>(player.get("{path}/plan").body).columns.map(column => {
+  plan_of(player, path).columns.map(column => {
     var line = "{column.source.name}: {column.men} {column.from} > {column.route.join(" ")}"
     if column.wait_hours > 0 { line.add(" after {column.wait_hours}h") }
     if not column.onward.is_empty() { line.add(", then {column.onward.join(" ")}") }
@@ -121,6 +153,6 @@ pub fn planned(player: TestClient, path: Str) -> List<Text> {
 
 // The men in a town, by the player's latest report.
 pub fn men_seen(player: TestClient, path: Str, town: Str) -> Int? {
-  news = json.decode<reports.Report>(player.get("{path}/report").body)
+  news = json.decode<Report>(player.get("{path}/report").body)
   (try news.towns.first_where(seen => seen.town == town)).men
 }
