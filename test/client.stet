@@ -1,4 +1,5 @@
-// What the scripts share: starting the built server, signing up and beginning a campaign.
+// What the scripts share: starting the built server, signing up, beginning a campaign and sending
+// orders.
 import exec
 import json { Json }
 import settings
@@ -8,6 +9,14 @@ data Login is Json { name: Text, password: Text }
 data Joined is Json { token: Text }
 data Opened is Json { id: Text, invitation: Text }
 data Invited is Json { invitation: Text }
+
+pub data Order { from: Text, men: Int = 1, route: List<Text>, long_march: Bool = false }
+pub data StandingOrder { from: Text, route: List<Text>, long_march: Bool = false }
+pub data Refusal { status: Int, error: Text, message: Text }
+
+data Dispatch is Json { orders: List<Order> }
+data StandingDispatch is Json { orders: List<StandingOrder> }
+data ErrorBody is Json { error: Text, message: Text }
 
 // Starts the server, and waits until it says that it's ready.
 pub fn start(
@@ -48,4 +57,28 @@ pub fn begin(players: [web.Client], days: Int, day_seconds: Int) -> Text {
   invited = json.encode(Invited { invitation: opened.invitation })
   for guest in players[1..] { _ = guest.post("/seats", :json(copy invited)) }
   opened.id
+}
+
+// Returns none if the orders are accepted.
+pub fn send_orders(player: web.Client, id: Str, day: Int, orders: [Order]) -> Refusal? {
+  put(player, "/campaigns/{id}/days/{day}/orders", json.encode(Dispatch { orders }))
+}
+
+// Returns none if the orders are accepted.
+pub fn set_standing(player: web.Client, id: Str, day: Int, orders: [StandingOrder]) -> Refusal? {
+  body = json.encode(StandingDispatch { orders })
+  put(player, "/campaigns/{id}/days/{day}/standing-orders", body)
+}
+
+fn put(player: web.Client, path: Url, take body: Text) -> Refusal? {
+  call = web.Request { method: "PUT", body: :json(body) }
+  :response(reply) = player.send(path, call) else panic("orders got no reply")
+  if reply.ok() { return none }
+  said = reply.parse_json<ErrorBody>()
+  Refusal { status: reply.status, error: said.error, message: said.message }
+}
+
+// A route of 20 stops, back and forth along one road.
+pub fn to_and_fro(from: Str, neighbor: Str) -> List<Text> {
+  List.filled_by(20, stop => Text(if stop % 2 == 0 { neighbor } else { from }))
 }

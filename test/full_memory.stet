@@ -5,12 +5,9 @@ import io
 import json { Json }
 import tasks
 import web
-import ./client { begin, sign_up, start }
+import ./client { Order, Refusal, begin, send_orders, set_standing, sign_up, start, to_and_fro }
 
 data Campaign is Json { day: Int, deadline: Moment }
-data Order { from: Text, men: Int = 1, route: List<Text>, long_march: Bool = false }
-data Dispatch is Json { orders: List<Order> }
-data Refusal is Json { error: Text, message: Text }
 data Column { route: List<Text> }
 data Report is Json { columns: List<Column> }
 
@@ -20,13 +17,9 @@ const not_played_yet = "That day's deadline has passed, but the server hasn't pl
   + "If this lasts, the server may be full."
 
 // Returns none if the orders are accepted.
-fn send(player: web.Client, id: Str, day: Int, orders: [Order], kind: Str = "orders") -> Refusal? {
-  call = web.Request { method: "PUT", body: :json(json.encode(Dispatch { orders })) }
-  :response(reply) =
-    player.send("/campaigns/{id}/days/{day}/{kind}", call) else panic("orders got no reply")
-  if reply.ok() { return none }
-  refusal = reply.parse_json<Refusal>()
-  if reply.status == 507 and refusal.error != "memory" { panic("a 507 didn't blame the memory") }
+fn send(player: web.Client, id: Str, day: Int, orders: [Order]) -> Refusal? {
+  refusal = try send_orders(player, id, day, orders)
+  if refusal.status == 507 and refusal.error != "memory" { panic("a 507 didn't blame the memory") }
   refusal
 }
 
@@ -43,8 +36,8 @@ fn Evenings.send_scout(edit self, day: Int) -> Refusal? {
 
 // Why her orders, and then her standing orders, are too late for that day.
 fn Evenings.why_too_late(self, day: Int) -> List<Text> {
-  ["orders", "standing-orders"].map(kind => {
-    refusal = send(@ann, @id, day, [], kind) else panic("late orders were accepted")
+  [send_orders(@ann, @id, day, []), set_standing(@ann, @id, day, [])].map(answer => {
+    refusal = answer else panic("late orders were accepted")
     if refusal.error != "too_late" { panic("late orders weren't called late") }
     refusal.message
   })
@@ -76,8 +69,7 @@ fn Evenings.check_reports(self) {
 }
 
 fn long_marches(capital: Str, neighbor: Str) -> List<Order> {
-  route = List.filled_by(20, stop => Text(if stop % 2 == 0 { neighbor } else { capital }))
-  List.filled(30, Order { from: capital, route, long_march: true })
+  List.filled(30, Order { from: capital, route: to_and_fro(capital, neighbor), long_march: true })
 }
 
 // Two members and all their campaigns.

@@ -8,23 +8,21 @@ import json { Json }
 import tasks
 import unix
 import web
-import ./client { begin, sign_up, start }
+import ./client {
+  Order, Refusal, StandingOrder, begin, send_orders, set_standing, sign_up, start, to_and_fro,
+}
 
 data Campaign is Json { you: Text, status: Text }
 data Road { to: Text }
 data Town { name: Text, capital_of: Text = "", roads: List<Road> }
 data Atlas is Json { towns: List<Town> }
-data Order { from: Text, men: Int, route: List<Text>, long_march: Bool = false }
-data Dispatch is Json { orders: List<Order> }
-data StandingOrder { from: Text, route: List<Text>, long_march: Bool = true }
-data Standing is Json { orders: List<StandingOrder> }
 data Departure { route: List<Text> }
 data Departures is Json { columns: List<Departure> }
 data Column { men: Int, camp: Text }
 data Report is Json { columns: List<Column> }
 
-fn put(player: web.Client, path: Url, take body: Text) {
-  _ = player.request(path, web.Request { method: "PUT", body: :json(body) })
+fn check_accepted(refusal: Refusal?) {
+  if refusal is not none { panic("orders were refused") }
 }
 
 // Returns the town that the player's men were sent to.
@@ -32,27 +30,27 @@ fn send_everyone(player: web.Client, id: Str) -> Text {
   side = player.get_json<Campaign>("/campaigns/{id}").you
   atlas = player.get_json<Atlas>("/campaigns/{id}/map")
   capital = atlas.towns.first_where(town => town.capital_of == side) else panic("no capital")
-  order = Order { from: capital.name, men: 1, route: [capital.roads[0].to] }
-  body = json.encode(Dispatch { orders: List.filled(40, order) })
-  put(player, "/campaigns/{id}/days/1/orders", body)
+  order = Order { from: capital.name, route: [capital.roads[0].to] }
+  check_accepted(send_orders(player, id, 1, List.filled(40, order)))
   capital.roads[0].to
 }
 
-fn to_and_fro(town: Town) -> List<Text> {
-  List.filled_by(20, stop => if stop % 2 == 0 { copy town.roads[0].to } else { copy town.name })
-}
+fn longest_route(town: Town) -> List<Text> { to_and_fro(town.name, town.roads[0].to) }
 
 // Sends each man on a march of 20 stops, and gives every town on the map a standing order.
 fn send_everyone_far(player: web.Client, id: Str, seat: Int) {
   towns = player.get_json<Atlas>("/campaigns/{id}/map").towns
   capital = towns.filter(town => town.capital_of != "")[seat]
-  order = Order { from: capital.name, men: 1, route: to_and_fro(capital), long_march: true }
-  put(player, "/campaigns/{id}/days/1/orders", json.encode(Dispatch {
-    orders: List.filled(40, order),
-  }))
+  order = Order { from: capital.name, route: longest_route(capital), long_march: true }
+  check_accepted(send_orders(player, id, 1, List.filled(40, order)))
 
-  standing = towns.map(town => StandingOrder { from: town.name, route: to_and_fro(town) })
-  put(player, "/campaigns/{id}/days/1/standing-orders", json.encode(Standing { orders: standing }))
+  standing = towns.map(town => StandingOrder {
+    from: town.name,
+    route: longest_route(town),
+    long_march: true,
+  })
+
+  check_accepted(set_standing(player, id, 1, standing))
   if player.get_json<Departures>("/campaigns/{id}/plan").columns.size != 40 {
     panic("the plan lacks some marches")
   }
