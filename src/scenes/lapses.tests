@@ -54,6 +54,23 @@ fn jarby_out_of_sight() -> Duel {
   Duel { ann, bo, path }
 }
 
+// How the picture draws a town, as in "solid blue 9" or "ring gray ?". Its circle and its label are
+// the two lines before its name.
+fn drawn(svg: Str, town: Str) -> Text {
+  lines = svg.lines()
+  at = lines.find_where(line => line.contains(">{town}</text>")) else panic("each town is drawn")
+  (circle, label) = (lines[at - 2], lines[at - 1].trim_suffix("</text>").cut_last('>').1 else "")
+  for (color, code) in [("red", "#c0392b"), ("blue", "#2563b0"), ("gray", "#8a8172")] {
+    if circle.contains("fill=\"{code}\" stroke=\"{code}\"") { return "solid {color} {label}" }
+    if circle.contains("fill=\"#f4ecd8\" stroke=\"{code}\"") { return "ring {color} {label}" }
+  }
+
+  circle
+}
+
+// A cross is two lines in ink.
+fn cross_count(svg: Str) -> Int { svg.count(`stroke="#3b3226"`) / 2 }
+
 test "a lost town's standing order is dropped, and sends nobody when it's won back" with scenarios {
   with_server(() => {
     Duel { ann, bo, path } = front_at_jarby()
@@ -70,6 +87,25 @@ test "a lost town's standing order is dropped, and sends nobody when it's won ba
     expect standing_and_lapsed(ann, path) == (["Gorbury"], []) and planned(ann, path).is_empty()
     wait(day)
     expect men_seen(ann, path, "Jarby") == 27
+  })
+}
+
+test "the picture shows the loss that drops an order, and its battle only for a day"
+    with scenarios {
+  with_server(() => {
+    Duel { ann, bo, path } = front_at_jarby([jarby_stands])
+    send_for(bo, path, 2, [the_attack])
+    wait(day)
+    expect plan_of(ann, path).lapsed == ["Jarby"]
+    svg = ann.get("{path}/map.svg").body
+    expect drawn(svg, "Jarby") == "solid blue 9" and drawn(svg, "Bargate") == "solid red 8"
+    expect drawn(svg, "Langton") == "solid blue 20" and drawn(svg, "Hartcombe") == "ring gray ?"
+    expect cross_count(svg) == 1
+
+    wait(day)
+    later = ann.get("{path}/map.svg").body
+    expect drawn(later, "Jarby") == "solid blue 9" and drawn(later, "Bargate") == "solid red 10"
+    expect cross_count(later) == 0 and plan_of(ann, path).lapsed.is_empty()
   })
 }
 

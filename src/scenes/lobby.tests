@@ -2,7 +2,7 @@
 import tasks
 import server/scenarios { anonymous, kill, start }
 import ../main { with_server }
-import ./steps { open, sign_up, take_seat }
+import ./steps { is_refused, open, sign_up, take_seat }
 
 test "a campaign's settings are checked" with scenarios {
   with_server(() => {
@@ -92,5 +92,32 @@ test "before it begins, a guest can give up a seat, and the host can call it off
 
     expect ann.delete("{path}/seat").status() == 204
     expect cy.get(path).status() == 404 and take_seat(bo, opened).status() == 404
+  })
+}
+
+test "a member who is in 50 campaigns can't open or join another until they leave one"
+    with scenarios {
+  with_server(() => {
+    (ann, cy) = (sign_up("ann"), sign_up("cy"))
+    terms = `{"title":"War","seed":7}`
+    cys = List.filled_by(50, _ => cy.post("/campaigns", terms))
+    for each in cys {
+      expect each.int_at("players.size") == 6
+      expect each.int_at("days") == 20 and each.int_at("day_seconds") == 86_400
+    }
+
+    anns = open(ann, 2)
+    for reply in [cy.post("/campaigns", terms), take_seat(cy, anns)] {
+      expect is_refused(reply, 409, "conflict")
+      expect reply.text_at("message") == "You're in too many campaigns. Leave one first."
+    }
+
+    path = "/campaigns/{anns.text_at("id")}"
+    expect ann.get(path).text_at("status") == "gathering"
+    expect ann.get("{path}/report").status() == 404
+    expect ann.get("{path}/map.svg").contains("Waiting for players")
+
+    expect cy.delete("/campaigns/{cys[0].text_at("id")}/seat").status() == 204
+    expect take_seat(cy, anns).status() == 201 and ann.get(path).int_at("day") == 1
   })
 }

@@ -18,6 +18,14 @@ test "a member can sign up and log in with a form, as well as with JSON" with sc
   })
 }
 
+test "logging out ends only that login" with scenarios {
+  with_server(() => {
+    (first, second) = (sign_up("bo"), log_in("bo"))
+    expect second.post("/logout", "").status() == 204
+    expect not is_logged_in(second) and is_logged_in(first)
+  })
+}
+
 test "a player has to log in again after 30 days, however often they play" with scenarios {
   with_server(() => {
     ann = sign_up("ann")

@@ -29,6 +29,24 @@ test "a standing order sends men each day, and its marches outlast it" with scen
   })
 }
 
+test "each day's new column of a standing march waits, and those under way don't" with scenarios {
+  with_server(() => {
+    Duel { ann, path, .. } = duel()
+    late = WrittenStandingOrder {
+      ..recruits_to_langton,
+      route: ["Bargate", "Jarby"],
+      wait_hours: 3,
+    }
+
+    set_for(ann, path, 1, [late])
+    expect planned(ann, path) == ["standing: 10 Gorbury > Bargate after 3h, then Jarby"]
+    wait(day)
+    expect ann.get("{path}/report").contains(`"captured":["Bargate"],"captured_at":[300]`)
+    expect planned(ann, path)
+      == ["march: 10 Bargate > Jarby", "standing: 8 Gorbury > Bargate after 3h, then Jarby"]
+  })
+}
+
 test "a standing order takes only the men who are left, and a halt rests it for a day"
     with scenarios {
   with_server(() => {
