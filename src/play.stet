@@ -9,11 +9,9 @@ import server/verbs { Verbs }
 import ./access { Viewer }
 import ./atlas { Atlas, TownId }
 import ./board { Men }
-import ./campaign { Phase }
-import ./orders {
-  DayOrders, Keep, Order, Refusal, StandingOrder, WaitHours, max_stops, ticks_per_day,
-}
+import ./orders { DayOrders, Keep, Order, StandingOrder, WaitHours }
 import ./picture
+import ./refusals
 import ./report { Report }
 import ./state { database, State }
 import ./views { ColumnView }
@@ -67,9 +65,9 @@ fn show_plan(caller: SignedIn<Text>, request: Request, id: Str) -> PlanView {
 pub fn plan_reply(state: State, viewer: Viewer, id: Str) -> PlanView {
   campaign = viewer.seat(state, id).campaign
   day = match campaign.phase {
-    :gathering => fail not_begun()
+    :gathering => fail refusals.not_begun()
     :marching(turn) => turn.day
-    :over(_) => fail already_over()
+    :over(_) => fail refusals.already_over()
   }
 
   columns = viewer.plan(state, id, campaign.atlas, day)
@@ -120,7 +118,7 @@ fn send_orders(
 pub fn accept_orders(edit state: State, tx: Tx, id: Str, day: Int, dispatch: Dispatch) -> Dispatch {
   viewer = access.writer_for(tx)
   campaign = viewer.seat(state, id).campaign
-  if not campaign.takes_orders(day, tx.now) { fail why_closed(campaign.phase, day) }
+  if not campaign.takes_orders(day, tx.now) { fail refusals.day_closed(campaign.phase, day) }
 
   known = viewer.latest_report(state, id) else panic("a player gets a report when play begins")
   given = checked_orders(campaign.atlas, known, dispatch)
@@ -132,46 +130,19 @@ pub fn accept_orders(edit state: State, tx: Tx, id: Str, day: Int, dispatch: Dis
 fn checked_orders(atlas: Atlas, known: Report, dispatch: Dispatch) -> DayOrders {
   given = read_orders(atlas, dispatch)
   if orders.refusal(atlas, known.men_by_town(atlas), given) is some(refusal) {
-    fail explain(refusal)
+    fail refusals.flawed(refusal)
   }
 
   DayOrders { orders: given, halt: checked_halt(atlas, dispatch.halt) }
 }
 
 fn checked_halt(atlas: Atlas, names: [Text]) -> List<TownId> {
-  towns = names.map(name => {
-    atlas.find(name)
-      else fail error.bad_request("A town to halt isn't on the map.", code: "no_town")
-  })
-
-  if has_repeats(towns) {
-    fail error.bad_request("A town is halted twice.", code: "repeated_town")
-  }
-
+  towns = names.map(name => atlas.find(name) else fail refusals.no_town_to_halt())
+  if has_repeats(towns) { fail refusals.halted_twice() }
   towns
 }
 
 fn has_repeats(towns: [TownId]) -> Bool { Set.of(towns).size < towns.size }
-
-fn why_closed(phase: Phase, day: Int) -> error.Error {
-  match phase {
-    :gathering => not_begun()
-    :marching(turn) if day > turn.day =>
-      error.conflict("It's only day {turn.day}.", code: "too_early")
-    :marching(turn) if day == turn.day => error.conflict(
-      "That day's deadline has passed, but the server hasn't played it yet. If this lasts, the server may be full.",
-      code: "too_late",
-    )
-    :marching(_) => error.conflict("That day's deadline has passed.", code: "too_late")
-    :over(_) => already_over()
-  }
-}
-
-fn not_begun() -> error.Error {
-  error.conflict("The campaign is still waiting for players.", code: "too_early")
-}
-
-fn already_over() -> error.Error { error.conflict("The campaign is over.", code: "too_late") }
 
 fn read_orders(atlas: Atlas, dispatch: Dispatch) -> List<Order> {
   var given = List<Order>()
@@ -191,36 +162,7 @@ fn read_orders(atlas: Atlas, dispatch: Dispatch) -> List<Order> {
 }
 
 fn town_named(atlas: Atlas, name: Str, order_index: Int) -> TownId {
-  atlas.find(name) else fail error.bad_request(
-    "Order {order_index + 1} names a town that isn't on the map.",
-    code: "no_town",
-  )
-}
-
-fn explain(refusal: Refusal) -> error.Error {
-  number = refusal.order_index + 1
-  match refusal.flaw {
-    :no_march =>
-      error.bad_request("Order {number} needs a route and at least one man.", code: "no_march")
-    :no_road(leg) => error.bad_request(
-      "No road leads to stop {leg + 1} of order {number} from the town before it.",
-      code: "no_road",
-    )
-    :too_far => error.bad_request(
-      "Order {number} can't be marched by dusk. A day is {ticks_per_day} miles, less 2 for each hour of waiting. A route of several days needs long_march.",
-      code: "too_far",
-    )
-    :first_road_too_far => error.bad_request(
-      "The first road of order {number} can't be finished by dusk. A day is {ticks_per_day} miles, less 2 for each hour of waiting.",
-      code: "too_far",
-    )
-    :too_many_stops =>
-      error.bad_request("Order {number} has over {max_stops} stops.", code: "too_far")
-    :too_few_men => error.bad_request(
-      "Order {number} needs more men than you have left in that town.",
-      code: "too_few_men",
-    )
-  }
+  atlas.find(name) else fail refusals.no_town(order_index)
 }
 
 fn written(atlas: Atlas, given: DayOrders) -> Dispatch {
@@ -268,7 +210,7 @@ pub fn accept_standing_orders(
   dispatch: StandingDispatch,
 ) -> StandingDispatch {
   campaign = access.writer_for(tx).seat(state, id).campaign
-  if not campaign.takes_orders(day, tx.now) { fail why_closed(campaign.phase, day) }
+  if not campaign.takes_orders(day, tx.now) { fail refusals.day_closed(campaign.phase, day) }
 
   given = checked_standing(campaign.atlas, dispatch)
   state.standing_orders.put((id, tx.user_id), Private(tx.user_id, given))
@@ -288,11 +230,8 @@ fn checked_standing(atlas: Atlas, dispatch: StandingDispatch) -> List<StandingOr
     })
   }
 
-  if has_repeats(given.map(order => order.from)) {
-    fail error.bad_request("A town has two standing orders.", code: "repeated_town")
-  }
-
-  if orders.standing_refusal(atlas, given) is some(refusal) { fail explain(refusal) }
+  if has_repeats(given.map(order => order.from)) { fail refusals.two_standing_orders() }
+  if orders.standing_refusal(atlas, given) is some(refusal) { fail refusals.flawed(refusal) }
   given
 }
 
