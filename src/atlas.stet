@@ -74,6 +74,8 @@ pub fn Atlas.find(self, name: Str) -> TownId? {
 
 pub fn Atlas.name(self, town: TownId) -> Text { @towns[town].name }
 
+pub fn Atlas.names(self, towns: [TownId]) -> List<Text> { towns.map(town => @name(town)) }
+
 // For a name that this map gave, and not one that a player wrote.
 pub fn Atlas.id_of(self, name: Str) -> TownId {
   @find(name) else panic("the name is from this map")

@@ -7,13 +7,14 @@ import server/saved_state { Tx }
 import ./access { Viewer }
 import ./atlas { TownId }
 import ./board { Board }
+import ./dispatch { Dispatch }
 import ./lobby { CampaignList }
 import ./orders { DayOrders, Order, StandingOrder }
-import ./play { Dispatch, PlanView }
+import ./play
 import ./report { Report }
 import ./state { PlayerDay, PlayerKey, State }
 import ./submission { Sending }
-import ./views { CampaignView, MapView }
+import ./views { CampaignView, MapView, PlanView }
 
 // Every GET that reads the stored data. Add a case for each new one.
 pub type Get =

@@ -4,9 +4,10 @@ import server/saved_state { Tx }
 import ./atlas { Atlas }
 import ./board { Board }
 import ./day
+import ./dispatch { Dispatch, StandingDispatch }
 import ./march
 import ./orders { Order }
-import ./play { Dispatch, StandingDispatch }
+import ./play
 import ./side { Side }
 import ./state { State }
 

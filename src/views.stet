@@ -2,7 +2,9 @@
 // that's added to a stored row isn't sent by accident.
 import json { Json }
 import ./access { Seat }
-import ./atlas { Atlas }
+import ./atlas { Atlas, TownId }
+import ./dispatch { StandingDispatch, WrittenStandingOrder }
+import ./orders { StandingOrder }
 import ./plan { Departure, Source }
 import ./side { Side }
 import ./victory { Standing }
@@ -93,6 +95,13 @@ pub fn map_view(atlas: Atlas) -> MapView {
   MapView { towns }
 }
 
+pub data PlanView is Json {
+  day: Int,
+  standing_orders: List<WrittenStandingOrder>,
+  lapsed: List<Text>,
+  columns: List<ColumnView>,
+}
+
 pub data ColumnView {
   from: Text,
   men: Int,
@@ -102,13 +111,28 @@ pub data ColumnView {
   source: Source,
 }
 
-pub fn column_view(atlas: Atlas, column: Departure) -> ColumnView {
+pub fn plan_view(
+  atlas: Atlas,
+  day: Int,
+  standing: [StandingOrder],
+  lapsed: [TownId],
+  columns: [Departure],
+) -> PlanView {
+  PlanView {
+    day,
+    standing_orders: StandingDispatch.of(atlas, standing).orders,
+    lapsed: atlas.names(lapsed),
+    columns: columns.map(column => column_view(atlas, column)),
+  }
+}
+
+fn column_view(atlas: Atlas, column: Departure) -> ColumnView {
   ColumnView {
     from: atlas.name(column.order.from),
     men: column.order.men,
-    route: column.order.route.map(town => atlas.name(town)),
+    route: atlas.names(column.order.route),
     wait_hours: column.order.wait_hours,
-    onward: column.onward.map(town => atlas.name(town)),
+    onward: atlas.names(column.onward),
     source: column.source,
   }
 }

@@ -1,8 +1,8 @@
 // Standing orders that are dropped because their towns were lost.
 import server/scenarios { TestClient, becomes_true, day, kill, start, wait }
 import server/two_worlds
+import ../dispatch { WrittenStandingOrder }
 import ../main { with_server }
-import ../play { WrittenStandingOrder }
 import ./steps {
   Duel, duel, march, men_seen, plan_of, planned, put_orders, put_standing, red_to_jarby, send_for,
   set_for,

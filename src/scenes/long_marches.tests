@@ -1,7 +1,7 @@
 // Marches of several days, and halting them.
 import server/scenarios { becomes_true, day, kill, start, wait }
+import ../dispatch { WrittenOrder }
 import ../main { with_server }
-import ../play { WrittenOrder }
 import ./steps {
   Duel, duel_after, march, men_seen, planned, put_orders, put_standing, send_for, sign_up,
   to_ludworth, two_standing_orders,

@@ -1,8 +1,8 @@
 // Sending orders, and reading them back. refusals.tests has the orders that are wrong.
 import json
 import server/scenarios { becomes_true, day, set_disk_fault, wait }
+import ../dispatch { Dispatch }
 import ../main { with_server }
-import ../play { Dispatch }
 import ./steps {
   Duel, blue_to_jarby, duel, duel_after, is_refused, march, open, planned, put_orders, put_standing,
   red_to_jarby, send_for,

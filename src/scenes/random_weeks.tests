@@ -6,10 +6,10 @@ import server/scenarios { TestClient, day, kill, start, wait }
 import ../atlas { Atlas }
 import ../board { Board }
 import ../day as rules { resolve }
+import ../dispatch { WrittenOrder, WrittenStandingOrder }
 import ../fixtures { random_day_orders, random_orders, random_standing }
 import ../main { with_server }
 import ../orders { Order, StandingOrder }
-import ../play { WrittenOrder, WrittenStandingOrder }
 import ../report
 import ../side { Side }
 import ../survey

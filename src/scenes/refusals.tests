@@ -1,7 +1,7 @@
 // What a player is told when there's something wrong with their orders.
 import server/scenarios { Reply, TestClient, day, wait }
+import ../dispatch { WrittenOrder, WrittenStandingOrder }
 import ../main { with_server }
-import ../play { WrittenOrder, WrittenStandingOrder }
 import ./steps {
   Duel, duel, duel_after, is_refused, march, planned, put_orders, put_standing, recruits_to_langton,
   send_for, set_for, to_ludworth,

@@ -1,7 +1,7 @@
 // The columns that standing orders send. lapses.tests has the orders that are dropped.
 import server/scenarios { day, wait }
+import ../dispatch { WrittenStandingOrder }
 import ../main { with_server }
-import ../play { WrittenStandingOrder }
 import ./steps {
   Duel, duel, duel_after, men_seen, planned, put_standing, recruits_to_langton, send_for, set_for,
   to_ludworth,

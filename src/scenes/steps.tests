@@ -2,9 +2,10 @@
 import json
 import server/scenarios { Reply, TestClient, anonymous, as_user }
 import ../board { Men }
+import ../dispatch { Dispatch, StandingDispatch, WrittenOrder, WrittenStandingOrder }
 import ../orders { WaitHours }
-import ../play { Dispatch, PlanView, StandingDispatch, WrittenOrder, WrittenStandingOrder }
 import ../report { Report }
+import ../views { PlanView }
 
 pub fn login_of(name: Str, join_code: Str? = none) -> Text {
   login = json.object().put("name", name).put("password", "{name} password")
