@@ -4,7 +4,7 @@ import ./board { Board, Post }
 import ./day { Day }
 import ./fixtures { board_of, held, random_board, random_orders, row_of, send }
 import ./orders { Order }
-import ./side { SideCount }
+import ./side { Side, SideCount }
 import ./survey
 
 // The route makes no difference to whether an order is dropped.

@@ -1,55 +1,9 @@
 // Draws the map as one player knows it. It's made only from that player's reports.
 import markup
 import ./atlas { Atlas, Road, Town }
-import ./board { Men }
+import ./holders { Memory, recall }
 import ./report { Place, Report }
 import ./side { Side }
-
-// The latest news of a town. Its men are known only if it's in sight now.
-data Memory { holder: Side?, men: Men? }
-
-// Who held a town when one of the side's columns took it or fought there.
-data Glimpse { minutes_after_dawn: Int, town: Text, holder: Side }
-
-// These are in time order, since a town can change hands more than once in a day.
-fn glimpses(report: Report) -> List<Glimpse> {
-  var found = List<Glimpse>()
-  for column in report.columns {
-    for i, town in column.captured {
-      minutes_after_dawn = column.captured_at.get(i) else 0  // The oldest reports don't say when.
-      found.push(Glimpse { minutes_after_dawn, town, holder: report.side })
-    }
-  }
-
-  for battle in report.battles {
-    :town(town) = battle.place else continue
-
-    // If nobody wins, a town stays with the side that's behind its walls.
-    holder = battle.forces.first_where(force => force.won)
-      else battle.forces.first_where(force => force.behind_walls)
-      else continue
-    found.push(Glimpse { minutes_after_dawn: battle.minutes_after_dawn, town, holder: holder.side })
-  }
-
-  found.sorted_by(glimpse => glimpse.minutes_after_dawn)
-}
-
-// The reports go from oldest to newest.
-fn recall(reports: [Report]) -> Map<Text, Memory> {
-  var known = Map<Text, Memory>()
-  for report in reports {
-    for _, edit memory in known { memory.men = none }
-    for glimpse in glimpses(report) {
-      known[glimpse.town] = Memory { holder: glimpse.holder, men: none }
-    }
-
-    for seen in report.towns {
-      known[seen.town] = Memory { holder: seen.holder, men: seen.men }
-    }
-  }
-
-  known
-}
 
 table color(holder: Side?) -> Str {
   some(:red)    => "#c0392b"

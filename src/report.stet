@@ -164,7 +164,7 @@ fn battle_news(atlas: Atlas, battle: Battle) -> BattleNews {
   }
 }
 
-fn minutes_after_dawn(tick: Tick) -> Int { tick * 60 / ticks_per_hour }
+pub fn minutes_after_dawn(tick: Tick) -> Int { tick * 60 / ticks_per_hour }
 
 fn place_of(atlas: Atlas, spot: Spot) -> Place {
   match spot {
