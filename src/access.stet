@@ -8,11 +8,9 @@ import server/account
 import server/http
 import server/private_rows { Reader }
 import server/saved_state { Tx }
-import ./atlas { Atlas, TownId }
+import ./atlas { TownId }
 import ./campaign { Campaign }
-import ./lapse { Sifted }
 import ./orders { DayOrders, Order, StandingOrder }
-import ./plan { Departure }
 import ./report { Report }
 import ./side { Side }
 import ./state { State }
@@ -118,30 +116,20 @@ pub fn Viewer.latest_report(self, state: State, campaign_id: Str) -> Report? {
   (try newest.first()).read(@reader)
 }
 
-pub fn Viewer.orders(self, state: State, campaign_id: Str, day: Int) -> DayOrders? {
-  stored = try state.orders.get((campaign_id, @reader.owner, day))
-  stored.read(@reader) else panic("orders belong to their player")
+// These go from oldest to newest.
+pub fn Viewer.reports(self, state: State, campaign_id: Str) -> List<Report> {
+  rows = state.reports.all().under((campaign_id, @reader.owner)).values()
+  rows.filter_map(stored => copy stored.read(@reader))
 }
 
-// `day` has to be the one that's open. This reads only the viewer's own rows, and counts the men in
-// their report, so it gives nothing else away.
-pub fn Viewer.plan(
-  self,
-  state: State,
-  campaign_id: Str,
-  atlas: Atlas,
-  day: Int,
-) -> List<Departure> {
+pub fn Viewer.orders(self, state: State, campaign_id: Str, day: Int) -> DayOrders? {
   claim match state.orders.row((campaign_id, @reader.owner, day)) {
-    some(sealed) =>
-      sealed.read(@reader) is some(given) and plan.begins_with(atlas, result, given.orders)
-    none => plan.begins_with(atlas, result, [])
+    some(sealed) => sealed.read(@reader) is some(given) and result == given
+    none => result is none
   }
 
-  known = @report(state, campaign_id, day - 1) else panic("a player has a report of last night")
-  sent = @orders(state, campaign_id, day) else DayOrders {}
-  standing = @standing_orders(state, campaign_id)
-  plan.draw_up(atlas, known.men_by_town(atlas), sent, @marches(state, campaign_id), standing)
+  stored = try state.orders.get((campaign_id, @reader.owner, day))
+  stored.read(@reader) else panic("orders belong to their player")
 }
 
 pub fn Viewer.standing_orders(self, state: State, campaign_id: Str) -> List<StandingOrder> {
@@ -149,25 +137,12 @@ pub fn Viewer.standing_orders(self, state: State, campaign_id: Str) -> List<Stan
   stored.read(@reader) else panic("standing orders belong to their player")
 }
 
-// Sorts the viewer's standing orders by `news`, a report that isn't stored yet.
-pub fn Viewer.sift(self, state: State, campaign_id: Str, atlas: Atlas, news: Report) -> Sifted {
-  standing = @standing_orders(state, campaign_id)
-  if standing.is_empty() { return Sifted { kept: [], lapsed: [] } }  // to save copying the reports
-  lapse.sift(atlas, standing, @reports(state, campaign_id), news)
-}
-
 pub fn Viewer.lapsed(self, state: State, campaign_id: Str) -> List<TownId> {
   stored = state.lapsed.get((campaign_id, @reader.owner)) else return []
   stored.read(@reader) else panic("lapsed towns belong to their player")
 }
 
-fn Viewer.marches(self, state: State, campaign_id: Str) -> List<Order> {
+pub fn Viewer.marches(self, state: State, campaign_id: Str) -> List<Order> {
   stored = state.marches.get((campaign_id, @reader.owner)) else return []
   stored.read(@reader) else panic("marches belong to their player")
-}
-
-// These go from oldest to newest.
-pub fn Viewer.reports(self, state: State, campaign_id: Str) -> List<Report> {
-  rows = state.reports.all().under((campaign_id, @reader.owner)).values()
-  rows.filter_map(stored => copy stored.read(@reader))
 }

@@ -8,6 +8,7 @@ import server/verbs { Verbs }
 import ./access { Viewer }
 import ./dispatch { Dispatch, StandingDispatch }
 import ./picture
+import ./planner
 import ./refusals
 import ./report { Report }
 import ./state { database, State }
@@ -124,7 +125,7 @@ pub fn plan_reply(state: State, viewer: Viewer, id: Str) -> PlanView {
     :over(_) => fail refusals.already_over()
   }
 
-  columns = viewer.plan(state, id, campaign.atlas, day)
+  columns = planner.plan_for(state, viewer, id, campaign.atlas, day)
   standing = viewer.standing_orders(state, id)
   views.plan_view(campaign.atlas, day, standing, viewer.lapsed(state, id), columns)
 }

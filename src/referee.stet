@@ -10,6 +10,7 @@ import ./campaign { Campaign, Player }
 import ./day { Day }
 import ./orders { Order, StandingOrder }
 import ./plan { Departure }
+import ./planner
 import ./report { Report }
 import ./side { Side }
 import ./state { database, PlayerKey, State }
@@ -100,7 +101,7 @@ fn viewer_of(player: Player) -> Viewer {
 }
 
 fn plan_of(state: State, id: Str, atlas: Atlas, number: Int, player: Player) -> List<Departure> {
-  viewer_of(player).plan(state, id, atlas, number)
+  planner.plan_for(state, viewer_of(player), id, atlas, number)
 }
 
 // What's left of a player's plan after a day.
@@ -126,7 +127,7 @@ fn carried_for(
   player = try campaign.seats[seat]
   columns = plan_of(state, id, campaign.atlas, number, player)
   news = report.write(campaign.atlas, today, number, Side.all[seat])
-  sifted = viewer_of(player).sift(state, id, campaign.atlas, news)
+  sifted = planner.sift_standing(state, viewer_of(player), id, campaign.atlas, news)
   Carried {
     member_id: player.member_id,
     marches: plan.marches_after(campaign.atlas, columns, news),
