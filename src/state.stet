@@ -1,5 +1,7 @@
 // The stored data, and the rules that it follows. Rows are kept in memory, and each change is
 // synced to a log on disk before its response is sent.
+part state_rules
+
 import server/private_rows { Private }
 import server/saved_state { Tx }
 import server/store
@@ -52,64 +54,6 @@ pub type State {
 pub State is store.Tables
 
 pub const database = saved_state.Database<State>.new()
-
-fn State.turn(self, campaign_id: Str) -> Turn? {
-  campaign = try @campaigns.get(campaign_id)
-  if campaign.phase is :marching(turn) { turn } else { none }
-}
-
-fn State.is_seated(self, campaign_id: Str, member_id: Str) -> Bool {
-  @campaigns.get(campaign_id) is some(campaign)
-    and campaign.seats.any(seat => seat is some(player) and player.member_id == member_id)
-}
-
-// A campaign begins on day 1, and leaves a day only at its deadline, for the next day or the end.
-fn may_follow(was: Phase, next: Phase, now: Moment) -> Bool {
-  was == next or match (was, next) {
-    (:gathering, :marching(first)) => first.day == 1 and first.deadline > now
-    (:marching(turn), :marching(later)) =>
-      now >= turn.deadline and later.day - 1 == turn.day and later.deadline > now
-    (:marching(turn), :over(ending)) => now >= turn.deadline and ending.last_day == turn.day
-    else => false
-  }
-}
-
-fn is_empty_or_own(seat: Player?, member_id: Str) -> Bool {
-  seat is none or seat?.member_id == member_id
-}
-
-// A member may give up their own seat, or take an empty one before the campaign begins.
-fn may_reseat(was: Campaign, next: Campaign, member_id: Str) -> Bool {
-  next.seats.size == was.seats.size and every i, seat in was.seats {
-    next.seats[i] == seat
-      or (is_empty_or_own(seat, member_id)
-        and is_empty_or_own(next.seats[i], member_id)
-        and (next.seats[i] is none or was.phase is :gathering))
-  }
-}
-
-// A campaign goes with its last player, or with its host before it begins.
-fn may_delete(campaign: Campaign, member_id: Str) -> Bool {
-  if campaign.phase is :gathering and campaign.seats.first() is some(host) {
-    is_empty_or_own(host, member_id)
-  } else {
-    campaign.seats.all(seat => is_empty_or_own(seat, member_id))
-  }
-}
-
-// The day that a change plays in a campaign, if any. Beginning it counts as playing day 0.
-fn day_played(before: State, after: State, campaign_id: Str) -> Int? {
-  was = (try before.campaigns.get(campaign_id)).phase
-  if was == (try after.campaigns.get(campaign_id)).phase { return none }
-  if was is :marching(turn) { turn.day } else { 0 }
-}
-
-// The change ends one of the campaign's days, and the member still has a seat.
-fn ends_day_for(before: State, after: State, campaign_id: Str, member_id: Str) -> Bool {
-  before.turn(campaign_id) is not none
-    and day_played(before, after, campaign_id) is not none
-    and after.is_seated(campaign_id, member_id)
-}
 
 // Takes a member out of a campaign, if they're in it, and deletes what was kept for them.
 pub fn State.unseat(edit self, campaign_id: Str, member_id: Str) {
@@ -193,137 +137,23 @@ pub State is saved_state.Stored {
   // saved.
   fn rules(before: State, after: State, edit tx: Tx) {
     // A new table won't compile until it's listed here.
-    State { campaigns, boards, orders, reports, marches, standing_orders, lapsed } = after
+    State {
+      campaigns: _,
+      boards: _,
+      orders: _,
+      reports: _,
+      marches: _,
+      standing_orders: _,
+      lapsed: _,
+    } = after
 
-    own_orders = orders.all_changes(before.orders, ((_, member_id, _), _, now) => {
-      member_id == tx.user_id and (now is none or now?.owner == member_id)
-    })
-
-    kept_own_orders = tx.keeps_rule("a player can change only their own orders", own_orders)
-    proved require kept_own_orders
-
-    sent_in_time = orders.all_changes(before.orders, ((id, _, day), _, now) => {
-      now is none or (before.turn(id) is some(turn) and turn.day == day and tx.now < turn.deadline)
-    })
-
-    kept_sent_in_time = tx.keeps_rule("orders are sent before their day's deadline", sent_in_time)
-    proved require kept_sent_in_time
-
-    // `days_are_played_truly` says just what the end of a day does to standing orders.
-    own_standing = standing_orders.all_changes(
-      before.standing_orders,
-      ((id, member_id), _, now) => {
-        if now is none {
-          member_id == tx.user_id
-        } else {
-          now?.owner == member_id
-            and (member_id == tx.user_id or ends_day_for(before, after, id, member_id))
-        }
-      },
-    )
-
-    kept_own_standing =
-      tx.keeps_rule("only their player, or the end of a day, changes standing orders", own_standing)
-    proved require kept_own_standing
-
-    set_in_time = standing_orders.all_changes(before.standing_orders, ((id, member_id), _, now) => {
-      now is none
-        or (before.turn(id) is some(turn) and tx.now < turn.deadline)
-        or ends_day_for(before, after, id, member_id)
-    })
-
-    kept_set_in_time = tx.keeps_rule("standing orders are set before the deadline", set_in_time)
-    proved require kept_set_in_time
-
-    moves_on_time = boards.all_changes(before.boards, (id, was, now) => {
-      was is none or now is none or (before.turn(id) is some(turn) and tx.now >= turn.deadline)
-    })
-
-    kept_moves_on_time = tx.keeps_rule("nobody moves before the deadline", moves_on_time)
-    proved require kept_moves_on_time
-
-    reports_stand = reports.all_changes(before.reports, ((_, member_id, _), was, now) => {
-      if now is none { member_id == tx.user_id } else { was is none and now?.owner == member_id }
-    })
-
-    kept_reports_stand = tx.keeps_rule(
-      "a report is written once, for its own player, and only they remove it",
-      reports_stand,
-    )
-    proved require kept_reports_stand
-
-    days_in_turn = campaigns.all_changes(before.campaigns, (_, was, now) => match (was, now) {
-      (some(earlier), some(later)) => may_follow(earlier.phase, later.phase, tx.now)
-      (none, some(opened)) => opened.phase is :gathering
-      (_, none) => true
-    })
-
-    kept_days_in_turn =
-      tx.keeps_rule("days are played one at a time, each at its deadline", days_in_turn)
-    proved require kept_days_in_turn
-
-    own_seats = campaigns.all_changes(before.campaigns, (_, was, now) => match (was, now) {
-      (some(earlier), some(later)) => may_reseat(earlier, later, tx.user_id)
-      (none, some(opened)) => opened.seats.all(seat => is_empty_or_own(seat, tx.user_id))
-      (some(earlier), none) => may_delete(earlier, tx.user_id)
-      (none, none) => true
-    })
-
-    kept_own_seats = tx.keeps_rule("a player takes or gives up only their own seat", own_seats)
-    proved require kept_own_seats
-
-    terms_stand = campaigns.all_changes(before.campaigns, (_, was, now) => {
-      was is none or now is none or (was?.atlas == now?.atlas and was?.calendar == now?.calendar)
-    })
-
-    kept_terms_stand = tx.keeps_rule("a campaign keeps its map and its calendar", terms_stand)
-    proved require kept_terms_stand
-
-    boards_follow_days = boards.all_changes(before.boards, (id, _, now) => {
-      if now is none { not campaigns.has(id) } else { day_played(before, after, id) is not none }
-    })
-
-    kept_boards_follow_days =
-      tx.keeps_rule("a board stays as it is from one night to the next dawn", boards_follow_days)
-    proved require kept_boards_follow_days
-
-    reports_follow_days = reports.all_changes(before.reports, ((id, member_id, day), _, now) => {
-      now is none or (day_played(before, after, id) == day and after.is_seated(id, member_id))
-    })
-
-    kept_reports_follow_days =
-      tx.keeps_rule("a report comes with its day, to a player with a seat", reports_follow_days)
-    proved require kept_reports_follow_days
-
-    marches_follow_days = marches.all_changes(before.marches, ((id, member_id), _, now) => {
-      if now is none {
-        member_id == tx.user_id
-      } else {
-        now?.owner == member_id
-          and day_played(before, after, id) is not none
-          and after.is_seated(id, member_id)
-      }
-    })
-
-    kept_marches_follow_days = tx.keeps_rule(
-      "a seated player's marches move on only with the day, and only they remove them",
-      marches_follow_days,
-    )
-    proved require kept_marches_follow_days
-
-    lapses_follow_days = lapsed.all_changes(before.lapsed, ((id, member_id), _, now) => {
-      if now is none {
-        member_id == tx.user_id
-      } else {
-        now?.owner == member_id and ends_day_for(before, after, id, member_id)
-      }
-    })
-
-    kept_lapses_follow_days = tx.keeps_rule(
-      "a seated player's lapsed towns change only with the day, and only they remove them",
-      lapses_follow_days,
-    )
-    proved require kept_lapses_follow_days
+    check_campaigns(before, after, edit tx)
+    check_boards(before, after, edit tx)
+    check_orders(before, after, edit tx)
+    check_reports(before, after, edit tx)
+    check_marches(before, after, edit tx)
+    check_standing_orders(before, after, edit tx)
+    check_lapsed(before, after, edit tx)
 
     // This is proved and never run, since it would play each day a second time. The tests that
     // break the rules above on purpose are the only changes that skip a proof.
@@ -331,7 +161,8 @@ pub State is saved_state.Stored {
       proved require referee.days_are_played_truly(before, after)
     }
 
-    seat_count = campaigns.count_by(it => it.member, tx.user_id)
+    // This comes last, since it's the only rule that an honest request can break.
+    seat_count = after.campaigns.count_by(it => it.member, tx.user_id)
     tx.guard_rule(
       "a member is in at most 50 campaigns",
       seat_count <= 50 or seat_count <= before.campaigns.count_by(it => it.member, tx.user_id),

@@ -19,15 +19,6 @@ fn anns_campaign(invitation: Str) -> Campaign {
   Campaign("War", 1, 2, calendar, invitation, player("ann"))
 }
 
-fn open_campaigns(edit state: State, count: Int) {
-  for number in 0..count { state.campaigns.put("{number}", anns_campaign("{number}")) }
-}
-
-test "a member is in at most 50 campaigns" {
-  expect is_allowed(State {}, "ann", Moment.epoch(), state => open_campaigns(edit state, 50))
-  expect not is_allowed(State {}, "ann", Moment.epoch(), state => open_campaigns(edit state, 51))
-}
-
 // Ann and Bo's campaign "c", whose first deadline is a minute after the epoch.
 fn under_way() -> State {
   var state = State {}
@@ -37,33 +28,6 @@ fn under_way() -> State {
 }
 
 const deadline = Moment.epoch() + 60s
-
-fn order_nothing(edit state: State, member_id: Str, day: Int, owner: Str) {
-  state.orders.put(("c", member_id, day), Private(owner, DayOrders {}))
-}
-
-test "a player can change only their own orders" {
-  now = Moment.epoch()
-  expect is_allowed(under_way(), "ann", now, state => order_nothing(edit state, "ann", 1, "ann"))
-  expect not is_allowed(under_way(), "bo", now, state => order_nothing(edit state, "ann", 1, "ann"))
-  expect not is_allowed(under_way(), "ann", now, state => order_nothing(edit state, "ann", 1, "bo"))
-}
-
-test "orders are sent before their day's deadline" {
-  (now, day) = each((deadline - 1ms, 1), (deadline, 1), (deadline - 1ms, 2))
-  expect is_allowed(under_way(), "ann", now, state => order_nothing(edit state, "ann", day, "ann"))
-    == (now < deadline and day == 1)
-}
-
-fn stand(edit state: State, member_id: Str, owner: Str) {
-  state.standing_orders.put(("c", member_id), Private(owner, List<StandingOrder>()))
-}
-
-test "a player sets only their own standing orders, and only before the deadline" {
-  (user_id, owner, now) = (each("ann", "bo", ""), each("ann", "bo"), each(deadline - 1ms, deadline))
-  expect is_allowed(under_way(), user_id, now, state => stand(edit state, "ann", owner))
-    == (user_id == "ann" and owner == "ann" and now < deadline)
-}
 
 fn set_phase(edit state: State, phase: Phase) {
   campaign = state.campaigns.get("c") else panic("there's no campaign")
@@ -82,16 +46,8 @@ fn is_allowed_with_day(make_edit: fn(edit State)) -> Bool {
   })
 }
 
-test "nobody moves before the deadline" {
-  moved = Private("c", Board { posts: [] })
-  expect is_allowed_with_day(state => state.boards.put("c", moved))
-  expect not is_allowed(under_way(), "", deadline - 1ms, state => state.boards.put("c", moved))
-}
-
-test "a board stays as it is from one night to the next dawn" {
-  moved = Private("c", Board { posts: [] })
-  expect not is_allowed(under_way(), "", deadline, state => state.boards.put("c", moved))
-  expect not is_allowed(under_way(), "", deadline, state => state.boards.remove("c"))
+fn open_campaigns(edit state: State, count: Int) {
+  for number in 0..count { state.campaigns.put("{number}", anns_campaign("{number}")) }
 }
 
 test "days are played one at a time, each at its deadline" {
@@ -178,6 +134,40 @@ test "a campaign keeps its map and its calendar" {
   )
 }
 
+test "a member is in at most 50 campaigns" {
+  expect is_allowed(State {}, "ann", Moment.epoch(), state => open_campaigns(edit state, 50))
+  expect not is_allowed(State {}, "ann", Moment.epoch(), state => open_campaigns(edit state, 51))
+}
+
+test "nobody moves before the deadline" {
+  moved = Private("c", Board { posts: [] })
+  expect is_allowed_with_day(state => state.boards.put("c", moved))
+  expect not is_allowed(under_way(), "", deadline - 1ms, state => state.boards.put("c", moved))
+}
+
+test "a board stays as it is from one night to the next dawn" {
+  moved = Private("c", Board { posts: [] })
+  expect not is_allowed(under_way(), "", deadline, state => state.boards.put("c", moved))
+  expect not is_allowed(under_way(), "", deadline, state => state.boards.remove("c"))
+}
+
+fn order_nothing(edit state: State, member_id: Str, day: Int, owner: Str) {
+  state.orders.put(("c", member_id, day), Private(owner, DayOrders {}))
+}
+
+test "a player can change only their own orders" {
+  now = Moment.epoch()
+  expect is_allowed(under_way(), "ann", now, state => order_nothing(edit state, "ann", 1, "ann"))
+  expect not is_allowed(under_way(), "bo", now, state => order_nothing(edit state, "ann", 1, "ann"))
+  expect not is_allowed(under_way(), "ann", now, state => order_nothing(edit state, "ann", 1, "bo"))
+}
+
+test "orders are sent before their day's deadline" {
+  (now, day) = each((deadline - 1ms, 1), (deadline, 1), (deadline - 1ms, 2))
+  expect is_allowed(under_way(), "ann", now, state => order_nothing(edit state, "ann", day, "ann"))
+    == (now < deadline and day == 1)
+}
+
 fn news_for(owner: Str) -> Private<Report> {
   atlas = anns_campaign("").atlas
   Private(owner, report.write(atlas, Day.before_play(Board.opening(atlas)), 0, :blue))
@@ -219,6 +209,16 @@ test "a seated player's marches move on only with the day, and only they remove 
     == (user_id == "ann")
 }
 
+fn stand(edit state: State, member_id: Str, owner: Str) {
+  state.standing_orders.put(("c", member_id), Private(owner, List<StandingOrder>()))
+}
+
+test "a player sets only their own standing orders, and only before the deadline" {
+  (user_id, owner, now) = (each("ann", "bo", ""), each("ann", "bo"), each(deadline - 1ms, deadline))
+  expect is_allowed(under_way(), user_id, now, state => stand(edit state, "ann", owner))
+    == (user_id == "ann" and owner == "ann" and now < deadline)
+}
+
 test "the end of a day may change a seated player's standing orders, but not remove them" {
   expect is_allowed_with_day(state => stand(edit state, "ann", "ann"))
   expect not is_allowed_with_day(state => stand(edit state, "ann", "bo"))
@@ -251,6 +251,15 @@ test "a seated player's lapsed towns change only with the day, and only they rem
   note_lapse(edit noted, "ann", "ann")
   expect is_allowed(noted, user_id, now, state => state.lapsed.remove(("c", "ann")))
     == (user_id == "ann")
+}
+
+test "lapsed towns can't be stored as a campaign begins" {
+  var gathering = State {}
+  gathering.campaigns.put("c", anns_campaign("code"))
+  expect not is_allowed(gathering, "bo", deadline, state => {
+    set_phase(edit state, open_for(1))
+    note_lapse(edit state, "ann", "ann")
+  })
 }
 
 test "nothing is kept of a removed member, or of a campaign that everyone has left" {
