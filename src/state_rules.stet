@@ -1,9 +1,8 @@
 // The rules that every change has to keep, table by table. Each is checked as the server runs, and
-// its `proved require` also has it proved of every route and job. The checks are inline so that
-// those proofs see each change.
+// its `proved require` also has it proved of every route and job.
 part of state
 
-inline fn check_campaigns(before: State, after: State, edit tx: Tx) {
+fn check_campaigns(before: State, after: State, edit tx: Tx) {
   in_turn = after.campaigns.all_changes(before.campaigns, (_, was, now) => match (was, now) {
     (some(earlier), some(later)) => may_follow(earlier.phase, later.phase, tx.now)
     (none, some(opened)) => opened.phase is :gathering
@@ -65,7 +64,7 @@ fn is_empty_or_own(seat: Player?, member_id: Str) -> Bool {
   seat is none or seat?.member_id == member_id
 }
 
-inline fn check_boards(before: State, after: State, edit tx: Tx) {
+fn check_boards(before: State, after: State, edit tx: Tx) {
   on_time = after.boards.all_changes(before.boards, (id, was, now) => {
     was is none or now is none or (before.turn(id) is some(turn) and tx.now >= turn.deadline)
   })
@@ -85,7 +84,7 @@ inline fn check_boards(before: State, after: State, edit tx: Tx) {
   proved require kept_with_day
 }
 
-inline fn check_orders(before: State, after: State, edit tx: Tx) {
+fn check_orders(before: State, after: State, edit tx: Tx) {
   own = after.orders.all_changes(before.orders, ((_, member_id, _), _, now) => {
     may_change(now, member_id, tx.user_id, may_store: member_id == tx.user_id)
   })
@@ -101,7 +100,7 @@ inline fn check_orders(before: State, after: State, edit tx: Tx) {
   proved require kept_in_time
 }
 
-inline fn check_reports(before: State, after: State, edit tx: Tx) {
+fn check_reports(before: State, after: State, edit tx: Tx) {
   once = after.reports.all_changes(before.reports, ((_, member_id, _), was, now) => {
     may_change(now, member_id, tx.user_id, may_store: was is none)
   })
@@ -121,7 +120,7 @@ inline fn check_reports(before: State, after: State, edit tx: Tx) {
 // This is looser than the rule for lapsed towns, as it also lets marches be stored with day 0.
 // Nothing stores any then. The rule is just older than `ends_day_for`, which was written for
 // standing orders, so that whoever takes the last seat can't change another player's.
-inline fn check_marches(before: State, after: State, edit tx: Tx) {
+fn check_marches(before: State, after: State, edit tx: Tx) {
   with_day = after.marches.all_changes(before.marches, ((id, member_id), _, now) => {
     may_change(now, member_id, tx.user_id, may_store: plays_day_for(before, after, id, member_id))
   })
@@ -134,7 +133,7 @@ inline fn check_marches(before: State, after: State, edit tx: Tx) {
 }
 
 // `days_are_played_truly` says just what the end of a day does to standing orders.
-inline fn check_standing_orders(before: State, after: State, edit tx: Tx) {
+fn check_standing_orders(before: State, after: State, edit tx: Tx) {
   own = after.standing_orders.all_changes(before.standing_orders, ((id, member_id), _, now) => {
     may_store = member_id == tx.user_id or ends_day_for(before, after, id, member_id)
     may_change(now, member_id, tx.user_id, may_store)
@@ -153,7 +152,7 @@ inline fn check_standing_orders(before: State, after: State, edit tx: Tx) {
   proved require kept_in_time
 }
 
-inline fn check_lapsed(before: State, after: State, edit tx: Tx) {
+fn check_lapsed(before: State, after: State, edit tx: Tx) {
   with_day = after.lapsed.all_changes(before.lapsed, ((id, member_id), _, now) => {
     may_change(now, member_id, tx.user_id, may_store: ends_day_for(before, after, id, member_id))
   })
