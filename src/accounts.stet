@@ -1,4 +1,4 @@
-// Signing up, logging in and leaving.
+// Signing up, logging in and out, and deleting an account.
 import error
 import server/account
 import server/http { Anyone, NoLimit, Request, Response, SignedIn }
@@ -14,11 +14,11 @@ pub fn add_routes(edit router: http.Router<Text>) {
   router.with(members.slow, group => {
     group.write("POST /join", join)
     group.write("POST /login", log_in)
-    group.write("DELETE /me", leave)
+    group.write("DELETE /me", delete_account)
   })
 
-  // `leave` gives up a member's seats itself. This deletes the replies that were kept for their
-  // idempotency keys, and the seats of anyone who is removed in another way.
+  // `delete_account` gives up a member's seats itself. This deletes the replies that were kept for
+  // their idempotency keys, and the seats of anyone who is removed in another way.
   members.on_removed(edit router, database, State.remove_member)
 }
 
@@ -37,7 +37,7 @@ fn log_out(caller: SignedIn<Text>, request: Request) -> Response {
   members.log_out(request, caller, database)
 }
 
-fn leave(caller: SignedIn<Text>, request: Request) -> Response {
+fn delete_account(caller: SignedIn<Text>, request: Request) -> Response {
   password = account.password_if_sent(request)
     else fail error.forbidden("the password is wrong", code: "bad_password")
   members.confirm_password(request, caller, password, database)

@@ -15,7 +15,7 @@ import ./views { CampaignView, MapView }
 pub fn add_routes(edit router: http.Router<Text>) {
   router.write("POST /campaigns", open)
   router.write("POST /seats", take_seat)
-  router.write("DELETE /campaigns/:id/seat", leave)
+  router.write("DELETE /campaigns/:id/seat", leave_campaign)
   router.read("GET /campaigns", list)
   router.read("GET /campaigns/:id", show)
   router.read("GET /campaigns/:id/map", show_map)
@@ -59,7 +59,7 @@ fn take_seat(caller: SignedIn<Text>, request: Request, invited: Invited) -> Resp
   })
 }
 
-fn leave(caller: SignedIn<Text>, request: Request, id: Str) -> Response {
+fn leave_campaign(caller: SignedIn<Text>, request: Request, id: Str) -> Response {
   database.write(request, caller, (state, tx) => {
     seat = access.writer_for(tx).seat(state, id)
     state.unseat(seat.campaign_id, tx.user_id)

@@ -34,7 +34,7 @@ claim before members.sign_up_by_name(request, _) inside accounts.join {
 
 // An account is deleted only by a request in which its password has been found to be right.
 // package.stet rules out the library's other ways to delete one.
-claim before members.remove_account(_, member_id, _, _) inside accounts.leave {
+claim before members.remove_account(_, member_id, _, _) inside accounts.delete_account {
   any members.confirm_password(_, caller, _, _) returned _ { caller.id == member_id }
 }
 

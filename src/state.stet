@@ -85,7 +85,9 @@ pub fn State.unseat(edit self, campaign_id: Str, member_id: Str) {
   }
 }
 
-// Takes the member whom the change is for out of all their campaigns.
+// Takes the member whom the change is for out of all their campaigns. `_member_id` is that same
+// member, and is here because `members.on_removed` passes it. This uses `tx.user_id` instead, since
+// the rules are about that, and their proofs don't know that the two are equal.
 pub fn State.remove_member(edit self, edit tx: Tx, _member_id: Str) {
   claim has_only_left(old self, self, tx.user_id)
 
