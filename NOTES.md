@@ -43,7 +43,8 @@ These are the rules that neither SPEC.md nor README.md gives.
 - A member can be in 50 campaigns, counting finished ones.
 - An invitation stops working when the campaign begins, and seats go by color in the order of joining.
 - If the host leaves before the campaign begins, it's called off. A guest who leaves frees a seat.
-- A player who leaves later can't return or win. Their name, orders and lapsed towns are deleted too.
+- A player who leaves later can't return or win. Their name, orders and lapsed towns are deleted
+  from the campaign, along with their marches, standing orders and reports.
 
 ### Deadlines and victory
 - A day ends only at its deadline, even if everyone has sent orders. Until it's played, however late,
